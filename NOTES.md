@@ -1,0 +1,32 @@
+# Notes
+
+## Open questions
+- **Who counts as a club secretary?** The brief doesn't say, so anyone who joins does, and may enter several teams. Officials can withdraw an entry and disable its account. To admit only people who are invited, set `anyone_may_join` to false in share/joining.stet.
+- **What if the teams don't fill the groups?** Every group has to end with one team from each pot, so there are no byes, and 13 teams can't be drawn. The official is told so, and changes the format or the entries.
+- **Is there one regional limit, or one for each region?** A tournament starts with one limit for all its regions, and an official may then change any region's own.
+- **Can a draw that began by mistake be called off?** No, since that would be a way to redraw. Officials can create another tournament, and the first stays on show.
+
+## Rules that always hold
+Who may see and do what:
+- A **visitor** needs no account. They see every tournament, its teams, pots and groups, and why each group was skipped. They change nothing.
+- A **secretary** also enters teams, and edits or withdraws their own. They never touch another's team, or choose a pot.
+- An **official** also creates tournaments, sets their format, regions, limits and pots, edits or withdraws any team, and draws the balls.
+- An **admin** is an official who also gives out roles.
+- A person's name and email address are seen only by that person and by officials.
+- Nobody enters a team in someone else's name.
+
+The entries:
+- A tournament never has more teams than places, or more than sixteen places.
+- Each team is from one of its tournament's regions, and no two of its teams or regions share a name.
+- From the first ball on, nothing about a tournament changes but its draw, and it can't be deleted.
+
+The draw:
+- A draw that can't be completed never starts, and everyone can read why beforehand.
+- Each press draws one team at random, from the first pot that still has any.
+- That team goes to the first group that still allows a complete draw.
+- No group ever has two teams from one pot, or more from a region than its limit.
+- No team is ever left without a group, and every group ends with one team from each pot.
+- Two officials who press together draw only one team.
+- A team that has been drawn is never drawn again, moved or put back.
+
+## Other rules
