@@ -1,9 +1,22 @@
 // Who may see and do what. Queries and mutations get their rows from these functions, and don't
 // test the user themselves.
+import server/private_rows
+import ./roles
 import ./state { State }
 import ./tournament { Tournament }
 
 // Anyone may follow any tournament. These come newest first, each with its id.
 pub fn tournaments(db: State) -> List<(Text, Tournament)> {
   db.tournaments.all().reversed().to_list()
+}
+
+// Returns none unless the reader is that person or an official.
+pub fn name_of(db: State, reader_id: Str, reader_rank: Int, person_id: Str) -> Text? {
+  claim if result is not none {
+    roles.is_official(reader_rank) or db.names.row(person_id)?.owner == reader_id
+  }
+
+  stored = try db.names.get(person_id)
+  owner: Str = if roles.is_official(reader_rank) { stored.owner } else { reader_id }
+  Text(try stored.read(private_rows.read_as(owner)))
 }

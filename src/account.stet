@@ -1,26 +1,28 @@
 // Joining, signing in, and a user's own account.
 import calls
 import server/backend { Password, Session, User }
+import server/private_rows { Private }
 import ../share/joining { anyone_may_join }
+import ./access
 import ./account_mail
 import ./roles { Role }
 import ./state { database, State }
 
 pub type UserName = state.UserName
 
-pub fn name_of(db: State, user_id: Str) -> Text { db.names.get(user_id) else "" }
-
-export query my_name(user: User, db: State) -> Text { name_of(db, user.id) }
+export query my_name(user: User, db: State) -> Text {
+  access.name_of(db, user.id, user.role, user.id) else ""
+}
 
 // Who is signed in. It's none for a visitor.
-pub data Viewer { name: Text, role: Role, is_staff: Bool }
+pub data Viewer { name: Text, role: Role, is_official: Bool }
 
 export query viewer(user: User?, db: State) -> Viewer? by anyone {
   person = try user
   Viewer {
-    name: name_of(db, person.id),
+    name: my_name(person, db),
     role: roles.with_rank(person.role),
-    is_staff: person.role >= Role.staff.rank(),
+    is_official: roles.is_official(person.role),
   }
 }
 
@@ -42,7 +44,7 @@ export mutation join(
   if not anyone_may_join { fail calls.forbidden("You need an invitation to join.") }
   account_mail.check_can_send()
   backend.sign_up_with_code(edit session, email, password, code, database, (draft, user) => {
-    draft.state.names.insert(user.id, name)
+    draft.state.names.insert(user.id, Private(user.id, name))
   })
 }
 

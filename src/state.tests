@@ -1,5 +1,5 @@
 // These tests break each rule in `State.rules` on purpose. The mutations never do, so nothing else
-// would notice if a rule were weakened or removed. The same works for a rule that you add.
+// would notice if a rule were weakened or removed.
 
 // Returns whether the rules let `user_id` make this edit.
 fn is_allowed(user_id: Str, role: Int = 0, make_edit: fn(edit State)) -> Bool {
@@ -10,8 +10,12 @@ fn is_allowed(user_id: Str, role: Int = 0, make_edit: fn(edit State)) -> Bool {
   tx.broken_rule is none  // It's an Error, whose text() is the rule's message, or else its name.
 }
 
-test "only staff can set someone else's name" {
-  expect is_allowed("ann", current => current.names.put("ann", "Ann"))
-  expect not is_allowed("bo", current => current.names.put("ann", "Ann"))
-  expect is_allowed("bo", Role.staff.rank(), current => current.names.put("ann", "Ann"))
+test "only an official can set someone else's name" {
+  expect is_allowed("ann", current => current.names.put("ann", Private<UserName>("ann", "Ann")))
+  expect not is_allowed("bo", current => current.names.put("ann", Private<UserName>("ann", "Ann")))
+  expect is_allowed(
+    "bo",
+    Role.official.rank(),
+    current => current.names.put("ann", Private<UserName>("ann", "Ann")),
+  )
 }

@@ -49,7 +49,7 @@ view AccountMenu(viewer: Viewer) {
       <Avatar name={viewer.name}/> <span class="wide-only">{viewer.name}</span>
     }
     <menus.MenuLink href="/account">"Your account"</menus.MenuLink>
-    if viewer.is_staff { <menus.MenuLink href="/people">"People"</menus.MenuLink> }
+    if viewer.is_official { <menus.MenuLink href="/people">"People"</menus.MenuLink> }
     <menus.MenuItem on.click={Server.sign_out("/")}>"Sign out"</menus.MenuItem>
   </menus.Menu>
 }
