@@ -1,0 +1,100 @@
+// A draw reduced to what its rules depend on. Teams, pots, regions and groups are numbered from 0.
+
+// `group` is none until the team has been placed.
+pub data Entrant { pot: Int, region: Int, group: Int? = none }
+
+// `limits` says how many teams from each region may share a group.
+pub data Board { group_count: Size, limits: List<Size>, teams: List<Entrant> }
+
+pub fn Board.limit(self, region: Int) -> Size { @limits.get(region) else 0 }
+
+pub fn Board.from_pot(self, group: Int, pot: Int) -> Int {
+  @teams.count(team => team.group == group and team.pot == pot)
+}
+
+pub fn Board.from_region(self, group: Int, region: Int) -> Int {
+  @teams.count(team => team.group == group and team.region == region)
+}
+
+// No group has two teams from one pot, or more from a region than its limit.
+pub spec fn Board.is_legal(self) -> Bool {
+  (every team in @teams {
+    if team.group is some(group) { 0 <= group < @group_count }
+  })
+    and (every group: Int {
+      every pot: Int { @from_pot(group, pot) <= 1 }
+    })
+    and (every group: Int {
+      every region: Int { @from_region(group, region) <= @limit(region) }
+    })
+}
+
+// `later` is this board with more teams placed, and none moved.
+pub spec fn Board.leads_to(self, later: Board) -> Bool {
+  later.group_count == @group_count
+    and later.limits == @limits
+    and later.teams.size == @teams.size
+    and every i in 0..@teams.size { @teams[i].leads_to(later.teams[i]) }
+}
+
+spec fn Entrant.leads_to(self, later: Entrant) -> Bool {
+  later.pot == @pot and later.region == @region and (@group is none or later.group == @group)
+}
+
+// Whether the group can take this team now. It doesn't look ahead.
+pub fn Board.has_room(self, team: Int, group: Int) -> Bool {
+  require 0 <= team < @teams.size
+
+  Entrant { pot, region, .. } = @teams[team]
+  @from_pot(group, pot) == 0 and @from_region(group, region) < @limit(region)
+}
+
+pub fn Board.placing(self, team: Int, group: Int) -> Board {
+  require 0 <= team < @teams.size
+
+  var next = copy self
+  next.teams[team] = Entrant { ..@teams[team], group }
+  next
+}
+
+pub fn Board.is_finished(self) -> Bool { @teams.all(team => team.group is not none) }
+
+// The teams that have no group yet.
+pub fn Board.waiting(self) -> List<Int> {
+  claim every team: Int {
+    result.has(team) == (0 <= team < @teams.size and @teams[team].group is none)
+  }
+
+  var found = List<Int>()
+  for team, entrant in @teams {
+    if entrant.group is none { found.push(team) }
+  }
+
+  found
+}
+
+// A team can be placed legally in just the groups that have room for it.
+pub proof fn room_keeps_it_legal(board: Board, team: Int, group: Int) {
+  require 0 <= team < board.teams.size and board.teams[team].group is none
+  require 0 <= group < board.group_count and board.is_legal()
+  claim board.placing(team, group).is_legal() == board.has_room(team, group)
+}
+
+// Taking teams off a legal board leaves it legal.
+pub proof fn earlier_is_legal(earlier: Board, later: Board) {
+  require earlier.leads_to(later) and later.is_legal()
+  claim earlier.is_legal()
+}
+
+// Placing one team where a legal ending has it is allowed, and still leads to that ending.
+pub proof fn step_toward(start: Board, team: Int, group: Int, ending: Board) {
+  require start.leads_to(ending) and ending.is_legal()
+  require 0 <= team < start.teams.size and start.teams[team].group is none
+  require ending.teams[team].group == group
+  claim 0 <= group < start.group_count and start.has_room(team, group)
+  claim start.placing(team, group).is_legal() and start.placing(team, group).leads_to(ending)
+
+  earlier_is_legal(start, ending)
+  earlier_is_legal(start.placing(team, group), ending)
+  room_keeps_it_legal(start, team, group)
+}

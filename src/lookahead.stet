@@ -1,0 +1,66 @@
+// Finds out whether a draw can still be finished, by trying the ways to finish it.
+import ./board { Board }
+
+// `ending` goes on from `start` within the rules, and gives each of these teams a group.
+pub spec fn places_all(start: Board, teams: [Int], ending: Board) -> Bool {
+  start.leads_to(ending)
+    and ending.is_legal()
+    and every team in teams { ending.teams.get(team)?.group is not none }
+}
+
+pub spec fn can_be_placed(start: Board, teams: [Int]) -> Bool {
+  any ending: Board { places_all(start, teams, ending) }
+}
+
+// Whether all these teams can be given a group, whatever that leaves for the others.
+pub fn can_place(start: Board, teams: [Int]) -> Bool {
+  require teams.all(team => 0 <= team < start.teams.size)
+  claim if start.is_legal() { result == can_be_placed(start, teams) }
+  decreases teams.size
+
+  team = teams.first() else return true
+  if start.teams[team].group is not none { return can_place(start, teams[1..]) }
+
+  for group in 0..start.group_count {
+    if start.has_room(team, group) and can_place(start.placing(team, group), teams[1..]) {
+      return true
+    }
+  }
+
+  prove every ending: Board { not (start.is_legal() and places_all(start, teams, ending)) } by {
+    goes_through_a_group(start, teams, ending)
+  }
+
+  false
+}
+
+// An ending puts the first of the teams in some group, so the search meets it there.
+proof fn goes_through_a_group(start: Board, teams: [Int], ending: Board) {
+  require teams.size > 0
+    and 0 <= teams[0] < start.teams.size
+    and start.teams[teams[0]].group is none
+  claim if places_all(start, teams, ending) {
+    ending.teams[teams[0]].group is some(group)
+      and 0 <= group < start.group_count
+      and start.has_room(teams[0], group)
+      and start.placing(teams[0], group).is_legal()
+      and places_all(start.placing(teams[0], group), teams[1..], ending)
+  }
+
+  if places_all(start, teams, ending) and ending.teams[teams[0]].group is some(chosen) {
+    board.step_toward(start, teams[0], chosen, ending)
+  }
+}
+
+// There's a way to give every team a group, within the rules and without moving any.
+pub spec fn can_be_finished(start: Board) -> Bool {
+  any ending: Board {
+    start.leads_to(ending) and ending.is_legal() and ending.is_finished()
+  }
+}
+
+pub fn can_finish(start: Board) -> Bool {
+  claim if start.is_legal() { result == can_be_finished(start) }
+
+  can_place(start, start.waiting())
+}
