@@ -59,11 +59,12 @@ pub fn Board.placing(self, team: Int, group: Int) -> Board {
 
 pub fn Board.is_finished(self) -> Bool { @teams.all(team => team.group is not none) }
 
-// The teams that have no group yet.
+pub fn Board.is_waiting(self, team: Int) -> Bool {
+  0 <= team < @teams.size and @teams[team].group is none
+}
+
 pub fn Board.waiting(self) -> List<Int> {
-  claim every team: Int {
-    result.has(team) == (0 <= team < @teams.size and @teams[team].group is none)
-  }
+  claim every team: Int { result.has(team) == @is_waiting(team) }
 
   var found = List<Int>()
   for team, entrant in @teams {
@@ -75,7 +76,7 @@ pub fn Board.waiting(self) -> List<Int> {
 
 // A team can be placed legally in just the groups that have room for it.
 pub proof fn room_keeps_it_legal(board: Board, team: Int, group: Int) {
-  require 0 <= team < board.teams.size and board.teams[team].group is none
+  require board.is_waiting(team)
   require 0 <= group < board.group_count and board.is_legal()
   claim board.placing(team, group).is_legal() == board.has_room(team, group)
 }
@@ -89,7 +90,7 @@ pub proof fn earlier_is_legal(earlier: Board, later: Board) {
 // Placing one team where a legal ending has it is allowed, and still leads to that ending.
 pub proof fn step_toward(start: Board, team: Int, group: Int, ending: Board) {
   require start.leads_to(ending) and ending.is_legal()
-  require 0 <= team < start.teams.size and start.teams[team].group is none
+  require start.is_waiting(team)
   require ending.teams[team].group == group
   claim 0 <= group < start.group_count and start.has_room(team, group)
   claim start.placing(team, group).is_legal() and start.placing(team, group).leads_to(ending)
@@ -97,4 +98,33 @@ pub proof fn step_toward(start: Board, team: Int, group: Int, ending: Board) {
   earlier_is_legal(start, ending)
   earlier_is_legal(start.placing(team, group), ending)
   room_keeps_it_legal(start, team, group)
+}
+
+// If a pot has a team for each group and no two of them meet, no group is left without one.
+pub proof fn every_group_is_filled(ending: Board, pot: Int, group: Int) {
+  require ending.is_legal() and ending.is_finished() and 0 <= group < ending.group_count
+  require ending.teams.count(team => team.pot == pot) == ending.group_count
+  claim ending.from_pot(group, pot) == 1
+
+  at_most_one_each(ending, pot, group, ending.group_count)
+  prove placed_before(ending.teams, pot, ending.group_count) == ending.group_count
+}
+
+// How many of a pot's teams are in the groups before `end`.
+spec fn placed_before(teams: [Entrant], pot: Int, end: Int) -> Int {
+  teams.count(team => team.pot == pot and team.group is some(group) and 0 <= group < end)
+}
+
+proof fn at_most_one_each(board: Board, pot: Int, group: Int, end: Int) {
+  require board.is_legal() and 0 <= end <= board.group_count
+  claim placed_before(board.teams, pot, end) <= end
+  claim if 0 <= group < end {
+    placed_before(board.teams, pot, end) <= end - 1 + board.from_pot(group, pot)
+  }
+
+  if end > 0 {
+    at_most_one_each(board, pot, group, end - 1)
+    prove placed_before(board.teams, pot, end)
+      == placed_before(board.teams, pot, end - 1) + board.from_pot(end - 1, pot)
+  }
 }

@@ -36,9 +36,7 @@ pub fn can_place(start: Board, teams: [Int]) -> Bool {
 
 // An ending puts the first of the teams in some group, so the search meets it there.
 proof fn goes_through_a_group(start: Board, teams: [Int], ending: Board) {
-  require teams.size > 0
-    and 0 <= teams[0] < start.teams.size
-    and start.teams[teams[0]].group is none
+  require teams.size > 0 and start.is_waiting(teams[0])
   claim if places_all(start, teams, ending) {
     ending.teams[teams[0]].group is some(group)
       and 0 <= group < start.group_count
@@ -52,15 +50,27 @@ proof fn goes_through_a_group(start: Board, teams: [Int], ending: Board) {
   }
 }
 
-// There's a way to give every team a group, within the rules and without moving any.
+// `ending` gives every team a group, within the rules and without moving any.
+pub spec fn is_ending(start: Board, ending: Board) -> Bool {
+  start.leads_to(ending) and ending.is_legal() and ending.is_finished()
+}
+
 pub spec fn can_be_finished(start: Board) -> Bool {
-  any ending: Board {
-    start.leads_to(ending) and ending.is_legal() and ending.is_finished()
-  }
+  any ending: Board { is_ending(start, ending) }
 }
 
 pub fn can_finish(start: Board) -> Bool {
   claim if start.is_legal() { result == can_be_finished(start) }
 
   can_place(start, start.waiting())
+}
+
+pub proof fn legal_if_it_can_be_finished(start: Board) {
+  claim if can_be_finished(start) { start.is_legal() }
+
+  prove every ending: Board {
+    if is_ending(start, ending) { start.is_legal() }
+  } by {
+    board.earlier_is_legal(start, ending)
+  }
 }
