@@ -3,7 +3,7 @@
 ## Open questions
 - **Who counts as a club secretary?** The brief doesn't say, so anyone who joins does, and may enter several teams. Officials can withdraw an entry and disable its account. To admit only people who are invited, set `anyone_may_join` to false in share/joining.stet.
 - **What if the teams don't fill the groups?** Every group has to end with one team from each pot, so there are no byes, and 13 teams can't be drawn. The official is told so, and changes the format or the entries.
-- **Is there one regional limit, or one for each region?** A tournament starts with one limit for all its regions, and an official may then change any region's own.
+- **Is there one regional limit, or one for each region?** Each region has its own, which starts at 1, so that one large region needn't loosen the rule for the rest.
 - **Can a draw that began by mistake be called off?** No, since that would be a way to redraw. Officials can create another tournament, and the first stays on show.
 
 ## Rules that always hold
@@ -30,3 +30,5 @@ The draw:
 - A team that has been drawn is never drawn again, moved or put back.
 
 ## Other rules
+- A tournament has 2 to 8 groups, 2 to 8 pots, and 1 to 16 regions.
+- Names lose their extra spaces, and two that differ only in case count as the same.

@@ -1,5 +1,6 @@
 // Who may see and do what. Queries and mutations get their rows from these functions, and don't
 // test the user themselves.
+import calls
 import server/private_rows
 import ./roles
 import ./state { State }
@@ -8,6 +9,11 @@ import ./tournament { Tournament }
 // Anyone may follow any tournament. These come newest first, each with its id.
 pub fn tournaments(db: State) -> List<(Text, Tournament)> {
   db.tournaments.all().reversed().to_list()
+}
+
+pub fn to_follow(db: State, id: Str) -> Tournament {
+  db.tournaments.get(id)
+    else fail calls.not_found("That tournament doesn't exist, or has been deleted.")
 }
 
 // Returns none unless the reader is that person or an official.

@@ -40,12 +40,28 @@ pub State is saved_state.Stored {
   // This runs after every change, whichever mutation, job or sign-up made it. If a rule is broken,
   // nothing is saved. state.tests breaks each one on purpose.
   fn rules(before: State, after: State, edit tx: saved_state.Tx) {
-    State { names, tournaments: _ } = after
+    State { names, tournaments } = after
 
     only_own_name = names.all_changes(before.names, (member_id, _, _) => member_id == tx.user_id)
     tx.guard_rule(
       "only an official can set someone else's name",
       only_own_name or roles.is_official(tx.role),
     )
+
+    is_official = roles.is_official(tx.role)
+    only_officials_organize = tournaments.all_changes(before.tournaments, (_, was, now) => {
+      is_official or was?.details == now?.details
+    })
+
+    tx.guard_rule("only an official organizes a tournament", only_officials_organize)
+  }
+
+  // These hold for every row, so a new release also tests them on the rows that it starts with.
+  fn invariants(before: State, after: State, edit checks: saved_state.Checks) {
+    State { tournaments, .. } = after
+
+    are_well_formed =
+      tournaments.all_changes(before.tournaments, (_, _, now) => now?.is_well_formed() != false)
+    checks.guard_rule("a tournament's teams and regions fit its format", are_well_formed)
   }
 }

@@ -1,4 +1,5 @@
 // A tournament as it's saved. It's small, so it's one row, and a rule can see all of it at once.
+import ./names
 
 pub const max_teams = 16
 
@@ -6,12 +7,35 @@ pub const max_teams = 16
 pub type Title = Text
   where not it.is_blank() and it.char_count() <= 80, "Enter a name of up to 80 characters."
 
+pub type Name = Text
+  where not it.is_blank() and it.char_count() <= 40, "Enter a name of up to 40 characters."
+
 pub type Notice = Text where it.char_count() <= 160, "Keep this to 160 characters."
 pub type Count = Int where 2 <= it <= 8, "Choose a number from 2 to 8."
+pub type Limit = Int where 1 <= it <= 8, "Choose a limit from 1 to 8."
 
-// A group has one team from each pot, so `pot_count` is also the size of a group.
-pub data Details { title: Title, notice: Notice = "", group_count: Count = 4, pot_count: Count = 4 }
+// At most `limit` of a region's teams may share a group.
+pub data Region { key id: Int, name: Name, limit: Limit = 1 }
+
+// What officials decide. A group has one team from each pot, so `pot_count` is also its size.
+pub data Details {
+  title: Title,
+  notice: Notice = "",
+  group_count: Count = 4,
+  pot_count: Count = 4,
+  regions: List<Region>,
+}
 
 pub fn Details.places(self) -> Int { @group_count * @pot_count }
 
+pub fn Details.region(self, id: Int) -> read Region? {
+  @regions.first_where(region => region.id == id)
+}
+
 pub data Tournament { details: Details }
+
+// The rules for one tournament that hold before its draw as well as during it.
+pub fn Tournament.is_well_formed(self) -> Bool {
+  @details.places() <= max_teams
+    and names.first_repeat(@details.regions.map(region => Text(region.name))) is none
+}

@@ -1,0 +1,7 @@
+.format { display: grid; grid-template-columns: 1fr 1fr; gap: 0.4rem 0.75rem }
+.format small { grid-column: 1 / -1 }
+
+.regions { display: grid; gap: 0.5rem }
+.region-row { display: grid; grid-template-columns: minmax(0, 1fr) 7.5rem 2.25rem; gap: 0.5rem }
+.region-row :is(input, select) { width: 100% }
+.headings { font-weight: 500 }
