@@ -1,10 +1,11 @@
 // Who may see and do what. Queries and mutations get their rows from these functions, and don't
 // test the user themselves.
 import calls
+import server/backend { User }
 import server/private_rows
 import ./roles
 import ./state { State }
-import ./tournament { Tournament }
+import ./tournament { Team, Tournament }
 
 // Anyone may follow any tournament. These come newest first, each with its id.
 pub fn tournaments(db: State) -> List<(Text, Tournament)> {
@@ -14,6 +15,25 @@ pub fn tournaments(db: State) -> List<(Text, Tournament)> {
 pub fn to_follow(db: State, id: Str) -> Tournament {
   db.tournaments.get(id)
     else fail calls.not_found("That tournament doesn't exist, or has been deleted.")
+}
+
+pub fn may_change_team(user: User, team: Team) -> Bool {
+  roles.is_official(user.role) or team.secretary_id == user.id
+}
+
+// Returns the team's position among the tournament's.
+pub fn find_team(saved: Tournament, team_id: Str) -> Int {
+  saved.teams.find_where(team => team.id == team_id)
+    else fail calls.not_found("That team has been withdrawn.")
+}
+
+pub fn find_team_to_change(saved: Tournament, user: User, team_id: Str) -> Int {
+  at = find_team(saved, team_id)
+  if not may_change_team(user, saved.teams[at]) {
+    fail calls.forbidden("Only that team's secretary or an official can change it.")
+  }
+
+  at
 }
 
 // Returns none unless the reader is that person or an official.

@@ -2,7 +2,9 @@ import server/access_test { Customer }
 import server/scenarios { anonymous }
 import server/two_worlds
 import ./account { joined, signed_in }
+import ./entries { enter_team, new_cup }
 import ./main { play }
+import ./organizing { north }
 import ./people { invited }
 
 // This fails if a user can see or change what's another's, or use what's only for staff. It finds
@@ -13,6 +15,8 @@ test "each route keeps users apart" with scenarios {
     :shared("/_calls/account/join"),
     :shared("/_calls/reset/*"),
     :shared("/_calls/following/*"),
+    :shared_input("/_calls/entries/enter", "id"),
+    :shared_input("/_calls/entries/changeable", "id"),
   ])
 }
 
@@ -44,6 +48,8 @@ fn set_up_users(name: Str) -> Customer {
   expect signed_out.post("/_calls/sign_out", "").status() == 204
   ((clerk, _), (leaver, leaver_id)) =
     (invited("clerk-{name}", :official), invited("left-{name}", :official))
+  id = new_cup(4, 4)
+  _ = enter_team(user, id, "{name} United", north)
   Customer {
     people: [user],
     staff: [copy admin, copy clerk],  // They may see every user's data.

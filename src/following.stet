@@ -2,7 +2,27 @@
 // for all the visitors who are following it.
 import ./access
 import ./state { State }
-import ./tournament { Details }
+import ./tournament { Details, Entry, Team, Tournament }
+
+// A team as anyone may see it, which is without its secretary.
+pub data PublicTeam { key id: Text, entry: Entry, pot: Int? }
+
+pub fn PublicTeam.new(team: Team) -> PublicTeam {
+  PublicTeam { id: team.id, entry: team.entry, pot: team.pot }
+}
+
+// All that the first ball freezes.
+pub data Lineup { id: Text, details: Details, teams: List<PublicTeam> }
+
+pub fn Lineup.new(id: Str, saved: Tournament) -> Lineup {
+  Lineup { id, details: saved.details, teams: saved.teams.map(team => PublicTeam(team)) }
+}
+
+pub data Coverage { lineup: Lineup }
+
+export query coverage(db: State, id: Text) -> Coverage by anyone {
+  Coverage { lineup: Lineup(id, access.to_follow(db, id)) }
+}
 
 pub data Summary { key id: Text, details: Details }
 

@@ -28,11 +28,9 @@ fn checked(typed: Details) -> Details {
   }
 
   var details = copy typed
-  details.title =
-    Title.of(names.tidy(typed.title)) else fail calls.invalid("Give the tournament a name.")
+  details.title = Title.of(names.tidy(typed.title)) else panic("tidying only removes spaces")
   for edit region in details.regions {
-    region.name =
-      Name.of(names.tidy(region.name)) else fail calls.invalid("Give each region a name.")
+    region.name = Name.of(names.tidy(region.name)) else panic("tidying only removes spaces")
   }
 
   if names.first_repeat(details.regions.map(region => Text(region.name))) is some(name) {

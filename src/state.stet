@@ -4,6 +4,7 @@ import server/members
 import server/private_rows { Private }
 import server/saved_state
 import server/store
+import ./changes
 import ./roles { Role }
 import ./tournament { Tournament }
 
@@ -49,11 +50,17 @@ pub State is saved_state.Stored {
     )
 
     is_official = roles.is_official(tx.role)
-    only_officials_organize = tournaments.all_changes(before.tournaments, (_, was, now) => {
-      is_official or was?.details == now?.details
+    by_right_people = tournaments.all_changes(before.tournaments, (_, was, now) => {
+      is_official or changes.is_only_to_own_entries(was, now, tx.user_id)
     })
 
-    tx.guard_rule("only an official organizes a tournament", only_officials_organize)
+    tx.guard_rule("a secretary changes only their own entries, and no pot", by_right_people)
+
+    in_own_name = tournaments.all_changes(before.tournaments, (_, was, now) => {
+      changes.adds_only_own_teams(was, now, tx.user_id)
+    })
+
+    tx.guard_rule("nobody enters a team in someone else's name", in_own_name)
   }
 
   // These hold for every row, so a new release also tests them on the rows that it starts with.

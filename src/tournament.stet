@@ -32,10 +32,19 @@ pub fn Details.region(self, id: Int) -> read Region? {
   @regions.first_where(region => region.id == id)
 }
 
-pub data Tournament { details: Details }
+// What a secretary decides.
+pub data Entry { name: Name, region_id: Int }
+
+// Pots are numbered from 0, and `pot` is none until an official has chosen one.
+pub data Team { id: Text, entry: Entry, secretary_id: Text, pot: Int? = none }
+
+pub data Tournament { details: Details, teams: List<Team> = [] }
 
 // The rules for one tournament that hold before its draw as well as during it.
 pub fn Tournament.is_well_formed(self) -> Bool {
-  @details.places() <= max_teams
+  @teams.size <= @details.places() <= max_teams
+    and @teams.all(team => @details.region(team.entry.region_id) is not none)
+    and @teams.all(team => 0 <= (team.pot else 0) < @details.pot_count)
     and names.first_repeat(@details.regions.map(region => Text(region.name))) is none
+    and names.first_repeat(@teams.map(team => Text(team.entry.name))) is none
 }

@@ -1,0 +1,74 @@
+// Entering teams, and editing or withdrawing them. Each `id` is a tournament's.
+import calls { Edit, Seen }
+import server/backend { Tx, User }
+import ./access
+import ./following { PublicTeam }
+import ./names
+import ./state { State }
+import ./tournament { Entry, Name, Team, Tournament }
+
+pub data ChangeableTeam { team_id: Text, is_own: Bool, secretary: Text }
+
+// The teams that the user may edit or withdraw while entries are open.
+export query changeable(user: User?, db: State, id: Text) -> List<ChangeableTeam> by anyone {
+  person = user else return []
+  teams = access.to_follow(db, id).teams.filter(team => access.may_change_team(person, team))
+  teams.map(team => ChangeableTeam {
+    team_id: team.id,
+    is_own: team.secretary_id == person.id,
+    secretary: access.name_of(db, person.id, person.role, team.secretary_id) else "",
+  })
+}
+
+export mutation enter(user: User, edit db: State, edit tx: Tx, id: Text, entry: Entry) {
+  var saved = access.to_follow(db, id)
+  if saved.teams.size >= saved.details.places() {
+    fail calls.invalid("All {saved.details.places()} places have been taken.")
+  }
+
+  team_id = tx.new_id()
+  saved.teams.push(Team {
+    id: team_id,
+    entry: checked(entry, saved, team_id),
+    secretary_id: user.id,
+  })
+
+  db.tournaments.put(id, saved)
+}
+
+export mutation update(
+  user: User,
+  edit db: State,
+  id: Text,
+  team_id: Text,
+  change: Edit<Entry>,
+) -> Entry {
+  var saved = access.to_follow(db, id)
+  at = access.find_team_to_change(saved, user, team_id)
+  entry = checked(change.over(saved.teams[at].entry), saved, team_id)
+  saved.teams[at].entry = entry
+  db.tournaments.put(id, saved)
+  entry
+}
+
+export mutation withdraw(user: User, edit db: State, id: Text, seen: Seen<PublicTeam>) {
+  var saved = access.to_follow(db, id)
+  at = access.find_team_to_change(saved, user, seen.value.id)
+  seen.check_unchanged(PublicTeam(saved.teams[at]))
+  _ = saved.teams.remove(at)
+  db.tournaments.put(id, saved)
+}
+
+// Tidies what was typed for this team, or says what's wrong with it.
+fn checked(typed: Entry, saved: Tournament, team_id: Str) -> Entry {
+  name = Name.of(names.tidy(typed.name)) else panic("tidying only removes spaces")
+  if saved.teams.any(team => team.id != team_id and names.are_alike(team.entry.name, name)) {
+    fail calls.invalid("A team called {name} has already been entered.")
+  }
+
+  if saved.details.region(typed.region_id) is none {
+    fail calls.invalid("That region isn't in this tournament. Choose another.")
+  }
+
+  Entry { name, region_id: typed.region_id }
+}

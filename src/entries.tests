@@ -1,0 +1,84 @@
+import tasks
+import server/scenarios { TestClient, anonymous, kill, start }
+import ./account { joined, signed_in }
+import ./following { Coverage }
+import ./main { play }
+import ./organizing { cup_details, north, south }
+import ./tournament { Count }
+
+with scenarios
+
+pub fn new_cup(group_count: Count, pot_count: Count) -> Text {
+  signed_in("admin").send(Server.organizing.create(cup_details(group_count, pot_count)))
+}
+
+pub fn coverage_of(id: Str) -> Coverage { anonymous().send(Server.following.coverage(id)) }
+
+pub fn enter_team(secretary: TestClient, id: Str, name: Str, region_id: Int) -> PublicTeam {
+  secretary.send(Server.entries.enter(id, Entry { name, region_id }))
+  copy (coverage_of(id).lineup.teams.last() else panic("it wasn't entered"))
+}
+
+test "only its secretary or an official edits or withdraws a team" {
+  play(() => {
+    (id, ann, bo, admin) = (new_cup(2, 2), joined("ann"), joined("bo"), signed_in("admin"))
+    for allowed in [copy ann, admin] {
+      team = enter_team(ann, id, "Ayr", north)
+      moved = Entry { name: "AYR", region_id: south }
+      editing = Server.entries.update(id, team.id, Edit.of(team.entry, moved))
+      expect bo.send(Server.entries.changeable(id)).is_empty()
+      expect bo.send(editing) fails e and e.kind is :forbidden
+      expect bo.send(Server.entries.withdraw(id, Seen.of(team))) fails e and e.kind is :forbidden
+      expect anonymous().send(editing) fails e and e.kind is :signed_out
+
+      expect allowed.send(Server.entries.changeable(id)).map(it => it.secretary) == ["ann"]
+      expect allowed.send(editing) == moved
+      expect allowed.send(Server.entries.withdraw(id, Seen.of(team))) fails e
+        and e.code == "changed_elsewhere"
+      allowed.send(Server.entries.withdraw(id, Seen.of(PublicTeam { ..team, entry: moved })))
+      expect allowed.send(editing) fails e and e.message == "That team has been withdrawn."
+    }
+  })
+}
+
+test "an entry needs an account, a name of its own and one of the regions" {
+  play(() => {
+    (id, ann) = (new_cup(2, 2), joined("ann"))
+    expect enter_team(ann, id, " Ayr  United", north).entry.name == "Ayr United"
+    expect enter_team(anonymous(), id, "Bath", north) fails e and e.kind is :signed_out
+    expect enter_team(ann, id, "ayr united", south) fails e
+      and e.message == "A team called ayr united has already been entered."
+    expect enter_team(ann, id, "Bath", 9) fails e and e.message.starts_with("That region isn't")
+  })
+}
+
+test "of three secretaries who race for the last place, one gets it" {
+  play(() => {
+    id = new_cup(2, 2)
+    secretaries = ["ann", "bo", "cy"].map(name => joined(name))
+    for i, secretary in secretaries { _ = enter_team(secretary, id, "Early {i}", north) }
+    simulate(only: [], () => {
+      replies = tasks.map_index(3, i => {
+        secretaries[i].post_call(Server.entries.enter(id, Entry {
+          name: "Late {i}",
+          region_id: south,
+        }))
+      })
+
+      expect replies.count(reply => reply.contains("All 4 places have been taken.")) == 2
+      expect coverage_of(id).lineup.teams.size == 4
+    })
+  })
+}
+
+test "a team is entered once, even if it's sent again after a restart" {
+  play(() => {
+    id = new_cup(2, 2)
+    same_call = joined("ann").with_header("idempotency-key", "first-entry")
+    team = enter_team(same_call, id, "Ayr", north)
+    kill()
+    start([])
+    expect enter_team(same_call, id, "Ayr", north) == team
+    expect coverage_of(id).lineup.teams.size == 1
+  })
+}
