@@ -32,3 +32,5 @@ The draw:
 ## Other rules
 - A tournament has 2 to 8 groups, 2 to 8 pots, and 1 to 16 regions.
 - Names lose their extra spaces, and two that differ only in case count as the same.
+- Places go to whoever enters first. A team keeps its pot when it's edited.
+- A format can't have fewer places than there are entries, and a region with teams can't be removed. If a pot is removed, its teams need another.

@@ -1,6 +1,8 @@
 // What officials do to a tournament before its draw.
-import calls
+import calls { Edit, Seen }
 import server/backend { Staff, Tx }
+import ./access
+import ./following { Lineup, PublicTeam }
 import ./names
 import ./state { State }
 import ./tournament { Details, Name, Title, Tournament, max_teams }
@@ -9,6 +11,54 @@ export mutation create(_: Staff, edit db: State, edit tx: Tx, details: Details) 
   id = tx.new_id()
   db.tournaments.insert(id, Tournament { details: checked(details) })
   id
+}
+
+export mutation update(_: Staff, edit db: State, id: Text, change: Edit<Details>) -> Details {
+  var saved = access.to_follow(db, id)
+  details = checked(change.over(saved.details))
+  check_keeps_teams(details, saved)
+  saved.details = details
+  for edit team in saved.teams {
+    if team.pot is some(pot) and pot >= details.pot_count { team.pot = none }
+  }
+
+  db.tournaments.put(id, saved)
+  details
+}
+
+export mutation set_pot(_: Staff, edit db: State, id: Text, seen: Seen<PublicTeam>, pot: Int?) {
+  var saved = access.to_follow(db, id)
+  at = access.find_team(saved, seen.value.id)
+  team = PublicTeam(saved.teams[at])
+  seen.check_unchanged(team, "Someone has just changed {team.entry.name}, so it wasn't moved.")
+  if pot is some(chosen) and not (0 <= chosen < saved.details.pot_count) {
+    fail calls.invalid("This tournament has only {saved.details.pot_count} pots.")
+  }
+
+  saved.teams[at].pot = pot
+  db.tournaments.put(id, saved)
+}
+
+export mutation delete(_: Staff, edit db: State, seen: Seen<Lineup>) {
+  id = seen.value.id
+  seen.check_unchanged(Lineup(id, access.to_follow(db, id)))
+  db.tournaments.remove(id)
+}
+
+fn check_keeps_teams(details: Details, saved: Tournament) {
+  if details.places() < saved.teams.size {
+    fail calls.invalid(
+      "That makes {details.places()} places, but {saved.teams.size} teams have entered."
+    )
+  }
+
+  for team in saved.teams {
+    if details.region(team.entry.region_id) is none {
+      fail calls.invalid(
+        "{saved.region_of(team).name} can't be removed, since {team.entry.name} is from there."
+      )
+    }
+  }
 }
 
 // Tidies what was typed, or says what's wrong with it.

@@ -1,6 +1,7 @@
 import test_tabs
 import server/scenarios { anonymous }
 import ./account { joined, signed_in }
+import ./entries { coverage_of, enter_team, new_cup }
 import ./main { play }
 import ./tournament { Count, Region }
 import ./following
@@ -51,6 +52,60 @@ test "a mistake in the format or the regions is explained" {
     details.regions.clear()
     expect admin.send(Server.organizing.create(details)) fails e
       and e.message == "List from 1 to 16 regions."
+  })
+}
+
+test "only an official chooses a pot, and not from a screen that's behind" {
+  play(() => {
+    (id, ann, admin) = (new_cup(2, 2), joined("ann"), signed_in("admin"))
+    seen = Seen.of(enter_team(ann, id, "Ayr", north))
+    expect ann.send(Server.organizing.set_pot(id, seen, 0)) fails e and e.kind is :forbidden
+    for pot in [-1, 2] {
+      expect admin.send(Server.organizing.set_pot(id, seen, pot)) fails e
+        and e.message == "This tournament has only 2 pots."
+    }
+
+    admin.send(Server.organizing.set_pot(id, seen, 1))
+    expect admin.send(Server.organizing.set_pot(id, seen, 0)) fails e
+      and e.message == "Someone has just changed Ayr, so it wasn't moved."
+    expect coverage_of(id).lineup.teams[0].pot == 1
+  })
+}
+
+test "a new format keeps every team, and empties only the pots that have gone" {
+  play(() => {
+    (id, admin, was) = (new_cup(2, 4), signed_in("admin"), cup_details(2, 4))
+    for i, pot in [0, 1, 2, 3, 3] {
+      admin.send(
+        Server.organizing.set_pot(id, Seen.of(enter_team(admin, id, "Team {i}", north)), pot)
+      )
+    }
+
+    expect admin.send(Server.organizing.update(id, Edit.of(was, cup_details(2, 2)))) fails e
+      and e.message == "That makes 4 places, but 5 teams have entered."
+    without_north = Details { ..was, regions: was.regions.filter(region => region.id != north) }
+    expect admin.send(Server.organizing.update(id, Edit.of(was, without_north))) fails e
+      and e.message == "North can't be removed, since Team 0 is from there."
+
+    shrinking = Server.organizing.update(id, Edit.of(was, cup_details(2, 3)))
+    expect joined("ann").send(shrinking) fails e and e.kind is :forbidden
+    _ = admin.send(shrinking)
+    expect coverage_of(id).lineup.teams.map(team => team.pot)
+      == [some(0), some(1), some(2), none, none]
+  })
+}
+
+test "an official deletes a tournament, unless a team has entered since they looked" {
+  play(() => {
+    (id, ann, admin) = (new_cup(2, 2), joined("ann"), signed_in("admin"))
+    while_empty = Server.organizing.delete(Seen.of(coverage_of(id).lineup))
+    _ = enter_team(ann, id, "Ayr", north)
+    expect admin.send(while_empty) fails e and e.code == "changed_elsewhere"
+
+    deleting = Server.organizing.delete(Seen.of(coverage_of(id).lineup))
+    expect ann.send(deleting) fails e and e.kind is :forbidden
+    admin.send(deleting)
+    expect coverage_of(id) fails e and e.kind is :not_found
   })
 }
 

@@ -40,6 +40,10 @@ pub data Team { id: Text, entry: Entry, secretary_id: Text, pot: Int? = none }
 
 pub data Tournament { details: Details, teams: List<Team> = [] }
 
+pub fn Tournament.region_of(self, team: Team) -> Region {
+  @details.region(team.entry.region_id) else panic("a team's region can't be removed")
+}
+
 // The rules for one tournament that hold before its draw as well as during it.
 pub fn Tournament.is_well_formed(self) -> Bool {
   @teams.size <= @details.places() <= max_teams
