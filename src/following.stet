@@ -1,6 +1,7 @@
 // What anyone may read. These queries don't take the user, so the server runs each of them once
 // for all the visitors who are following it.
 import ./access
+import ./readiness { Obstacle }
 import ./state { State }
 import ./tournament { Details, Entry, Team, Tournament }
 
@@ -18,10 +19,11 @@ pub fn Lineup.new(id: Str, saved: Tournament) -> Lineup {
   Lineup { id, details: saved.details, teams: saved.teams.map(team => PublicTeam(team)) }
 }
 
-pub data Coverage { lineup: Lineup }
+pub data Coverage { lineup: Lineup, obstacles: List<Obstacle> }
 
 export query coverage(db: State, id: Text) -> Coverage by anyone {
-  Coverage { lineup: Lineup(id, access.to_follow(db, id)) }
+  saved = access.to_follow(db, id)
+  Coverage { lineup: Lineup(id, saved), obstacles: readiness.obstacles(saved) }
 }
 
 pub data Summary { key id: Text, details: Details }

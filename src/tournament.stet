@@ -1,5 +1,7 @@
 // A tournament as it's saved. It's small, so it's one row, and a rule can see all of it at once.
+import ./board { Board, Entrant }
 import ./names
+import ./placement { Placement }
 
 pub const max_teams = 16
 
@@ -38,7 +40,30 @@ pub data Entry { name: Name, region_id: Int }
 // Pots are numbered from 0, and `pot` is none until an official has chosen one.
 pub data Team { id: Text, entry: Entry, secretary_id: Text, pot: Int? = none }
 
-pub data Tournament { details: Details, teams: List<Team> = [] }
+// One press of the button. `team` is a position among the teams, which the first ball has frozen.
+pub data Ball { team: Int, placement: Placement, official_id: Text, drawn_at: Moment }
+
+pub data Tournament { details: Details, teams: List<Team> = [], balls: List<Ball> = [] }
+
+pub fn Tournament.has_begun(self) -> Bool { not @balls.is_empty() }
+
+pub fn Tournament.group_of(self, team: Int) -> Int? {
+  @balls.first_where(ball => ball.team == team)?.placement.group
+}
+
+// Before the draw, a team that has no pot is in one that doesn't exist.
+pub fn Tournament.board(self) -> Board {
+  Board {
+    group_count: @details.group_count,
+    limits: @details.regions.map(region => Size(region.limit)),
+    teams: List.filled_by(@teams.size, at => Entrant {
+      pot: @teams[at].pot else -1,
+      region: @details.regions.find_where(region => region.id == @teams[at].entry.region_id)
+        else -1,
+      group: @group_of(at),
+    }),
+  }
+}
 
 pub fn Tournament.region_of(self, team: Team) -> Region {
   @details.region(team.entry.region_id) else panic("a team's region can't be removed")

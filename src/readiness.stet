@@ -1,0 +1,74 @@
+// Says what keeps a draw from starting.
+import ../share/labels { pot_name }
+import ./lookahead
+import ./tournament { Tournament }
+
+// A conflict needs something to be changed, where the rest only need the work to be finished.
+pub data Obstacle { text: Text, is_conflict: Bool }
+
+pub fn obstacles(saved: Tournament) -> List<Obstacle> {
+  // Nobody is told that a draw is ready if it can't be completed.
+  claim if result.is_empty() and not saved.has_begun() { lookahead.can_be_finished(saved.board()) }
+
+  if saved.has_begun() { return [] }
+  var found = unfinished_work(saved).map(text => Obstacle { text, is_conflict: false })
+  for text in crowded_pots(saved) + crowded_regions(saved) {
+    found.push(Obstacle { text, is_conflict: true })
+  }
+
+  // By de Werra's theorem on coloring a bipartite graph's edges, the counts above decide it. The
+  // search confirms that, and comes last because it can be very slow on a draw that they rule out.
+  if found.is_empty() and not lookahead.can_finish(saved.board()) {
+    found.push(Obstacle { text: "No draw fits these pots and limits.", is_conflict: true })
+  }
+
+  found
+}
+
+fn unfinished_work(saved: Tournament) -> List<Text> {
+  var work = List<Text>()
+  missing = saved.details.places() - saved.teams.size
+  if missing > 0 {
+    work.push(
+      "{missing.with_noun("more team has", "more teams have")} to enter, to fill all {saved.details.places()} places."
+    )
+  }
+
+  unseeded = saved.teams.count(team => team.pot is none)
+  if unseeded > 0 {
+    work.push("{unseeded.with_noun("team has", "teams have")} no pot yet.")
+  }
+
+  work
+}
+
+// A pot that's short isn't reported, since a team is then missing, unseeded or in a crowded pot.
+fn crowded_pots(saved: Tournament) -> List<Text> {
+  group_count = saved.details.group_count
+  var conflicts = List<Text>()
+  for pot in 0..saved.details.pot_count {
+    count = saved.teams.count(team => team.pot == pot)
+    if count > group_count {
+      conflicts.push("{pot_name(pot)} has {count} teams, but there are only {group_count} groups.")
+    }
+  }
+
+  conflicts
+}
+
+fn crowded_regions(saved: Tournament) -> List<Text> {
+  group_count = saved.details.group_count
+  var conflicts = List<Text>()
+  for region in saved.details.regions {
+    count: Int = saved.teams.count(team => team.entry.region_id == region.id)
+    room = region.limit * group_count
+    if count > room {
+      conflicts.push(
+        "{region.name} has {count} teams, but {group_count} groups can hold only {room} of them. "
+          + "Its limit would have to be {count.ceil_div(group_count)}."
+      )
+    }
+  }
+
+  conflicts
+}
