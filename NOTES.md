@@ -34,3 +34,5 @@ The draw:
 - Names lose their extra spaces, and two that differ only in case count as the same.
 - Places go to whoever enters first. A team keeps its pot when it's edited.
 - A format can't have fewer places than there are entries, and a region with teams can't be removed. If a pot is removed, its teams need another.
+- Two presses count as together if they're for the same ball, or are by different officials within three seconds.
+- The first ball is refused if the teams or conditions have changed since the official saw them.

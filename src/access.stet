@@ -17,6 +17,16 @@ pub fn to_follow(db: State, id: Str) -> Tournament {
     else fail calls.not_found("That tournament doesn't exist, or has been deleted.")
 }
 
+// Returns a tournament that's to be changed in any way but by a ball.
+pub fn to_prepare(db: State, id: Str) -> Tournament {
+  saved = to_follow(db, id)
+  if saved.has_begun() {
+    fail calls.invalid("The first ball has been drawn, so the entries and conditions are frozen.")
+  }
+
+  saved
+}
+
 pub fn may_change_team(user: User, team: Team) -> Bool {
   roles.is_official(user.role) or team.secretary_id == user.id
 }

@@ -29,6 +29,17 @@ pub spec fn Board.is_legal(self) -> Bool {
     })
 }
 
+pub fn Board.keeps_the_rules(self) -> Bool {
+  claim result == @is_legal()
+
+  @teams.all(team => {
+    group = team.group else return true
+    0 <= group < @group_count
+      and @from_pot(group, team.pot) <= 1
+      and @from_region(group, team.region) <= @limit(team.region)
+  })
+}
+
 // `later` is this board with more teams placed, and none moved.
 pub spec fn Board.leads_to(self, later: Board) -> Bool {
   later.group_count == @group_count

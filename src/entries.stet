@@ -21,7 +21,7 @@ export query changeable(user: User?, db: State, id: Text) -> List<ChangeableTeam
 }
 
 export mutation enter(user: User, edit db: State, edit tx: Tx, id: Text, entry: Entry) {
-  var saved = access.to_follow(db, id)
+  var saved = access.to_prepare(db, id)
   if saved.teams.size >= saved.details.places() {
     fail calls.invalid("All {saved.details.places()} places have been taken.")
   }
@@ -43,7 +43,7 @@ export mutation update(
   team_id: Text,
   change: Edit<Entry>,
 ) -> Entry {
-  var saved = access.to_follow(db, id)
+  var saved = access.to_prepare(db, id)
   at = access.find_team_to_change(saved, user, team_id)
   entry = checked(change.over(saved.teams[at].entry), saved, team_id)
   saved.teams[at].entry = entry
@@ -52,7 +52,7 @@ export mutation update(
 }
 
 export mutation withdraw(user: User, edit db: State, id: Text, seen: Seen<PublicTeam>) {
-  var saved = access.to_follow(db, id)
+  var saved = access.to_prepare(db, id)
   at = access.find_team_to_change(saved, user, seen.value.id)
   seen.check_unchanged(PublicTeam(saved.teams[at]))
   _ = saved.teams.remove(at)

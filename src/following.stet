@@ -26,8 +26,13 @@ export query coverage(db: State, id: Text) -> Coverage by anyone {
   Coverage { lineup: Lineup(id, saved), obstacles: readiness.obstacles(saved) }
 }
 
-pub data Summary { key id: Text, details: Details }
+pub data Summary { key id: Text, details: Details, team_count: Int, drawn_count: Int }
 
 export query list(db: State) -> List<Summary> by anyone {
-  access.tournaments(db).map(((id, saved)) => Summary { id, details: saved.details })
+  access.tournaments(db).map(((id, saved)) => Summary {
+    id,
+    details: saved.details,
+    team_count: saved.teams.size,
+    drawn_count: saved.balls.size,
+  })
 }

@@ -14,7 +14,7 @@ export mutation create(_: Staff, edit db: State, edit tx: Tx, details: Details) 
 }
 
 export mutation update(_: Staff, edit db: State, id: Text, change: Edit<Details>) -> Details {
-  var saved = access.to_follow(db, id)
+  var saved = access.to_prepare(db, id)
   details = checked(change.over(saved.details))
   check_keeps_teams(details, saved)
   saved.details = details
@@ -27,7 +27,7 @@ export mutation update(_: Staff, edit db: State, id: Text, change: Edit<Details>
 }
 
 export mutation set_pot(_: Staff, edit db: State, id: Text, seen: Seen<PublicTeam>, pot: Int?) {
-  var saved = access.to_follow(db, id)
+  var saved = access.to_prepare(db, id)
   at = access.find_team(saved, seen.value.id)
   team = PublicTeam(saved.teams[at])
   seen.check_unchanged(team, "Someone has just changed {team.entry.name}, so it wasn't moved.")
@@ -41,7 +41,7 @@ export mutation set_pot(_: Staff, edit db: State, id: Text, seen: Seen<PublicTea
 
 export mutation delete(_: Staff, edit db: State, seen: Seen<Lineup>) {
   id = seen.value.id
-  seen.check_unchanged(Lineup(id, access.to_follow(db, id)))
+  seen.check_unchanged(Lineup(id, access.to_prepare(db, id)))
   db.tournaments.remove(id)
 }
 

@@ -3,6 +3,7 @@ import server/backend
 import server/http
 import ./account
 import ./account_mail
+import ./drawing
 import ./entries
 import ./following
 import ./organizing
@@ -20,6 +21,7 @@ pub fn config() -> http.Config {
 // A file's add_routes serves its queries and mutations.
 pub fn add(edit router: backend.Router) {
   account.add_routes(edit router)
+  drawing.add_routes(edit router)
   entries.add_routes(edit router)
   following.add_routes(edit router)
   organizing.add_routes(edit router)

@@ -43,6 +43,15 @@ pub data Team { id: Text, entry: Entry, secretary_id: Text, pot: Int? = none }
 // One press of the button. `team` is a position among the teams, which the first ball has frozen.
 pub data Ball { team: Int, placement: Placement, official_id: Text, drawn_at: Moment }
 
+// One official's ball can reach another's screen just as their finger comes down, and their press
+// is then for the next ball. So a press that comes this close counts as made together with the
+// first.
+const together_within = 3s
+
+pub fn Ball.is_together_with(self, official_id: Str, now: Moment) -> Bool {
+  official_id != @official_id and @drawn_at - together_within < now < @drawn_at + together_within
+}
+
 pub data Tournament { details: Details, teams: List<Team> = [], balls: List<Ball> = [] }
 
 pub fn Tournament.has_begun(self) -> Bool { not @balls.is_empty() }

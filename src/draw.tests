@@ -1,0 +1,45 @@
+import ./readiness { cup_of, tight_cup }
+
+pub fn after_rolls(cup: Tournament, rolls: [Roll]) -> Tournament {
+  var current = copy cup
+  for roll in rolls {
+    current = with_next_ball(current, roll, "olga", Moment.epoch())
+  }
+
+  current
+}
+
+test "each team that's left in the first pot is as likely as the others" {
+  drawn_count = each(0..8)
+  cup = after_rolls(cup_of(["nnsseeww", "nnsseeww"]), List.filled(drawn_count, Roll(0)))
+  expect candidates(cup) == List.filled_by(8 - drawn_count, i => drawn_count + i)
+  expect roll_count % candidates(cup).size == 0
+  for at, team in candidates(cup) {
+    expect after_rolls(cup, [at]).balls.last()?.team == team
+    expect after_rolls(cup, [roll_count - 8 + drawn_count + at]).balls.last()?.team == team
+  }
+}
+
+test "a draw of any format goes pot by pot, and ends within the rules" (
+  groups: u8,
+  pots: u8,
+  regions: [u8; 16],
+  rolls: [Roll; 16],
+) {
+  var start = tight_cup(groups, pots, regions)
+  start.teams.reverse()
+  cup = after_rolls(start, rolls[..start.teams.size])
+  for at, ball in cup.balls {
+    expect cup.teams[ball.team].pot == at / cup.details.group_count
+  }
+
+  for group in 0..cup.details.group_count {
+    teams =
+      cup.balls.filter(ball => ball.placement.group == group).map(ball => cup.teams[ball.team])
+    expect teams.map(team => team.pot else -1)
+      == List.filled_by(cup.details.pot_count, pot => Int(pot))
+    for region in cup.details.regions {
+      expect teams.count(team => team.entry.region_id == region.id) <= region.limit
+    }
+  }
+}

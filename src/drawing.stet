@@ -1,0 +1,50 @@
+// An official's press of the button.
+import calls { Seen }
+import server/backend { After, Staff, Tx }
+import ../share/labels { group_name }
+import ./access
+import ./draw { Roll }
+import ./following { Lineup }
+import ./readiness
+import ./state { State }
+import ./tournament { Tournament }
+
+// A press names the ball that it's for, counting from 1, so a second press for that ball draws
+// nothing. The team is chosen only now, so there's no order to find out in advance.
+export mutation press(_: Staff, seen: Seen<Lineup>, number: Int) -> After<Press, ()> {
+  After(Press { seen, number, roll: Random.below(draw.roll_count) })
+}
+
+data Press { seen: Seen<Lineup>, number: Int, roll: Roll }
+
+Press is backend.Change {
+  fn save(self, _: Staff, edit db: State, edit tx: Tx) {
+    id = @seen.value.id
+    saved = access.to_follow(db, id)
+    check_is_next(saved, @number, tx.user_id, tx.now)
+    @seen.check_unchanged(
+      Lineup(id, saved),
+      "The teams or the conditions have just changed, so nothing was drawn. Check them first.",
+    )
+    if readiness.obstacles(saved).first() is some(obstacle) {
+      fail calls.invalid("The draw can't start. {obstacle.text}")
+    }
+
+    if saved.board().is_finished() { fail calls.invalid("Every team has been drawn.") }
+    db.tournaments.put(id, draw.with_next_ball(saved, @roll, tx.user_id, tx.now))
+  }
+}
+
+fn check_is_next(saved: Tournament, number: Int, official_id: Str, now: Moment) {
+  if saved.balls.last() is some(last)
+      and (number <= saved.balls.size or last.is_together_with(official_id, now)) {
+    (name, group) = (saved.teams[last.team].entry.name, group_name(last.placement.group))
+    fail calls.invalid(
+      "Another press got there first, so yours drew nothing. {name} went to {group}."
+    )
+  }
+
+  if number != saved.balls.size + 1 {
+    fail calls.invalid("Ball {saved.balls.size + 1} comes next.")
+  }
+}

@@ -1,0 +1,142 @@
+import calls { Edit, ExportCall }
+import tasks
+import server/scenarios { anonymous, kill, start, wait }
+import ./account { joined, signed_in }
+import ./entries { coverage_of, enter_team }
+import ./main { play }
+import ./organizing { north }
+import ./people { invited }
+import ./readiness { cup_of }
+
+with scenarios
+
+// Has the admin set up the tournament that `cup_of` describes, and returns its id.
+pub fn seeded_cup(pots: [Str]) -> Text {
+  (admin, cup) = (signed_in("admin"), cup_of(pots))
+  id = admin.send(Server.organizing.create(cup.details))
+  for team in cup.teams {
+    entered = enter_team(admin, id, team.entry.name, team.entry.region_id)
+    admin.send(Server.organizing.set_pot(id, Seen.of(entered), team.pot))
+  }
+
+  id
+}
+
+pub fn press_for(id: Str, number: Int) -> ExportCall<()> {
+  Server.drawing.press(Seen.of(coverage_of(id).lineup), number)
+}
+
+fn drawn_count() -> Int { anonymous().send(Server.following.list())[0].drawn_count }
+
+test "only an official draws, one ball at a time, until there are none" {
+  play(() => {
+    (id, admin) = (seeded_cup(["ns", "es"]), signed_in("admin"))
+    expect anonymous().send(press_for(id, 1)) fails e and e.kind is :signed_out
+    expect joined("ann").send(press_for(id, 1)) fails e and e.kind is :forbidden
+    expect admin.send(press_for(id, 2)) fails e and e.message == "Ball 1 comes next."
+    for number in 1..=4 {
+      admin.send(press_for(id, number))
+      expect admin.send(press_for(id, number)) fails e and e.message.contains("got there first")
+      expect drawn_count() == number
+    }
+
+    expect admin.send(press_for(id, 5)) fails e and e.message == "Every team has been drawn."
+  })
+}
+
+test "an impossible draw doesn't start, and neither does one that has changed unseen" {
+  play(() => {
+    (id, admin) = (seeded_cup(["nn", "ns"]), signed_in("admin"))
+    early_press = press_for(id, 1)
+    expect admin.send(early_press) fails e
+      and e.message.starts_with("The draw can't start. North has 3 teams")
+
+    was = copy coverage_of(id).lineup.details
+    var looser = copy was
+    looser.regions[0].limit = 2
+    _ = admin.send(Server.organizing.update(id, Edit.of(was, looser)))
+    expect admin.send(early_press) fails e and e.message.contains("have just changed")
+    expect drawn_count() == 0
+    admin.send(press_for(id, 1))
+  })
+}
+
+test "everything freezes at the first ball" {
+  play(() => {
+    (id, admin) = (seeded_cup(["ns", "es"]), signed_in("admin"))
+    admin.send(press_for(id, 1))
+    lineup = copy coverage_of(id).lineup
+    (team, details) = (lineup.teams[0], lineup.details)
+    replies = [
+      admin.post_call(Server.entries.enter(id, team.entry)),
+      admin.post_call(Server.entries.update(id, team.id, Edit.of(team.entry, team.entry))),
+      admin.post_call(Server.entries.withdraw(id, Seen.of(team))),
+      admin.post_call(Server.organizing.set_pot(id, Seen.of(team), 1)),
+      admin.post_call(Server.organizing.update(id, Edit.of(details, details))),
+      admin.post_call(Server.organizing.delete(Seen.of(lineup))),
+    ]
+    expect replies.all(reply => reply.contains("The first ball has been drawn"))
+    expect coverage_of(id).lineup == lineup
+  })
+}
+
+test "two officials who press together draw one team" {
+  play(() => {
+    id = seeded_cup(["ns", "es"])
+    officials = [signed_in("admin"), invited("olga", :official).0]
+    pressing = press_for(id, 1)
+    simulate(only: [], () => {
+      replies = tasks.map_index(2, i => officials[i].post_call(pressing))
+      expect replies.count(reply => reply.contains("got there first")) == 1
+      expect drawn_count() == 1
+    })
+  })
+}
+
+test "it's still one team if the second official's screen moves on just before they press" {
+  play(() => {
+    (id, (olga, _)) = (seeded_cup(["ns", "es"]), invited("olga", :official))
+    signed_in("admin").send(press_for(id, 1))
+    wait(2s)
+    expect olga.send(press_for(id, 2)) fails e and e.message.contains("got there first")
+    wait(1s)
+    olga.send(press_for(id, 2))
+    expect drawn_count() == 2
+  })
+}
+
+test "a withdrawal and the first ball can't both succeed" {
+  play(() => {
+    (id, admin) = (seeded_cup(["ns", "es"]), signed_in("admin"))
+    racing = [
+      press_for(id, 1),
+      Server.entries.withdraw(id, Seen.of(coverage_of(id).lineup.teams[0])),
+    ]
+    simulate(only: [], () => {
+      _ = tasks.map_index(2, i => admin.post_call(racing[i]))
+      expect (drawn_count(), coverage_of(id).lineup.teams.size) is (1, 4) | (0, 3)
+    })
+  })
+}
+
+test "a press draws one team, even if the server crashes or its disk fails" {
+  play(() => {
+    pressing = press_for(seeded_cup(["ns", "es"]), 1)
+    same_call = signed_in("admin").with_header("idempotency-key", "first-ball")
+    _ = simulate(() => same_call.post_call(pressing))
+    same_call.send(pressing)
+    expect drawn_count() == 1
+  })
+}
+
+test "a draw goes on from where it was after a restart" {
+  play(() => {
+    (id, admin) = (seeded_cup(["ns", "es"]), signed_in("admin"))
+    for number in 1..=3 { admin.send(press_for(id, number)) }
+    before = coverage_of(id)
+    kill()
+    start([])
+    expect coverage_of(id) == before
+    admin.send(press_for(id, 4))
+  })
+}
