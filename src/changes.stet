@@ -1,5 +1,6 @@
 // How a tournament may change. `State.rules` asks these after every mutation. `was` is none for a
 // tournament that's being created, and `now` is none for one that's being deleted.
+import ./draw
 import ./tournament { Tournament }
 
 // This is all that a secretary may do.
@@ -7,6 +8,7 @@ pub fn is_only_to_own_entries(was: Tournament?, now: Tournament?, user_id: Str) 
   before = was else return false
   after = now else return false
   before.details == after.details
+    and before.balls == after.balls
     and before.teams.filter(team => team.secretary_id != user_id)
       == after.teams.filter(team => team.secretary_id != user_id)
     and after.teams.all(
@@ -23,4 +25,26 @@ pub fn adds_only_own_teams(was: Tournament?, now: Tournament?, user_id: Str) -> 
           other => other.id == team.id and other.secretary_id == team.secretary_id
         ))
   })
+}
+
+pub fn respects_the_freeze(was: Tournament?, now: Tournament?) -> Bool {
+  if was?.has_begun() != true and now?.has_begun() != true { return true }
+  before = was else return false
+  after = now else return false
+  after.details == before.details and after.teams == before.teams
+}
+
+pub fn keeps_every_ball(was: Tournament?, now: Tournament?) -> Bool {
+  before = was else return true
+  after = now else return before.balls.is_empty()
+  after.balls.size >= before.balls.size and after.balls[..before.balls.size] == before.balls
+}
+
+pub fn adds_at_most_a_fair_ball(was: Tournament?, now: Tournament?) -> Bool {
+  after = now else return true
+  before = was else return after.balls.is_empty()
+  ball = after.balls.get(before.balls.size) else return true
+  after.balls.size == before.balls.size + 1
+    and draw.is_fair(before, ball)
+    and before.balls.last()?.is_together_with(ball.official_id, ball.drawn_at) != true
 }

@@ -10,15 +10,23 @@ pub type Roll = Int where 0 <= it < roll_count
 
 // The teams that the next ball may be, which are those left in the first pot that has any.
 pub fn candidates(cup: Tournament) -> List<Int> {
+  claim every team in result { cup.board().is_waiting(team) }
+  claim result.is_empty() == cup.board().is_finished()
+
   current = cup.board()
   waiting = current.waiting()
   first_pot = waiting.map(team => current.teams[team].pot).min()
   waiting.filter(team => current.teams[team].pot == first_pot)
 }
 
+// Each pot has one team for each group, and no team is anywhere else.
 pub fn has_full_pots(cup: Tournament) -> Bool {
+  claim result
+    == ((every pot in 0..cup.details.pot_count { cup.pot_size(pot) == cup.details.group_count })
+      and every team in cup.teams { team.pot is some(pot) and 0 <= pot < cup.details.pot_count })
+
   for pot in 0..cup.details.pot_count {
-    if cup.teams.count(team => team.pot == pot) != cup.details.group_count { return false }
+    if cup.pot_size(pot) != cup.details.group_count { return false }
   }
 
   cup.teams.all(team => team.pot is some(pot) and 0 <= pot < cup.details.pot_count)
@@ -26,16 +34,47 @@ pub fn has_full_pots(cup: Tournament) -> Bool {
 
 // The draw has broken no rule so far, and can be completed without breaking one.
 pub fn is_on_course(cup: Tournament) -> Bool {
+  claim result == (has_full_pots(cup) and lookahead.can_be_finished(cup.board()))
+
+  proof lookahead.legal_if_it_can_be_finished(cup.board())
   has_full_pots(cup) and cup.board().keeps_the_rules() and lookahead.can_finish(cup.board())
+}
+
+// Whether this ball may come next.
+pub fn is_fair(cup: Tournament, ball: Ball) -> Bool {
+  claim if result {
+    placement.is_first_that_works(cup.board(), ball.team, ball.placement.group)
+  }
+
+  claim if result {
+    every earlier in cup.balls { earlier.team != ball.team }
+  }
+
+  candidates(cup).has(ball.team)
+    and cup.board().keeps_the_rules()
+    and placement.place(cup.board(), ball.team) == ball.placement
 }
 
 pub fn with_next_ball(cup: Tournament, roll: Roll, official_id: Str, now: Moment) -> Tournament {
   require is_on_course(cup) and not cup.board().is_finished()
+  claim is_on_course(result)
+  claim result.details == cup.details and result.teams == cup.teams
+  claim result.balls.size == cup.balls.size + 1 and result.balls[..cup.balls.size] == cup.balls
+  claim result.balls.last() is some(ball)
+    and is_fair(cup, ball)
+    and ball.official_id == official_id
+    and ball.drawn_at == now
+
+  // So a press never gets stuck, whichever team comes out.
+  claim never panics except ["deep recursion"]
 
   in_pot = candidates(cup)
   team = in_pot[roll % in_pot.size]
   placed = placement.place(cup.board(), team) else never
+  spec moved = cup.board().placing(team, placed.group)
+
   var next = copy cup
   next.balls.push(Ball { team, placement: placed, official_id, drawn_at: now })
+  prove identical(next.board(), moved)
   next
 }

@@ -13,6 +13,7 @@ pub spec fn can_be_placed(start: Board, teams: [Int]) -> Bool {
 }
 
 // Whether all these teams can be given a group, whatever that leaves for the others.
+// allow(deep-input): it goes one call deeper for each team, and a draw has at most sixteen.
 pub fn can_place(start: Board, teams: [Int]) -> Bool {
   require teams.all(team => 0 <= team < start.teams.size)
   claim if start.is_legal() { result == can_be_placed(start, teams) }

@@ -1,6 +1,6 @@
 // Says what keeps a draw from starting.
 import ../share/labels { pot_name }
-import ./lookahead
+import ./draw
 import ./tournament { Tournament }
 
 // A conflict needs something to be changed, where the rest only need the work to be finished.
@@ -8,7 +8,7 @@ pub data Obstacle { text: Text, is_conflict: Bool }
 
 pub fn obstacles(saved: Tournament) -> List<Obstacle> {
   // Nobody is told that a draw is ready if it can't be completed.
-  claim if result.is_empty() and not saved.has_begun() { lookahead.can_be_finished(saved.board()) }
+  claim if result.is_empty() and not saved.has_begun() { draw.is_on_course(saved) }
 
   if saved.has_begun() { return [] }
   var found = unfinished_work(saved).map(text => Obstacle { text, is_conflict: false })
@@ -18,7 +18,7 @@ pub fn obstacles(saved: Tournament) -> List<Obstacle> {
 
   // By de Werra's theorem on coloring a bipartite graph's edges, the counts above decide it. The
   // search confirms that, and comes last because it can be very slow on a draw that they rule out.
-  if found.is_empty() and not lookahead.can_finish(saved.board()) {
+  if found.is_empty() and not draw.is_on_course(saved) {
     found.push(Obstacle { text: "No draw fits these pots and limits.", is_conflict: true })
   }
 
@@ -47,7 +47,7 @@ fn crowded_pots(saved: Tournament) -> List<Text> {
   group_count = saved.details.group_count
   var conflicts = List<Text>()
   for pot in 0..saved.details.pot_count {
-    count = saved.teams.count(team => team.pot == pot)
+    count = saved.pot_size(pot)
     if count > group_count {
       conflicts.push("{pot_name(pot)} has {count} teams, but there are only {group_count} groups.")
     }

@@ -5,6 +5,7 @@ import server/private_rows { Private }
 import server/saved_state
 import server/store
 import ./changes
+import ./draw
 import ./roles { Role }
 import ./tournament { Tournament }
 
@@ -49,18 +50,39 @@ pub State is saved_state.Stored {
       only_own_name or roles.is_official(tx.role),
     )
 
-    is_official = roles.is_official(tx.role)
     by_right_people = tournaments.all_changes(before.tournaments, (_, was, now) => {
-      is_official or changes.is_only_to_own_entries(was, now, tx.user_id)
+      roles.is_official(tx.role) or changes.is_only_to_own_entries(was, now, tx.user_id)
     })
 
     tx.guard_rule("a secretary changes only their own entries, and no pot", by_right_people)
 
-    in_own_name = tournaments.all_changes(before.tournaments, (_, was, now) => {
-      changes.adds_only_own_teams(was, now, tx.user_id)
-    })
+    in_own_name = tournaments.all_changes(
+      before.tournaments,
+      (_, was, now) => changes.adds_only_own_teams(was, now, tx.user_id),
+    )
+    kept_names = tx.keeps_rule("nobody enters a team in someone else's name", in_own_name)
+    proved require kept_names
 
-    tx.guard_rule("nobody enters a team in someone else's name", in_own_name)
+    stays_frozen = tournaments.all_changes(
+      before.tournaments,
+      (_, was, now) => changes.respects_the_freeze(was, now),
+    )
+    kept_frozen = tx.keeps_rule("entries and conditions freeze at the first ball", stays_frozen)
+    proved require kept_frozen
+
+    no_redraw = tournaments.all_changes(
+      before.tournaments,
+      (_, was, now) => changes.keeps_every_ball(was, now),
+    )
+    kept_balls = tx.keeps_rule("a team that has been drawn is never moved or put back", no_redraw)
+    proved require kept_balls
+
+    drawn_fairly = tournaments.all_changes(
+      before.tournaments,
+      (_, was, now) => changes.adds_at_most_a_fair_ball(was, now),
+    )
+    kept_fair = tx.keeps_rule("a press puts one team in the first group that works", drawn_fairly)
+    proved require kept_fair
   }
 
   // These hold for every row, so a new release also tests them on the rows that it starts with.
@@ -70,5 +92,13 @@ pub State is saved_state.Stored {
     are_well_formed =
       tournaments.all_changes(before.tournaments, (_, _, now) => now?.is_well_formed() != false)
     checks.guard_rule("a tournament's teams and regions fit its format", are_well_formed)
+
+    are_on_course = tournaments.all_changes(before.tournaments, (_, _, now) => {
+      cup = now else return true
+      not cup.has_begun() or draw.is_on_course(cup)
+    })
+
+    kept_on_course = checks.keeps_rule("a draw that has begun can be completed", are_on_course)
+    proved require kept_on_course
   }
 }

@@ -1,8 +1,11 @@
 // These tests break each rule in `State.rules` on purpose. The mutations never do, so nothing else
 // would notice if a rule were weakened or removed.
 
+import ./draw { after_rolls }
 import ./organizing { cup_details, north, south }
-import ./tournament { Entry, Name, Team }
+import ./placement { Placement }
+import ./readiness { cup_of }
+import ./tournament { Ball, Entry, Name, Team }
 
 fn team_of(secretary_id: Str, name: Name) -> Team {
   Team { id: name, entry: Entry { name, region_id: north }, secretary_id }
@@ -75,4 +78,55 @@ test "a tournament's teams and regions fit its format" {
   expect not may_edit("olga", open_cup(), cup => {
     for number in 2..=5 { cup.teams.push(team_of("olga", "Team {number}")) }
   })
+}
+
+// N1 is in Group A and S2 in Group B. E3 has to skip Group A, which is the only one for S4.
+fn half_drawn() -> Tournament { after_rolls(cup_of(["ns", "es"]), [0, 0]) }
+
+fn ball_for(team: Int, skips: List<placement.Skip>) -> Ball {
+  Ball {
+    team,
+    placement: Placement { group: skips.size, skips },
+    official_id: "olga",
+    drawn_at: Moment.epoch(),
+  }
+}
+
+test "entries and conditions freeze at the first ball" {
+  begun = after_rolls(cup_of(["ns", "es"]), [0])
+  expect not may_edit(each("ann", "olga"), begun, cup => { cup.teams[3].entry.name = "Ayr" })
+  expect not may_edit("olga", begun, cup => { cup.details.regions[1].limit = 2 })
+  expect not is_allowed("olga", state_with(begun), current => current.tournaments.remove("cup"))
+}
+
+test "a team that has been drawn is never moved or put back" {
+  expect not may_edit("olga", half_drawn(), cup => cup.balls.truncate(1))
+  expect not may_edit("olga", half_drawn(), cup => {
+    cup.balls = after_rolls(cup_of(["ns", "es"]), [1, 0]).balls
+  })
+}
+
+test "an official's press puts one team in the first group that works" {
+  fair = ball_for(2, [:dead_end([3])])
+  expect may_edit("olga", half_drawn(), cup => cup.balls.push(fair))
+  expect not may_edit("ann", half_drawn(), cup => cup.balls.push(fair))
+  expect not may_edit("olga", half_drawn(), cup => cup.balls.push(ball_for(2, [])))
+  expect not may_edit("olga", half_drawn(), cup => cup.balls.push(ball_for(0, [])))
+  expect not may_edit("olga", half_drawn(), cup => cup.balls.extend([fair, ball_for(3, [])]))
+  expect not may_edit("olga", half_drawn(), cup => cup.balls.push(Ball {
+    ..fair,
+    official_id: "omar",
+  }))
+
+  // These could still be completed, but one passes over a group and the other a pot.
+  expect not may_edit("olga", cup_of(["ns", "es"]), cup => cup.balls.push(ball_for(0, [
+    :pot_taken,
+  ])))
+  expect not may_edit("olga", cup_of(["ns", "es"]), cup => cup.balls.push(ball_for(2, [])))
+}
+
+test "a draw can't begin with a pot that's short" {
+  var short = cup_of(["ns", "es"])
+  short.teams.truncate(3)
+  expect not may_edit("olga", short, cup => cup.balls.push(ball_for(0, [])))
 }

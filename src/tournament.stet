@@ -56,6 +56,8 @@ pub data Tournament { details: Details, teams: List<Team> = [], balls: List<Ball
 
 pub fn Tournament.has_begun(self) -> Bool { not @balls.is_empty() }
 
+pub fn Tournament.pot_size(self, pot: Int) -> Int { @teams.count(team => team.pot == pot) }
+
 pub fn Tournament.group_of(self, team: Int) -> Int? {
   @balls.first_where(ball => ball.team == team)?.placement.group
 }
