@@ -11,9 +11,9 @@ pub fn is_only_to_own_entries(was: Tournament?, now: Tournament?, user_id: Str) 
     and before.balls == after.balls
     and before.teams.filter(team => team.secretary_id != user_id)
       == after.teams.filter(team => team.secretary_id != user_id)
-    and after.teams.all(
-      team => team.pot == before.teams.first_where(other => other.id == team.id)?.pot
-    )
+    and after.teams.all(team => {
+      team.pot is none or before.teams.any(other => other.id == team.id and other.pot == team.pot)
+    })
 }
 
 pub fn adds_only_own_teams(was: Tournament?, now: Tournament?, user_id: Str) -> Bool {

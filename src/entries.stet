@@ -46,7 +46,13 @@ export mutation update(
   var saved = access.to_prepare(db, id)
   at = access.find_team_to_change(saved, user, team_id)
   entry = checked(change.over(saved.teams[at].entry), saved, team_id)
+  spec before = saved.teams
   saved.teams[at].entry = entry
+  prove if before[at].secretary_id == user.id {
+    saved.teams.filter(team => team.secretary_id != user.id)
+      == before.filter(team => team.secretary_id != user.id)
+  }
+
   db.tournaments.put(id, saved)
   entry
 }

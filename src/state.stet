@@ -54,7 +54,11 @@ pub State is saved_state.Stored {
       roles.is_official(tx.role) or changes.is_only_to_own_entries(was, now, tx.user_id)
     })
 
-    tx.guard_rule("a secretary changes only their own entries, and no pot", by_right_people)
+    kept_people = tx.keeps_rule(
+      "a secretary changes only their own entries, and chooses no pot",
+      by_right_people,
+    )
+    proved require kept_people
 
     in_own_name = tournaments.all_changes(
       before.tournaments,
