@@ -1,6 +1,7 @@
 // What anyone may read. These queries don't take the user, so the server runs each of them once
 // for all the visitors who are following it.
 import ./access
+import ./commentary { BallReport }
 import ./readiness { Obstacle }
 import ./state { State }
 import ./tournament { Details, Entry, Team, Tournament }
@@ -19,11 +20,15 @@ pub fn Lineup.new(id: Str, saved: Tournament) -> Lineup {
   Lineup { id, details: saved.details, teams: saved.teams.map(team => PublicTeam(team)) }
 }
 
-pub data Coverage { lineup: Lineup, obstacles: List<Obstacle> }
+pub data Coverage { lineup: Lineup, obstacles: List<Obstacle>, balls: List<BallReport> }
 
 export query coverage(db: State, id: Text) -> Coverage by anyone {
   saved = access.to_follow(db, id)
-  Coverage { lineup: Lineup(id, saved), obstacles: readiness.obstacles(saved) }
+  Coverage {
+    lineup: Lineup(id, saved),
+    obstacles: readiness.obstacles(saved),
+    balls: commentary.reports(saved),
+  }
 }
 
 pub data Summary { key id: Text, details: Details, team_count: Int, drawn_count: Int }
