@@ -1,11 +1,12 @@
 // Entering teams, and editing or withdrawing them. Each `id` is a tournament's.
 import calls { Edit, Seen }
 import server/backend { Tx, User }
+import ../share/choices { Entry, Name }
 import ./access
 import ./following { PublicTeam }
 import ./names
 import ./state { State }
-import ./tournament { Entry, Name, Team, Tournament }
+import ./tournament { Team, Tournament }
 
 pub data ChangeableTeam { team_id: Text, is_own: Bool, secretary: Text }
 

@@ -1,10 +1,10 @@
 import tasks
 import server/scenarios { TestClient, anonymous, kill, start }
+import ../share/choices { Count }
 import ./account { joined, signed_in }
 import ./following { Coverage }
 import ./main { play }
 import ./organizing { cup_details, north, south }
-import ./tournament { Count }
 
 with scenarios
 

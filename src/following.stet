@@ -1,10 +1,11 @@
 // What anyone may read. These queries don't take the user, so the server runs each of them once
 // for all the visitors who are following it.
+import ../share/choices { Details, Entry }
 import ./access
 import ./commentary { BallReport }
 import ./readiness { Obstacle }
 import ./state { State }
-import ./tournament { Details, Entry, Team, Tournament }
+import ./tournament { Team, Tournament }
 
 // A team as anyone may see it, which is without its secretary.
 pub data PublicTeam { key id: Text, entry: Entry, pot: Int? }

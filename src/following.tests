@@ -1,7 +1,10 @@
-import test_tabs { open_tab }
+import test_tabs { css, open_tab }
 import server/scenarios
-import ./account { join_by_form }
+import ./account { join_by_form, signed_in }
+import ./drawing { press_for, seeded_cup }
+import ./entries { enter_team, new_cup }
 import ./main { play }
+import ./organizing { north }
 
 test "a visitor sees the empty list, joins, and signs out again" with scenarios, test_tabs {
   play(() => {
@@ -13,5 +16,23 @@ test "a visitor sees the empty list, joins, and signs out again" with scenarios,
     tab.click("Account menu")
     tab.click("Sign out")
     expect tab.is_visible("Sign in or join")
+  })
+}
+
+test "the list shows how far each tournament has got, newest first" with scenarios, test_tabs {
+  play(() => {
+    admin = signed_in("admin")
+    (finished, live) = (seeded_cup(["ns", "es"]), seeded_cup(["ns", "es"]))
+    for number in 1..=4 { admin.send(press_for(finished, number)) }
+    for number in 1..=3 { admin.send(press_for(live, number)) }
+    _ = enter_team(admin, new_cup(3, 2), "Ayr", north)
+
+    tab = open_tab("/")
+    expect tab.texts(css("li .badge")) == ["Entries open", "Live", "Draw complete"]
+    expect tab.texts(css("li small")) == [
+      "3 groups of 2 · 1 of 6 teams entered",
+      "2 groups of 2 · 3 of 4 teams drawn",
+      "2 groups of 2 · 4 of 4 teams drawn",
+    ]
   })
 }

@@ -1,11 +1,12 @@
 // What officials do to a tournament before its draw.
 import calls { Edit, Seen }
 import server/backend { Staff, Tx }
+import ../share/choices { Details, Name, Title, max_teams }
 import ./access
 import ./following { Lineup, PublicTeam }
 import ./names
 import ./state { State }
-import ./tournament { Details, Name, Title, Tournament, max_teams }
+import ./tournament { Tournament }
 
 export mutation create(_: Staff, edit db: State, edit tx: Tx, details: Details) -> Text {
   id = tx.new_id()

@@ -1,9 +1,9 @@
 import test_tabs
 import server/scenarios { anonymous }
+import ../share/choices { Count, Region }
 import ./account { joined, signed_in }
 import ./entries { coverage_of, enter_team, new_cup }
 import ./main { play }
-import ./tournament { Count, Region }
 import ./following
 
 with scenarios

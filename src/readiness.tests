@@ -1,5 +1,6 @@
+import ../share/choices { Entry }
 import ./organizing { cup_details, north }
-import ./tournament { Entry, Team }
+import ./tournament { Team }
 
 // Each text is a pot, and each letter in it is a team from the north, south, east or west. A team
 // is named for its region and its position, so "ns" makes N1 and S2.

@@ -1,11 +1,12 @@
 // These tests break each rule in `State.rules` on purpose. The mutations never do, so nothing else
 // would notice if a rule were weakened or removed.
 
+import ../share/choices { Entry, Name }
 import ./draw { after_rolls }
 import ./organizing { cup_details, north, south }
 import ./placement { Placement }
 import ./readiness { cup_of }
-import ./tournament { Ball, Entry, Name, Team }
+import ./tournament { Ball, Team }
 
 fn team_of(secretary_id: Str, name: Name) -> Team {
   Team { id: name, entry: Entry { name, region_id: north }, secretary_id }

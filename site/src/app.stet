@@ -8,6 +8,7 @@ import ./home_screen
 import ./people_screen
 import ./reset_screens
 import ./sign_in { SignInForm }
+import ./tournament_screen
 
 const config = site.Config {}
 

@@ -3,7 +3,7 @@ import editing { Draft }
 import icons { Icon }
 import router
 import ../../src/organizing
-import ../../src/tournament { Details, Region }
+import ../../share/choices { Details }
 import ./layout { Field, NarrowLayout }
 import ../../src/account
 

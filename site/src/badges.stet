@@ -1,0 +1,19 @@
+// Small labels that several screens show.
+import ../../share/choices { Details }
+
+pub view StageBadge(details: Details, drawn_count: Int) {
+  if drawn_count == 0 {
+    <span class="badge success">"Entries open"</span>
+  } else if drawn_count < details.places() {
+    <span class="badge danger">"Live"</span>
+  } else {
+    <span class="badge">"Draw complete"</span>
+  }
+}
+
+// Each region has the same color wherever it's shown.
+pub view RegionBadge(details: Details, region_id: Int) {
+  at = details.regions.find_where(region => region.id == region_id) else return
+
+  <span class="badge region hue-{at % 6 + 1}">{details.regions[at].name}</span>
+}

@@ -1,0 +1,81 @@
+// The Teams tab, as each kind of person uses it.
+import test_tabs { BrowserTab, css, open_tab }
+import server/scenarios { becomes_true, wait }
+import ./account { join_by_form, joined, signed_in }
+import ./drawing { press_for, seeded_cup }
+import ./entries { coverage_of, enter_team, new_cup }
+import ./main { play }
+import ./organizing { north, south }
+
+with scenarios, test_tabs
+
+fn column(tab: BrowserTab, number: Int) -> List<Text> {
+  tab.texts(css("tbody td:nth-child({number})"))
+}
+
+test "a visitor joins, and enters, edits and withdraws a team" {
+  play(() => {
+    tab = open_tab("/tournaments/{new_cup(3, 2)}?tab=teams")
+    expect tab.is_visible("No team has entered yet.")
+    tab.click("Sign in to enter a team")
+    join_by_form(tab, "ann")
+    tab.type("Team name", " ")
+    tab.type("Home region", "East")
+    tab.click("Enter team")
+    expect tab.is_visible("Enter a name of up to 40 characters.")
+    tab.type("Team name", "Ayr")
+    tab.click("Enter team")
+    expect tab.is_visible("1 of 6 places taken") and column(tab, 2) == ["East"]
+
+    tab.click("Edit Ayr")
+    tab.type(css("dialog select"), "West")
+    tab.click("Save")
+    expect column(tab, 2) == ["West"] and column(tab, 3) == ["No pot yet"]
+    tab.click("Withdraw Ayr")
+    tab.click("Withdraw the team")
+    expect tab.is_visible("0 of 6 places taken")
+  })
+}
+
+test "a secretary has buttons for their own team, and an official sees who entered each" {
+  play(() => {
+    (id, ann) = (new_cup(2, 2), joined("ann"))
+    _ = (enter_team(joined("bo"), id, "Bath", south), enter_team(ann, id, "Ayr", north))
+    secretary = ann.open_tab("/tournaments/{id}?tab=teams")
+    expect column(secretary, 1) == ["Ayr", "Bath"] and column(secretary, 4) == ["You", ""]
+    expect secretary.is_visible("Edit Ayr") and not secretary.is_visible("Edit Bath")
+    official = signed_in("admin").open_tab("/tournaments/{id}?tab=teams")
+    expect column(official, 4) == ["ann", "bo"] and official.is_visible("Edit Bath")
+  })
+}
+
+test "a team is entered once, whatever the network does" {
+  play(() => {
+    id = new_cup(2, 2)
+    tab = joined("ann").open_tab("/tournaments/{id}?tab=teams")
+    tab.type("Team name", "Ayr")
+    tab.type("Home region", "East")
+    tab.set_network(each(:lost_request(1), :lost_reply(1), :repeat(5s)))
+    tab.click("Enter team")
+    wait(45s)
+    expect coverage_of(id).lineup.teams.size == 1 and tab.value("Team name") == ""
+  })
+}
+
+test "an edit that the first ball overtakes is refused, with the reason" {
+  play(() => {
+    (id, admin) = (seeded_cup(["ns", "es"]), signed_in("admin"))
+    tab = admin.open_tab("/tournaments/{id}?tab=teams")
+    tab.click("Edit N1")
+    tab.type("Team name", "Ayr")
+    tab.set_network(:late_request(1s))
+    tab.click("Save")
+    admin.send(press_for(id, 1))
+    expect becomes_true(10s, () => tab.has_text(css("body"), "The first ball has been drawn"))
+    wait(5s)
+    expect column(tab, 1) == ["E3", "N1", "S2", "S4"]
+    expect column(tab, 3) == ["Pot 2", "Pot 1", "Pot 1", "Pot 2"]
+    expect tab.is_visible("Entries froze when the first ball was drawn.")
+      and not tab.is_visible("Edit N1")
+  })
+}
