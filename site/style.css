@@ -20,3 +20,12 @@
 .sign-in-again > .row { order: -1 }
 .sign-in-again::backdrop { background: var(--background) }
 fieldset[name=code] { display: contents }
+
+.checklist { --gap: 0.5rem }
+
+/* The groups and the pots. */
+.tiles { display: grid; grid-template-columns: repeat(auto-fit, minmax(min(15rem, 100%), 1fr)); gap: 0.75rem }
+
+.team { display: flex; flex: 1; align-items: center; gap: 0.5rem; min-width: 0 }
+.team .name { flex: 1; font-weight: 550; line-height: 1.25; overflow-wrap: anywhere }
+.team .region { max-width: 45%; height: auto; white-space: normal; overflow-wrap: anywhere }

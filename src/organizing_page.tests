@@ -1,0 +1,58 @@
+// The tabs in which an official prepares a draw.
+import test_tabs { BrowserTab, css }
+import server/scenarios { wait }
+import ./account { joined, signed_in }
+import ./drawing { seeded_cup }
+import ./entries { coverage_of, enter_team, new_cup }
+import ./main { play }
+import ./organizing { north }
+
+with scenarios, test_tabs
+
+fn checklist(tab: BrowserTab) -> List<Text> { tab.texts(css(".checklist p")) }
+
+test "an official fills the pots, and mends one that's too full" {
+  play(() => {
+    (id, admin) = (new_cup(2, 2), signed_in("admin"))
+    for i, name in ["Ayr", "Bath", "Cork", "Deal"] { _ = enter_team(admin, id, name, north + i) }
+    tab = admin.open_tab("/tournaments/{id}?tab=pots")
+    expect checklist(tab) == ["4 teams have no pot yet."]
+    for choice in ["Ayr in Pot 1", "Bath in Pot 1", "Cork in Pot 1", "Deal in Pot 2"] {
+      tab.click("Put {choice}")
+      wait(1s)
+    }
+
+    expect tab.texts(css(".size")) == ["3 of 2", "1 of 2"]
+    expect checklist(tab) == ["Pot 1 has 3 teams, but there are only 2 groups."]
+
+    tab.click("Move Bath")
+    tab.press("right")
+    tab.press("enter")
+    expect tab.texts(css(".pot .name")) == ["Ayr", "Cork", "Bath", "Deal"]
+    expect checklist(tab) == ["A complete draw is possible with these pots and limits."]
+  })
+}
+
+test "an official is told of an impossible limit, and raises it" {
+  play(() => {
+    tab = signed_in("admin").open_tab("/tournaments/{seeded_cup(["ss", "ns"])}?tab=conditions")
+    expect checklist(tab)
+      == ["South has 3 teams, but 2 groups can hold only 2 of them. Its limit would have to be 2."]
+    tab.type("Limit for region 2", "2 teams")
+    tab.click("Save")
+    expect checklist(tab) == ["A complete draw is possible with these pots and limits."]
+  })
+}
+
+test "an official deletes a tournament, which a secretary isn't offered" {
+  play(() => {
+    id = new_cup(2, 2)
+    secretary = joined("ann").open_tab("/tournaments/{id}?tab=conditions")
+    expect not secretary.is_visible("Conditions")
+      and not secretary.is_visible("Delete this tournament")
+    tab = signed_in("admin").open_tab("/tournaments/{id}?tab=conditions")
+    tab.click("Delete this tournament")
+    tab.click("Delete")
+    expect tab.is_visible("No tournaments yet")
+  })
+}
