@@ -28,4 +28,13 @@ fieldset[name=code] { display: contents }
 
 .team { display: flex; flex: 1; align-items: center; gap: 0.5rem; min-width: 0 }
 .team .name { flex: 1; font-weight: 550; line-height: 1.25; overflow-wrap: anywhere }
+.team .star { display: flex; color: var(--primary-text) }
+.team .star svg { fill: currentColor }
 .team .region { max-width: 45%; height: auto; white-space: normal; overflow-wrap: anywhere }
+
+.pitch .gold { min-height: 2.6rem; padding-inline: 1.4rem; border: 0; color: #2b2200; background: var(--gold); font-size: 1rem; font-weight: 700 }
+.pitch .gold:hover { background: #ffe08a }
+.pitch :focus-visible { outline-color: white }
+
+@keyframes appear { from { opacity: 0 } }
+@keyframes roll-in { from { opacity: 0; transform: translateX(-1.5rem) rotate(-270deg) scale(0.4) } }

@@ -4,7 +4,7 @@ import extra/sortable
 import ../../share/labels { pot_name }
 import ../../src/following { Lineup, PublicTeam }
 import ../../src/organizing
-import ./badges { RegionBadge }
+import ./badges { TeamLabel }
 
 pub view PotsTab(lineup: Lineup) {
   live details = lineup.details
@@ -83,11 +83,4 @@ pub view PotsTab(lineup: Lineup) {
       }
     </sortable.Column>
   </div>
-}
-
-view TeamLabel(lineup: Lineup, team: PublicTeam) {
-  <span class="team">
-    <span class="name">{team.entry.name}</span>
-    <RegionBadge details={lineup.details} region_id={team.entry.region_id}/>
-  </span>
 }

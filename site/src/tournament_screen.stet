@@ -6,24 +6,28 @@ import ../../src/following
 import ./badges { StageBadge }
 import ./checklist { Checklist }
 import ./conditions_tab { ConditionsTab }
+import ./draw_tab { DrawTab }
 import ./layout { Layout }
 import ./pots_tab { PotsTab }
 import ./teams_tab { TeamsTab }
 
 table Section | label: Str   | is_for_organizers: Bool {
+  draw        | "Draw"       | false
   teams       | "Teams"      | false
   pots        | "Pots"       | true
   conditions  | "Conditions" | true
 }
 
-view TournamentScreen(id: Text, edit tab: Section = :teams) at "/tournaments/{id}" in Layout {
+view TournamentScreen(id: Text, edit tab: Section = :draw) at "/tournaments/{id}" in Layout {
   live coverage = await Server.following.coverage(id)
   live viewer = await Server.account.viewer()
   live changeable = await Server.entries.changeable(id)
   live details = @coverage.lineup.details
-  live may_organize = @viewer?.is_official == true and @coverage.balls.is_empty()
+  live own_team_ids = @changeable.filter(team => team.is_own).map(team => team.team_id)
+  live is_official = @viewer?.is_official == true
+  live may_organize = @is_official and @coverage.balls.is_empty()
   live sections = Section.all.filter(section => @may_organize or not section.is_for_organizers)
-  live shown = if @sections.has(@tab) { @tab } else { Section.teams }
+  live shown = if @sections.has(@tab) { @tab } else { Section.draw }
 
   <title>{@details.title}</title>
   <header>
@@ -47,6 +51,7 @@ view TournamentScreen(id: Text, edit tab: Section = :teams) at "/tournaments/{id
   </tabs.Tabs>
   <tabs.Panel id="sections" class="stack">
     match @shown {
+      :draw => <DrawTab coverage={@coverage} may_draw={@is_official} own_team_ids={@own_team_ids}/>
       :teams => <TeamsTab coverage={@coverage} viewer={@viewer} changeable={@changeable}/>
       :pots => {
         <PotsTab lineup={@coverage.lineup}/>

@@ -1,0 +1,89 @@
+// The Draw tab, as officials and visitors see it.
+import test_tabs { BrowserTab, css, open_tab }
+import server/scenarios { becomes_true, wait }
+import ./account { joined, signed_in }
+import ./drawing { press_for, seeded_cup }
+import ./entries { coverage_of }
+import ./main { play }
+import ./people { invited }
+
+with scenarios, test_tabs
+
+fn slots(tab: BrowserTab, group: Str) -> List<Text> {
+  tab.texts(css("[aria-label='Group {group}'] :is(.name, li.muted)"))
+}
+
+fn drawn_names(id: Str) -> List<Text> {
+  coverage = coverage_of(id)
+  coverage.balls.map(ball => Text(coverage.lineup.teams[ball.team].entry.name))
+}
+
+// The balls are random, so this draws tournaments until one begins in the order that's wanted.
+fn cup_that_began_n1_s2_e3() -> Text {
+  admin = signed_in("admin")
+  loop {
+    id = seeded_cup(["ns", "es"])
+    for number in 1..=3 { admin.send(press_for(id, number)) }
+    if drawn_names(id) == ["N1", "S2", "E3"] { return id }
+  }
+}
+
+test "a visitor reads why a group was skipped, and sees the next ball arrive" {
+  play(() => {
+    id = cup_that_began_n1_s2_e3()
+    tab = open_tab("/tournaments/{id}")
+    expect tab.is_visible("Ball 3 of 4") and not tab.is_visible("Draw ball 4")
+    expect tab.texts(css(".words > *")) == ["E3", "East · Pot 2"]
+    expect tab.texts(css(".route p")) == [
+      "Group A has room, but that would leave no group for S4 (South, Pot 2).",
+      "Goes to Group B",
+    ]
+    expect slots(tab, "A") == ["N1", "Pot 2"] and slots(tab, "B") == ["S2", "E3"]
+    expect tab.texts(css(".group .region")) == ["North", "South", "East"]
+    expect tab.texts(css(".latest .name")) == ["E3"] and tab.count(css(".own")) == 0
+
+    official = signed_in("admin").open_tab("/tournaments/{id}")
+    official.click("Draw ball 4")
+    expect becomes_true(2s, () => tab.is_visible("The draw is complete"))
+    expect slots(tab, "A") == ["N1", "S4"]
+    expect not official.is_visible("Draw ball 5") and official.count(css(".own")) == 4
+  })
+}
+
+test "there's no button for a secretary, or for a draw that's impossible" {
+  play(() => {
+    secretary = joined("ann").open_tab("/tournaments/{seeded_cup(["ns", "es"])}")
+    expect secretary.is_visible("Ready for the first ball")
+      and not secretary.is_visible("Draw ball 1")
+    official = signed_in("admin").open_tab("/tournaments/{seeded_cup(["nn", "ns"])}")
+    expect official.has_text(css(".checklist"), "North has 3 teams")
+      and not official.is_visible("Draw ball 1")
+  })
+}
+
+test "two officials who both confirm the start draw one ball" {
+  play(() => {
+    id = seeded_cup(["ns", "es"])
+    tabs =
+      [signed_in("admin"), invited("olga", :official).0].map(it => it.open_tab("/tournaments/{id}"))
+    for tab in tabs { tab.click("Draw ball 1") }
+    expect drawn_names(id).is_empty()
+    tabs[0].click("Freeze and draw")
+    wait(10s)
+    tabs[1].click("Freeze and draw")
+    [name] = drawn_names(id) else panic("there should be one ball")
+    expect tabs[1].has_text(css("body"), "yours drew nothing. {name} went to Group A.")
+  })
+}
+
+test "a press draws one ball, whatever the network or the finger does" {
+  play(() => {
+    (id, admin) = (seeded_cup(["ns", "es"]), signed_in("admin"))
+    admin.send(press_for(id, 1))
+    tab = admin.open_tab("/tournaments/{id}")
+    tab.set_network(each(:ok, :lost_request(1), :lost_reply(1), :repeat(5s)))
+    tab.double_click(css("button.gold"))
+    wait(45s)
+    expect drawn_names(id).size == 2 and tab.is_visible("Draw ball 3")
+  })
+}
