@@ -50,6 +50,34 @@ test "a visitor reads why a group was skipped, and sees the next ball arrive" {
   })
 }
 
+test "a visitor reads every ball, and replays them" {
+  play(() => {
+    id = cup_that_began_n1_s2_e3()
+    tab = open_tab("/tournaments/{id}?ball=99")
+    expect tab.texts(css(".logged :is(h3, p)")) == [
+      "E3 → Group B",
+      "Group A has room, but that would leave no group for S4 (South, Pot 2).",
+      "S2 → Group B",
+      "Group A already has N1 from Pot 1.",
+      "N1 → Group A",
+      "No group was skipped.",
+    ]
+    expect tab.count(css(".logged .look-ahead")) == 1
+      and tab.has_text(css(".logged .look-ahead"), "has room")
+    expect tab.texts(css(".bowl :is(h3, p, .name)")) == ["Pot 1", "Empty", "Pot 2", "S4"]
+    expect tab.texts(css(".limit"))
+      == ["1 team", "2 teams", "1 team", "0 teams"].map(it => "{it}, at most 1 in a group")
+
+    tab.click("Replay ball 1")
+    expect tab.is_visible("Replay: ball 1 of 4") and tab.is_disabled("Previous ball")
+    expect slots(tab, "B") == ["Pot 1", "Pot 2"]
+    tab.click("Next ball")
+    expect slots(tab, "B") == ["S2", "Pot 2"] and tab.texts(css(".bowl .name")) == ["E3", "S4"]
+    tab.click("Stop replay")
+    expect tab.is_visible("Ball 3 of 4")
+  })
+}
+
 test "there's no button for a secretary, or for a draw that's impossible" {
   play(() => {
     secretary = joined("ann").open_tab("/tournaments/{seeded_cup(["ns", "es"])}")

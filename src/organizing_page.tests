@@ -41,6 +41,8 @@ test "an official is told of an impossible limit, and raises it" {
     tab.type("Limit for region 2", "2 teams")
     tab.click("Save")
     expect checklist(tab) == ["A complete draw is possible with these pots and limits."]
+    tab.click("Draw")
+    expect tab.texts(css(".limit"))[1] == "3 teams, at most 2 in a group"
   })
 }
 

@@ -4,7 +4,7 @@ import widgets/dialog
 import ../../src/drawing
 import ../../src/following { Lineup }
 
-pub view DrawButton(lineup: Lineup, number: Int) {
+pub view DrawButton(lineup: Lineup, number: Int, is_disabled: Bool) {
   live decision = calls.deciding_on(lineup)
 
   // This asks for ball 1 even if another official has drawn it while the question was open.
@@ -19,6 +19,7 @@ pub view DrawButton(lineup: Lineup, number: Int) {
 
   <button
     class="gold"
+    disabled={is_disabled}
     on.click={
       if number == 1 {
         await start()

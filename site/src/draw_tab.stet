@@ -1,18 +1,66 @@
-// The draw as everyone watches it.
+// The draw as everyone watches it, either as it stands or as it stood after an earlier ball.
+import icons { Icon }
 import ../../src/following { Coverage }
+import ./ball_log { BallLog }
 import ./checklist { Checklist }
 import ./draw_button { DrawButton }
 import ./groups { Groups }
+import ./pots_and_limits { Limits, WaitingTeams }
 import ./stage { Stage }
 
-pub view DrawTab(coverage: Coverage, may_draw: Bool, own_team_ids: List<Text>) {
+pub view DrawTab(
+  coverage: Coverage,
+  edit replayed: Int?,
+  may_draw: Bool,
+  own_team_ids: List<Text>,
+) {
   live lineup = coverage.lineup
-  live balls = coverage.balls
-  live can_go_on = coverage.obstacles.is_empty() and @balls.size < @lineup.teams.size
+  live drawn_count = coverage.balls.size
+  live is_ready = coverage.obstacles.is_empty()
 
-  <Stage lineup={@lineup} ball={@balls.last()} is_ready={coverage.obstacles.is_empty()}>
-    if may_draw and @can_go_on { <DrawButton lineup={@lineup} number={@balls.size + 1}/> }
+  // The number comes from the address, so it may be anything.
+  live is_replay = @replayed is some(number) and 1 <= number <= @drawn_count
+  live balls = coverage.balls.filter(ball => not @is_replay or ball.number <= (@replayed else 0))
+
+  <Stage lineup={@lineup} ball={@balls.last()} is_ready={@is_ready} is_replay={@is_replay}>
+    if @is_replay {
+      <ReplayButtons number={@balls.size} last={@drawn_count} on.choose={@replayed = value}/>
+    } else if @drawn_count == @lineup.details.places() {
+      <button class="chalk" on.click={@replayed = 1}>
+        <Icon name={icons.play}/>"Replay the draw"
+      </button>
+    }
+
+    // It keeps its place during a replay, so that a second click on Stop can't land on it.
+    if may_draw and @is_ready and @drawn_count < @lineup.teams.size {
+      <DrawButton lineup={@lineup} number={@drawn_count + 1} is_disabled={@is_replay}/>
+    }
   </Stage>
   if @balls.is_empty() { <Checklist obstacles={coverage.obstacles}/> }
   <Groups lineup={@lineup} balls={@balls} own_team_ids={own_team_ids}/>
+  <WaitingTeams lineup={@lineup} balls={@balls} own_team_ids={own_team_ids}/>
+  <div class="columns">
+    <BallLog lineup={@lineup} balls={@balls}/>
+    <Limits lineup={@lineup}/>
+  </div>
+}
+
+view ReplayButtons(number: Int, last: Int, on.choose: Int?) {
+  <button
+    class="chalk icon"
+    aria-label="Previous ball"
+    disabled={number == 1}
+    on.click={on.choose(number - 1)}
+  >
+    <Icon name={icons.chevron_left}/>
+  </button>
+  <button
+    class="chalk icon"
+    aria-label="Next ball"
+    disabled={number == last}
+    on.click={on.choose(number + 1)}
+  >
+    <Icon name={icons.chevron_right}/>
+  </button>
+  <button class="chalk" on.click={on.choose(none)}>"Stop replay"</button>
 }

@@ -4,7 +4,13 @@ import ../../src/commentary { BallReport }
 import ../../src/following { Lineup }
 
 // The children are the buttons. They go in the top row, where a long explanation can't move them.
-pub view Stage(lineup: Lineup, ball: BallReport?, is_ready: Bool, children: view()) {
+pub view Stage(
+  lineup: Lineup,
+  ball: BallReport?,
+  is_ready: Bool,
+  is_replay: Bool,
+  children: view(),
+) {
   live places = lineup.details.places()
 
   <div class="pitch stage">
@@ -12,6 +18,7 @@ pub view Stage(lineup: Lineup, ball: BallReport?, is_ready: Bool, children: view
       <p class="progress">
         match ball {
           none => "Before the draw"
+          some(shown) if is_replay => "Replay: ball {shown.number} of {@places}"
           some(shown) if shown.number == @places => "The draw is complete"
           some(shown) => "Ball {shown.number} of {@places}"
         }

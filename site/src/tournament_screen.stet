@@ -1,4 +1,4 @@
-// One tournament. The tab that's open is kept in the address.
+// One tournament. The open tab, and any ball that's being replayed, are kept in the address.
 import widgets/tabs
 import ../../src/account
 import ../../src/entries
@@ -18,7 +18,11 @@ table Section | label: Str   | is_for_organizers: Bool {
   conditions  | "Conditions" | true
 }
 
-view TournamentScreen(id: Text, edit tab: Section = :draw) at "/tournaments/{id}" in Layout {
+view TournamentScreen(
+  id: Text,
+  edit tab: Section = :draw,
+  edit ball: Int? = none,
+) at "/tournaments/{id}" in Layout {
   live coverage = await Server.following.coverage(id)
   live viewer = await Server.account.viewer()
   live changeable = await Server.entries.changeable(id)
@@ -51,7 +55,12 @@ view TournamentScreen(id: Text, edit tab: Section = :draw) at "/tournaments/{id}
   </tabs.Tabs>
   <tabs.Panel id="sections" class="stack">
     match @shown {
-      :draw => <DrawTab coverage={@coverage} may_draw={@is_official} own_team_ids={@own_team_ids}/>
+      :draw => <DrawTab
+        coverage={@coverage}
+        replayed={edit @ball}
+        may_draw={@is_official}
+        own_team_ids={@own_team_ids}
+      />
       :teams => <TeamsTab coverage={@coverage} viewer={@viewer} changeable={@changeable}/>
       :pots => {
         <PotsTab lineup={@coverage.lineup}/>
