@@ -12,6 +12,8 @@
   background: repeating-linear-gradient(90deg, var(--turf) 0 4.5rem, var(--turf-light) 4.5rem 9rem);
 }
 
+.pitch :is(h1, h2, p) { margin: 0 }
+
 .narrow-page { width: 100%; max-width: 30rem; margin-inline: auto }
 .sign-in { width: 100%; max-width: 24rem; margin-inline: auto }
 .signed-out { visibility: hidden }
@@ -22,6 +24,8 @@
 fieldset[name=code] { display: contents }
 
 .checklist { --gap: 0.5rem }
+p.alert { max-width: none }
+[role=tabpanel] > h2 { margin-bottom: 0 }
 
 /* The groups and the pots. */
 .tiles { display: grid; grid-template-columns: repeat(auto-fit, minmax(min(15rem, 100%), 1fr)); gap: 0.75rem }
@@ -34,6 +38,9 @@ fieldset[name=code] { display: contents }
 
 .pitch .gold { min-height: 2.6rem; padding-inline: 1.4rem; border: 0; color: #2b2200; background: var(--gold); font-size: 1rem; font-weight: 700 }
 .pitch .gold:hover { background: #ffe08a }
+.pitch .chalk { border: 0; color: white; background: #fff3 }
+.pitch .chalk:hover { background: #fff4 }
+.pitch :disabled { opacity: 0.45 }
 .pitch :focus-visible { outline-color: white }
 
 @keyframes appear { from { opacity: 0 } }

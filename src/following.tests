@@ -25,12 +25,15 @@ test "the list shows how far each tournament has got, newest first" with scenari
     (finished, live) = (seeded_cup(["ns", "es"]), seeded_cup(["ns", "es"]))
     for number in 1..=4 { admin.send(press_for(finished, number)) }
     for number in 1..=3 { admin.send(press_for(live, number)) }
+    _ = seeded_cup(["ns", "es"])
     _ = enter_team(admin, new_cup(3, 2), "Ayr", north)
 
     tab = open_tab("/")
-    expect tab.texts(css("li .badge")) == ["Entries open", "Live", "Draw complete"]
+    expect tab.texts(css("li .badge"))
+      == ["Entries open", "Awaiting the draw", "Live", "Draw complete"]
     expect tab.texts(css("li small")) == [
       "3 groups of 2 · 1 of 6 teams entered",
+      "2 groups of 2 · 4 of 4 teams entered",
       "2 groups of 2 · 3 of 4 teams drawn",
       "2 groups of 2 · 4 of 4 teams drawn",
     ]

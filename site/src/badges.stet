@@ -3,9 +3,11 @@ import icons { Icon }
 import ../../share/choices { Details }
 import ../../src/following { Lineup, PublicTeam }
 
-pub view StageBadge(details: Details, drawn_count: Int) {
-  if drawn_count == 0 {
+pub view StageBadge(details: Details, team_count: Int, drawn_count: Int) {
+  if team_count < details.places() {
     <span class="badge success">"Entries open"</span>
+  } else if drawn_count == 0 {
+    <span class="badge warning">"Awaiting the draw"</span>
   } else if drawn_count < details.places() {
     <span class="badge danger">"Live"</span>
   } else {

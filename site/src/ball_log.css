@@ -6,5 +6,5 @@ a { display: grid; flex: none; place-items: center; width: 2rem; aspect-ratio: 1
 a:hover { border-color: var(--primary) }
 
 .story { display: grid; flex: 1; gap: 0.2rem; overflow-wrap: anywhere }
-.story p { color: var(--muted-foreground) }
+.story p { margin: 0; color: var(--muted-foreground) }
 .story .look-ahead { padding: 0.3rem 0.6rem; border-radius: 0.4rem; color: var(--foreground); background: color-mix(in srgb, var(--gold) 22%, var(--card)) }

@@ -1,5 +1,5 @@
 .group { overflow: hidden; border: 1px solid var(--border); border-radius: var(--radius); background: var(--card); break-inside: avoid }
-h2 { padding: 0.55rem 0.8rem; color: var(--primary-text); background: color-mix(in srgb, var(--primary) 10%, var(--card)) }
+h2 { margin: 0; padding: 0.55rem 0.8rem; color: var(--primary-text); background: color-mix(in srgb, var(--primary) 10%, var(--card)) }
 ol { margin: 0; padding: 0; list-style: none }
 li { display: flex; align-items: center; min-height: 2.75rem; margin: 0; padding: 0.25rem 0.8rem; border-top: 1px solid var(--border) }
 .latest { background: color-mix(in srgb, var(--gold) 30%, var(--card)) }

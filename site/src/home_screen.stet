@@ -48,7 +48,11 @@ view TournamentCard(summary: Summary) {
   <li class="card">
     <div class="row">
       <h3><a href="/tournaments/{summary.id}">{@details.title}</a></h3>
-      <StageBadge details={@details} drawn_count={summary.drawn_count}/>
+      <StageBadge
+        details={@details}
+        team_count={summary.team_count}
+        drawn_count={summary.drawn_count}
+      />
     </div>
     <p class="muted">{@details.notice}</p>
     <progress aria-label="Teams {@verb}" max={@details.places()} value={@count}></progress>

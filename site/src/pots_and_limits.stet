@@ -9,7 +9,7 @@ pub view WaitingTeams(lineup: Lineup, balls: List<BallReport>, own_team_ids: Lis
   live waiting = lineup.teams.filter(team => team.pot is not none and not @drawn_ids.has(team.id))
 
   if @waiting.is_empty() { return }
-  <section>
+  <section class="waiting">
     <h2>"Still in the pots"</h2>
     <div class="tiles">
       for pot in 0..lineup.details.pot_count {

@@ -1,4 +1,5 @@
 .card { display: grid; gap: 0.6rem; padding: 0.9rem }
-.pot { grid-template-rows: auto minmax(3rem, 1fr) }
+.pot { grid-template-rows: auto 1fr }
 .choice { flex: 1 }
-.choice .team { min-width: 14rem }
+.choice .team { flex: 0 1 20rem; margin-inline-end: 1rem }
+.card :is(h3, p) { margin: 0 }

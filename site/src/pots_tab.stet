@@ -53,7 +53,12 @@ pub view PotsTab(lineup: Lineup) {
             "{size} of {@details.group_count}"
           </span>
         </div>
-        <sortable.Column board={@board} index={pot} label={pot_name(pot)}>
+        <sortable.Column
+          board={@board}
+          index={pot}
+          label={pot_name(pot)}
+          style.min-height="{@details.group_count * 50}px"
+        >
           view row(team) { <TeamLabel lineup={lineup} team={team}/> }
         </sortable.Column>
       </div>

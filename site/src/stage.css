@@ -1,6 +1,7 @@
 .stage { display: grid; grid-template-rows: auto minmax(9rem, auto); align-items: center; gap: 0.75rem; padding-block: 1.1rem 1.4rem }
-.top { display: flex; flex-wrap: wrap; align-items: center; gap: 0.5rem; min-height: 2.6rem }
-.progress { flex: 1; color: var(--gold); font-weight: 700; letter-spacing: 0.08em; text-transform: uppercase; white-space: nowrap }
+.top { display: flex; flex-wrap: wrap; align-items: center; justify-content: space-between; gap: 0.5rem 1rem; min-height: 2.6rem }
+.buttons { --gap: 0.4rem }
+.progress { color: var(--gold); font-weight: 700; letter-spacing: 0.08em; text-transform: uppercase; white-space: nowrap }
 
 .reveal { display: grid; grid-template-columns: repeat(auto-fit, minmax(min(22rem, 100%), 1fr)); align-items: center; gap: 1.25rem 2rem }
 .drawn { display: flex; align-items: center; gap: clamp(1rem, 2vw, 1.5rem) }

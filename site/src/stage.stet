@@ -23,7 +23,7 @@ pub view Stage(
           some(shown) => "Ball {shown.number} of {@places}"
         }
       </p>
-      children()
+      <div class="row buttons">children()</div>
     </div>
     <div aria-live="polite">
       if ball is some(shown) {

@@ -42,7 +42,11 @@ view TournamentScreen(
         if not @details.notice.is_blank() { " · {@details.notice}" }
       </p>
     </hgroup>
-    <StageBadge details={@details} drawn_count={@coverage.balls.size}/>
+    <StageBadge
+      details={@details}
+      team_count={@coverage.lineup.teams.size}
+      drawn_count={@coverage.balls.size}
+    />
   </header>
   <tabs.Tabs
     id="sections"

@@ -1,0 +1,1 @@
+.columns { --gap: 2.5rem; --column-width: 20rem; margin-top: 0.75rem }
