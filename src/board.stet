@@ -74,6 +74,8 @@ pub fn Board.is_waiting(self, team: Int) -> Bool {
   0 <= team < @teams.size and @teams[team].group is none
 }
 
+// These come pot by pot, which keeps a search short. The empty groups are all alike, so it then
+// never has to rearrange the first pot of a draw that can be finished.
 pub fn Board.waiting(self) -> List<Int> {
   claim every team: Int { result.has(team) == @is_waiting(team) }
 
@@ -82,6 +84,7 @@ pub fn Board.waiting(self) -> List<Int> {
     if entrant.group is none { found.push(team) }
   }
 
+  found.sort_by(team => @teams[team].pot)
   found
 }
 

@@ -43,3 +43,10 @@ test "a draw of any format goes pot by pot, and ends within the rules" (
     }
   }
 }
+
+// Searching in the order of entry would try every pairing of the sevens before it reached N16.
+test "the order in which teams entered doesn't slow the draw" {
+  var cup = cup_of(["ennnnnnn", "sssssssn"])
+  cup.teams.sort_by(team => team.entry.name.starts_with("N"))
+  expect after_rolls(cup, List.filled(16, Roll(0))).board().is_finished()
+}
