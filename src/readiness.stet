@@ -12,7 +12,7 @@ pub fn obstacles(saved: Tournament) -> List<Obstacle> {
 
   if saved.has_begun() { return [] }
   var found = unfinished_work(saved).map(text => Obstacle { text, is_conflict: false })
-  for text in crowded_pots(saved) + crowded_regions(saved) {
+  for text in tight_limits(saved) + crowded_pots(saved) + crowded_regions(saved) {
     found.push(Obstacle { text, is_conflict: true })
   }
 
@@ -40,6 +40,13 @@ fn unfinished_work(saved: Tournament) -> List<Text> {
   }
 
   work
+}
+
+// This can be told before anyone has entered.
+fn tight_limits(saved: Tournament) -> List<Text> {
+  most = saved.details.regions.sum(region => region.limit)
+  if most >= saved.details.pot_count { return [] }
+  ["A group needs {saved.details.pot_count} teams, but the regions' limits add up to only {most}."]
 }
 
 // A pot that's short isn't reported, since a team is then missing, unseeded or in a crowded pot.

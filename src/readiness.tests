@@ -43,6 +43,13 @@ test "missing teams and missing pots are counted" {
     == ["2 more teams have to enter, to fill all 6 places.", "1 team has no pot yet."]
 }
 
+test "limits that could never fill a group are reported before anyone enters" {
+  var cup = Tournament { details: cup_details(3, 5) }
+  expect texts(cup)[1] == "A group needs 5 teams, but the regions' limits add up to only 4."
+  cup.details.regions[0].limit = 2
+  expect not obstacles(cup).any(obstacle => obstacle.is_conflict)
+}
+
 test "a pot with too many teams is named" {
   var cup = cup_of(["ns", "ew"])
   cup.teams[0].pot = 1
