@@ -1,7 +1,10 @@
+import calls { Edit, Seen }
 import server/access_test { Customer }
-import server/scenarios { anonymous }
+import server/scenarios { TestClient, anonymous }
 import server/two_worlds
+import ../share/choices { Entry }
 import ./account { joined, signed_in }
+import ./drawing { press_for, seeded_cup }
 import ./entries { enter_team, new_cup }
 import ./main { play }
 import ./organizing { north }
@@ -35,6 +38,20 @@ test "only officials can tell what a secretary's email address is" with scenario
   })
 }
 
+test "only officials can tell who entered a team" with scenarios {
+  set_time_limit(5m)
+  two_worlds.run(play, worlds => {
+    (id, ann, amy) = (new_cup(2, 2), joined("ann"), joined("amy"))
+    entering = Server.entries.enter(id, Entry { name: "Ayr", region_id: north })
+    _ = worlds.secretly_either(
+      owner: signed_in("admin"),
+      outsiders: [joined("bo"), anonymous()],
+      () => ann.post_call(entering),
+      () => amy.post_call(entering),
+    )
+  })
+}
+
 // List what a lower role may use after `except`, so that a route that's added later is refused too.
 const only_for_admins = """
   /_calls/people/* except /_calls/people/list /_calls/people/invite /_calls/people/withdraw
@@ -48,8 +65,8 @@ fn set_up_users(name: Str) -> Customer {
   expect signed_out.post("/_calls/sign_out", "").status() == 204
   ((clerk, _), (leaver, leaver_id)) =
     (invited("clerk-{name}", :official), invited("left-{name}", :official))
-  id = new_cup(4, 4)
-  _ = enter_team(user, id, "{name} United", north)
+  admin.send(press_for(seeded_cup(["ns", "es"]), 1))
+  manage_teams(user, name)
   Customer {
     people: [user],
     staff: [copy admin, copy clerk],  // They may see every user's data.
@@ -57,4 +74,14 @@ fn set_up_users(name: Str) -> Customer {
     refused: [(signed_out, "/_calls/account/my_name"), (clerk, only_for_admins)],
     leavers: [(leaver, admin.new_call(Server.people.set_disabled(leaver_id, true)))],
   }
+}
+
+// Gives the tests a working request of each kind to copy.
+fn manage_teams(secretary: TestClient, name: Str) {
+  id = new_cup(2, 2)
+  team = enter_team(secretary, id, "{name} United", north)
+  reserves = enter_team(secretary, id, "{name} Reserves", north)
+  _ = secretary.send(Server.entries.changeable(id))
+  _ = secretary.send(Server.entries.update(id, team.id, Edit.of(team.entry, team.entry)))
+  secretary.send(Server.entries.withdraw(id, Seen.of(reserves)))
 }

@@ -11,6 +11,12 @@ pub type Roll = Int where 0 <= it < roll_count
 // The teams that the next ball may be, which are those left in the first pot that has any.
 pub fn candidates(cup: Tournament) -> List<Int> {
   claim every team in result { cup.board().is_waiting(team) }
+  claim every team in result {
+    every other in cup.board().teams {
+      other.group is not none or cup.board().teams[team].pot <= other.pot
+    }
+  }
+
   claim result.is_empty() == cup.board().is_finished()
 
   current = cup.board()

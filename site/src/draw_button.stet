@@ -24,6 +24,7 @@ pub view DrawButton(lineup: Lineup, number: Int, is_disabled: Bool) {
       if number == 1 {
         await start()
       } else {
+        // allow(unchecked-edit): the lineup is frozen by now.
         await Server.drawing.press(calls.Seen.of(lineup), number)
       }
     }

@@ -33,6 +33,8 @@ pub view PotsTab(lineup: Lineup) {
 
   fn assign(team_id: Str, pot: Int?) {
     team = @teams.first_where(it => it.id == team_id) else return
+
+    // allow(unchecked-edit): officials watch each other's moves, and any move can be taken back.
     if team.pot != pot { Server.organizing.set_pot(lineup.id, Seen.of(team), pot) }
   }
 
