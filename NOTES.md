@@ -36,3 +36,4 @@ The draw:
 - A format can't have fewer places than there are entries, and a region with teams can't be removed. If a pot is removed, its teams need another.
 - Two presses count as together if they're for the same ball, or are by different officials within three seconds.
 - The first ball is refused if the teams or conditions have changed since the official saw them.
+- A secretary's teams are starred in the draw. An official's aren't, since their screen may be on a projector.

@@ -15,6 +15,7 @@
 .pitch :is(h1, h2, p) { margin: 0 }
 
 .narrow-page { width: 100%; max-width: 30rem; margin-inline: auto }
+.person { flex-basis: 18rem }
 .sign-in { width: 100%; max-width: 24rem; margin-inline: auto }
 .signed-out { visibility: hidden }
 .sign-in-again { width: 26rem; border: 0; background: none; box-shadow: none }

@@ -1,10 +1,12 @@
 // The Draw tab, as officials and visitors see it.
+import calls { Seen }
 import test_tabs { BrowserTab, css, open_tab }
 import server/scenarios { becomes_true, wait }
 import ./account { joined, signed_in }
 import ./drawing { press_for, seeded_cup }
-import ./entries { coverage_of }
+import ./entries { coverage_of, enter_team, new_cup }
 import ./main { play }
+import ./organizing { north }
 import ./people { invited }
 
 with scenarios, test_tabs
@@ -46,7 +48,7 @@ test "a visitor reads why a group was skipped, and sees the next ball arrive" {
     official.click("Draw ball 4")
     expect becomes_true(2s, () => tab.is_visible("The draw is complete"))
     expect slots(tab, "A") == ["N1", "S4"]
-    expect not official.is_visible("Draw ball 5") and official.count(css(".own")) == 4
+    expect not official.is_visible("Draw ball 5") and official.count(css(".own")) == 0
   })
 }
 
@@ -75,6 +77,20 @@ test "a visitor reads every ball, and replays them" {
     expect slots(tab, "B") == ["S2", "Pot 2"] and tab.texts(css(".bowl .name")) == ["E3", "S4"]
     tab.click("Stop replay")
     expect tab.is_visible("Ball 3 of 4")
+  })
+}
+
+test "before the draw, a secretary sees the places left and a star on their team" {
+  play(() => {
+    (id, ann, admin) = (new_cup(3, 2), joined("ann"), signed_in("admin"))
+    for team in [enter_team(admin, id, "Ayr", north), enter_team(ann, id, "Bath", north)] {
+      admin.send(Server.organizing.set_pot(id, Seen.of(team), 1))
+    }
+
+    tab = ann.open_tab("/tournaments/{id}")
+    expect tab.is_visible("4 places left") and tab.texts(css(".own .name")) == ["Bath"]
+    tab.click("Enter a team")
+    expect tab.is_visible("Team name")
   })
 }
 

@@ -1,4 +1,5 @@
-// The staff's list of accounts. For anyone else the query is refused, and they get the error page.
+// The officials' list of accounts. For anyone else the query is refused, and they get the error
+// page.
 import ../../src/account
 import ../../src/people { Person }
 import ../../src/roles { Role }
@@ -40,10 +41,10 @@ view PeopleScreen() at "/people" in Layout {
 
 view PersonRow(person: Person, is_admin: Bool) {
   <li tabindex="-1">
-    <div>
-      "{person.name} ({person.email})"
+    <div class="person">
+      {person.name}
       <small>
-        {person.role.name}
+        "{person.email} · {person.role.name}"
         if person.is_invited { ", invited" }
       </small>
     </div>

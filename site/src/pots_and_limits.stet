@@ -41,7 +41,8 @@ pub view Limits(lineup: Lineup) {
       }
     </ul>
     <p class="muted">
-      "The pots are emptied in order, and each team joins the first group that still allows a complete draw. So a group with room is skipped if taking it would strand a later team. Those skips are shown in gold."
+      "The pots are emptied in order, and each team joins the first group that still allows a complete draw. "
+      "So a group with room is skipped if taking it would strand a later team. Those skips are shown in gold."
     </p>
   </section>
 }

@@ -27,11 +27,14 @@ view TournamentScreen(
   live viewer = await Server.account.viewer()
   live changeable = await Server.entries.changeable(id)
   live details = @coverage.lineup.details
-  live own_team_ids = @changeable.filter(team => team.is_own).map(team => team.team_id)
   live is_official = @viewer?.is_official == true
   live may_organize = @is_official and @coverage.balls.is_empty()
   live sections = Section.all.filter(section => @may_organize or not section.is_for_organizers)
   live shown = if @sections.has(@tab) { @tab } else { Section.draw }
+
+  // An official's screen may be on a projector, where it shouldn't single out any team.
+  live own_team_ids =
+    @changeable.filter(team => team.is_own and not @is_official).map(team => team.team_id)
 
   <title>{@details.title}</title>
   <header>
