@@ -45,10 +45,17 @@ test "a visitor reads why a group was skipped, and sees the next ball arrive" {
     expect tab.texts(css(".latest .name")) == ["E3"] and tab.count(css(".own")) == 0
 
     official = signed_in("admin").open_tab("/tournaments/{id}")
+    official.click("Replay ball 2")
+    expect official.is_disabled("Draw ball 4") and official.count(css(".route .look-ahead")) == 0
+    official.click("Stop replay")
+    expect official.count(css(".route .look-ahead")) == 1
     official.click("Draw ball 4")
     expect becomes_true(2s, () => tab.is_visible("The draw is complete"))
     expect slots(tab, "A") == ["N1", "S4"]
     expect not official.is_visible("Draw ball 5") and official.count(css(".own")) == 0
+    wait(1s)
+    tab.click("Replay the draw")
+    expect tab.is_visible("Replay: ball 1 of 4")
   })
 }
 

@@ -44,6 +44,20 @@ test "only an official draws, one ball at a time, until there are none" {
   })
 }
 
+test "any team in the first pot can come out first" {
+  play(() => {
+    var firsts = Set<Int>()
+    for _ in 0..60 {
+      id = seeded_cup(["nse", "sew"])
+      signed_in("admin").send(press_for(id, 1))
+      _ = firsts.add(coverage_of(id).balls[0].team)
+      if firsts.size == 3 { break }
+    }
+
+    expect [0, 1, 2].all(team => firsts.has(team))
+  })
+}
+
 test "an impossible draw doesn't start, and neither does one that has changed unseen" {
   play(() => {
     (id, admin) = (seeded_cup(["nn", "ns"]), signed_in("admin"))

@@ -31,6 +31,8 @@ test "the list shows how far each tournament has got, newest first" with scenari
     tab = open_tab("/")
     expect tab.texts(css("li .badge"))
       == ["Entries open", "Awaiting the draw", "Live", "Draw complete"]
+    bar = css("li:nth-child(3) progress")
+    expect tab.attribute(bar, "value") == "3" and tab.attribute(bar, "max") == "4"
     expect tab.texts(css("li small")) == [
       "3 groups of 2 · 1 of 6 teams entered",
       "2 groups of 2 · 4 of 4 teams entered",
