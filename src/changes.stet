@@ -41,6 +41,13 @@ pub fn keeps_every_ball(was: Tournament?, now: Tournament?) -> Bool {
 }
 
 pub fn adds_at_most_a_fair_ball(was: Tournament?, now: Tournament?) -> Bool {
+  claim if result and was is some(before) and now is some(after) {
+    after.balls.size <= before.balls.size + 1
+      and if after.balls.get(before.balls.size) is some(ball) {
+        draw.follows_the_rules(before, ball)
+      }
+  }
+
   after = now else return true
   before = was else return after.balls.is_empty()
   ball = after.balls.get(before.balls.size) else return true

@@ -46,15 +46,29 @@ pub fn is_on_course(cup: Tournament) -> Bool {
   has_full_pots(cup) and cup.board().keeps_the_rules() and lookahead.can_finish(cup.board())
 }
 
+spec fn is_drawn(cup: Tournament, team: Int) -> Bool {
+  any ball in cup.balls { ball.team == team }
+}
+
+// Every team in an earlier pot than this team's has been drawn.
+spec fn is_in_first_pot_left(cup: Tournament, team: Int) -> Bool {
+  every at, other in cup.teams {
+    if cup.teams.get(team)?.pot is some(pot) and other.pot is some(earlier) and earlier < pot {
+      is_drawn(cup, at)
+    }
+  }
+}
+
+pub spec fn follows_the_rules(cup: Tournament, ball: Ball) -> Bool {
+  not is_drawn(cup, ball.team)
+    and is_in_first_pot_left(cup, ball.team)
+    and placement.is_first_that_works(cup.board(), ball.team, ball.placement.group)
+    and placement.has_true_reasons(cup.board(), ball.team, ball.placement)
+}
+
 // Whether this ball may come next.
 pub fn is_fair(cup: Tournament, ball: Ball) -> Bool {
-  claim if result {
-    placement.is_first_that_works(cup.board(), ball.team, ball.placement.group)
-  }
-
-  claim if result {
-    every earlier in cup.balls { earlier.team != ball.team }
-  }
+  claim if result { follows_the_rules(cup, ball) }
 
   candidates(cup).has(ball.team)
     and cup.board().keeps_the_rules()

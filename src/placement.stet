@@ -19,6 +19,12 @@ spec fn is_true_reason(start: Board, team: Int, group: Int, skip: Skip) -> Bool 
   }
 }
 
+// Each group before the team's own has a reason, and that reason is true.
+pub spec fn has_true_reasons(start: Board, team: Int, placed: Placement) -> Bool {
+  placed.skips.size == placed.group
+    and every skipped, skip in placed.skips { is_true_reason(start, team, skipped, skip) }
+}
+
 pub spec fn is_first_that_works(start: Board, team: Int, group: Int) -> Bool {
   start.is_waiting(team)
     and can_be_finished(start.placing(team, group))
@@ -32,10 +38,7 @@ pub fn place(start: Board, team: Int) -> Placement? {
   // Whichever team comes out, it isn't stranded.
   claim (result is not none) == can_be_finished(start)
   claim if result is some(placed) { is_first_that_works(start, team, placed.group) }
-  claim if result is some(placed) {
-    placed.skips.size == placed.group
-      and every skipped, skip in placed.skips { is_true_reason(start, team, skipped, skip) }
-  }
+  claim if result is some(placed) { has_true_reasons(start, team, placed) }
 
   var skips = List<Skip>()
   for group in 0..start.group_count {

@@ -126,6 +126,35 @@ test "an official's press puts one team in the first group that works" {
   expect not may_edit("olga", cup_of(["ns", "es"]), cup => cup.balls.push(ball_for(2, [])))
 }
 
+// Each of these puts E3 in Group B, as the fair ball does.
+test "a ball with the right group is refused if its reason is false or missing" {
+  false_reasons: List<List<placement.Skip>> = [
+    [],
+    [:pot_taken],
+    [:region_full],
+    [:dead_end([])],
+    [:dead_end([1])],
+    [:dead_end([3, 2])],
+    [:dead_end([3]), :pot_taken],
+  ]
+  for skips in false_reasons {
+    ball = Ball { ..ball_for(2, []), placement: Placement { group: 1, skips } }
+    expect not may_edit("olga", half_drawn(), cup => cup.balls.push(ball))
+  }
+}
+
+test "a group that's full is blamed on the right thing" {
+  skip: placement.Skip = each(:pot_taken, :region_full, :dead_end([3]))
+  (one_drawn, two_drawn) =
+    (after_rolls(cup_of(["ns", "ne"]), [0]), after_rolls(cup_of(["ns", "ne"]), [0, 0]))
+
+  // N1 is in Group A, so S2 has to skip it for their pot, and N3 for their region.
+  expect may_edit("olga", one_drawn, cup => cup.balls.push(ball_for(1, [skip])))
+    == (skip is :pot_taken)
+  expect may_edit("olga", two_drawn, cup => cup.balls.push(ball_for(2, [skip])))
+    == (skip is :region_full)
+}
+
 test "a draw can't begin with a pot that's short" {
   var short = cup_of(["ns", "es"])
   short.teams.truncate(3)
