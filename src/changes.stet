@@ -51,7 +51,28 @@ pub fn adds_at_most_a_fair_ball(was: Tournament?, now: Tournament?) -> Bool {
   after = now else return true
   before = was else return after.balls.is_empty()
   ball = after.balls.get(before.balls.size) else return true
-  after.balls.size == before.balls.size + 1
-    and draw.is_fair(before, ball)
-    and before.balls.last()?.is_together_with(ball.official_id, ball.drawn_at) != true
+  after.balls.size == before.balls.size + 1 and draw.is_fair(before, ball)
+}
+
+// The next press is compared with what this ball says, so that has to be true.
+pub fn records_the_press(was: Tournament?, now: Tournament?, user_id: Str, time: Moment) -> Bool {
+  after = now else return true
+  ball = after.balls.get(was?.balls.size else 0) else return true
+  ball.official_id == user_id and ball.drawn_at == time
+}
+
+pub fn keeps_presses_apart(was: Tournament?, now: Tournament?, user_id: Str, time: Moment) -> Bool {
+  // This has NOTES.md's three seconds, and not the constant that the code uses.
+  claim if result
+      and was is some(before)
+      and now is some(after)
+      and after.balls.size > before.balls.size
+      and before.balls.last() is some(last) {
+    last.official_id == user_id or time >= last.drawn_at + 3s or time <= last.drawn_at - 3s
+  }
+
+  before = was else return true
+  after = now else return true
+  after.balls.size <= before.balls.size
+    or before.balls.last()?.is_together_with(user_id, time) != true
 }

@@ -87,6 +87,20 @@ pub State is saved_state.Stored {
     )
     kept_fair = tx.keeps_rule("a press puts one team in the first group that works", drawn_fairly)
     proved require kept_fair
+
+    truly_recorded = tournaments.all_changes(
+      before.tournaments,
+      (_, was, now) => changes.records_the_press(was, now, tx.user_id, tx.now),
+    )
+    kept_record = tx.keeps_rule("a ball says who pressed for it, and when", truly_recorded)
+    proved require kept_record
+
+    pressed_apart = tournaments.all_changes(
+      before.tournaments,
+      (_, was, now) => changes.keeps_presses_apart(was, now, tx.user_id, tx.now),
+    )
+    kept_apart = tx.keeps_rule("officials who press together draw one team", pressed_apart)
+    proved require kept_apart
   }
 
   // These hold for every row, so a new release also tests them on the rows that it starts with.

@@ -17,10 +17,15 @@ fn open_cup() -> Tournament {
   Tournament { details: cup_details(2, 2), teams: [team_of("ann", "Ayr")] }
 }
 
-// Returns whether the rules let this person make the edit. Only Olga is an official.
-fn is_allowed(user_id: Str, before: State, make_edit: fn(edit State)) -> Bool {
-  role: Role = if user_id == "olga" { :official } else { :secretary }
-  var after = copy before, tx = saved_state.fake_tx(user_id, Moment.epoch(), role.rank())
+// Returns whether the rules let this person make the edit. Olga and Omar are the officials.
+fn is_allowed(
+  user_id: Str,
+  before: State,
+  at: Moment = Moment.epoch(),
+  make_edit: fn(edit State),
+) -> Bool {
+  role: Role = if user_id is "olga" | "omar" { :official } else { :secretary }
+  var after = copy before, tx = saved_state.fake_tx(user_id, at, role.rank())
   make_edit(edit after)
   saved_state.run_rules(before, after, edit tx)
   tx.broken_rule is none
@@ -32,10 +37,15 @@ fn state_with(cup: Tournament) -> State {
   saved
 }
 
-fn may_edit(user_id: Str, cup: Tournament, make_edit: fn(edit Tournament)) -> Bool {
+fn may_edit(
+  user_id: Str,
+  cup: Tournament,
+  at: Moment = Moment.epoch(),
+  make_edit: fn(edit Tournament),
+) -> Bool {
   var edited = copy cup
   make_edit(edit edited)
-  is_allowed(user_id, state_with(cup), current => current.tournaments.put("cup", edited))
+  is_allowed(user_id, state_with(cup), at: at, current => current.tournaments.put("cup", edited))
 }
 
 test "only an official can set someone else's name" {
@@ -153,6 +163,27 @@ test "a group that's full is blamed on the right thing" {
     == (skip is :pot_taken)
   expect may_edit("olga", two_drawn, cup => cup.balls.push(ball_for(2, [skip])))
     == (skip is :region_full)
+}
+
+// Olga drew the last ball of `half_drawn` at the epoch.
+fn may_draw(user_id: Str, at: Moment, named_official: Str, named_time: Moment) -> Bool {
+  ball = Ball { ..ball_for(2, [:dead_end([3])]), official_id: named_official, drawn_at: named_time }
+  may_edit(user_id, half_drawn(), at: at, cup => cup.balls.push(ball))
+}
+
+test "a ball says who pressed for it, and when" {
+  later = Moment.epoch() + 1m
+  (named_official, error) = (each("omar", "olga", ""), each(0s, 1ms, -1ms, 1h))
+  expect may_draw("omar", later, named_official, later + error)
+    == (named_official == "omar" and error == 0s)
+}
+
+test "officials who press together draw one team, whatever the second ball says" {
+  (official, gap_ms) = (each("olga", "omar"), each(-3000, -2999, 0, 2999, 3000))
+  at = Moment.epoch() + Duration.from_ms(gap_ms)
+  expect may_draw(official, at, official, at) == (official == "olga" or gap_ms.abs() == 3000)
+  expect not may_draw("omar", at, "olga", at)
+  expect not may_draw("omar", at, "omar", at + 1m)
 }
 
 test "a draw can't begin with a pot that's short" {
