@@ -12,6 +12,8 @@ import ./tournament { Tournament }
 // A press names the ball that it's for, counting from 1, so a second press for that ball draws
 // nothing. The team is chosen only now, so there's no order to find out in advance.
 export mutation press(_: Staff, seen: Seen<Lineup>, number: Int) -> After<Press, ()> {
+  claim succeeds and result.value.number == number and result.value.seen.value == seen.value
+
   After(Press { seen, number, roll: Random.below(draw.roll_count) })
 }
 
@@ -19,6 +21,19 @@ data Press { seen: Seen<Lineup>, number: Int, roll: Roll }
 
 Press is backend.Change {
   fn save(self, _: Staff, edit db: State, edit tx: Tx) {
+    spec was = (old db).tournaments.row(@seen.value.id)
+
+    // A press for a ball that's already out draws nothing.
+    claim if was is some(cup) and @number <= cup.balls.size { fails }
+    claim if fails { identical(db, old db) }
+
+    // One that's accepted draws the ball that it names, and touches no other tournament.
+    claim if succeeds {
+      was?.balls.size == @number - 1 and db.tournaments.row(@seen.value.id)?.balls.size == @number
+    }
+
+    claim db.tournaments.differs_only_at((old db).tournaments, @seen.value.id)
+
     id = @seen.value.id
     saved = access.to_follow(db, id)
     check_is_next(saved, @number, tx.user_id, tx.now)
