@@ -44,6 +44,13 @@ export mutation update(
   team_id: Text,
   change: Edit<Entry>,
 ) -> Entry {
+  // Every team keeps its pot.
+  claim if succeeds {
+    (old db).tournaments.row(id) is some(was)
+      and db.tournaments.row(id) is some(now)
+      and now.teams.map(team => team.pot) == was.teams.map(team => team.pot)
+  }
+
   var saved = access.to_prepare(db, id)
   at = access.find_team_to_change(saved, user, team_id)
   entry = checked(change.over(saved.teams[at].entry), saved, team_id)

@@ -6,7 +6,7 @@ import ./access
 import ./following { Lineup, PublicTeam }
 import ./names
 import ./state { State }
-import ./tournament { Tournament }
+import ./tournament { Team, Tournament }
 
 export mutation create(_: Staff, edit db: State, edit tx: Tx, details: Details) -> Text {
   id = tx.new_id()
@@ -15,14 +15,27 @@ export mutation create(_: Staff, edit db: State, edit tx: Tx, details: Details) 
 }
 
 export mutation update(_: Staff, edit db: State, id: Text, change: Edit<Details>) -> Details {
+  // Every team stays, and keeps its pot unless that's removed.
+  claim if succeeds {
+    (old db).tournaments.row(id) is some(was)
+      and db.tournaments.row(id) is some(now)
+      and now.teams.size == was.teams.size
+      and every at, team in was.teams {
+        is_removed = team.pot is some(pot) and pot >= now.details.pot_count
+        now.teams[at] == if is_removed { Team { ..team, pot: none } } else { team }
+      }
+  }
+
   var saved = access.to_prepare(db, id)
   details = checked(change.over(saved.details))
   check_keeps_teams(details, saved)
+  spec before = saved
   saved.details = details
   for edit team in saved.teams {
     if team.pot is some(pot) and pot >= details.pot_count { team.pot = none }
   }
 
+  prove if before.fits_its_format() { saved.fits_its_format() }
   db.tournaments.put(id, saved)
   details
 }
@@ -47,6 +60,10 @@ export mutation delete(_: Staff, edit db: State, seen: Seen<Lineup>) {
 }
 
 fn check_keeps_teams(details: Details, saved: Tournament) {
+  claim succeeds
+    == (saved.teams.size <= details.places()
+      and every team in saved.teams { details.region(team.entry.region_id) is not none })
+
   if details.places() < saved.teams.size {
     fail calls.invalid(
       "That makes {details.places()} places, but {saved.teams.size} teams have entered."
@@ -64,6 +81,8 @@ fn check_keeps_teams(details: Details, saved: Tournament) {
 
 // Tidies what was typed, or says what's wrong with it.
 fn checked(typed: Details) -> Details {
+  claim if succeeds { result.places() <= max_teams }
+
   if typed.places() > max_teams {
     fail calls.invalid(
       "{typed.group_count} groups of {typed.pot_count} make {typed.places()} teams, and a draw takes at most {max_teams}."

@@ -101,15 +101,30 @@ pub State is saved_state.Stored {
     )
     kept_apart = tx.keeps_rule("officials who press together draw one team", pressed_apart)
     proved require kept_apart
+
+    // A proof starts from any rows at all, and `invariants` rules out one that didn't fit.
+    still_fit = tournaments.all_changes(before.tournaments, (_, was, now) => {
+      was?.fits_its_format() == false or now?.fits_its_format() != false
+    })
+
+    kept_format = tx.keeps_rule("a tournament that fits its format goes on fitting", still_fit)
+    proved require kept_format
   }
 
   // These hold for every row, so a new release also tests them on the rows that it starts with.
   fn invariants(before: State, after: State, edit checks: saved_state.Checks) {
     State { tournaments, .. } = after
 
-    are_well_formed =
-      tournaments.all_changes(before.tournaments, (_, _, now) => now?.is_well_formed() != false)
-    checks.guard_rule("a tournament's teams and regions fit its format", are_well_formed)
+    all_fit =
+      tournaments.all_changes(before.tournaments, (_, _, now) => now?.fits_its_format() != false)
+    checks.guard_rule("a tournament's teams and regions fit its format", all_fit)
+
+    are_distinct = tournaments.all_changes(before.tournaments, (_, _, now) => {
+      cup = now else return true
+      cup.has_distinct_names() and cup.has_distinct_ids()
+    })
+
+    checks.guard_rule("no two teams or regions share a name or an id", are_distinct)
 
     are_on_course = tournaments.all_changes(before.tournaments, (_, _, now) => {
       cup = now else return true

@@ -91,6 +91,15 @@ test "a tournament's teams and regions fit its format" {
   })
 }
 
+test "no two teams or regions share an id" {
+  expect not may_edit("olga", open_cup(), cup => { cup.details.regions[1].id = north })
+
+  var seeded = open_cup()
+  seeded.teams[0].pot = 0
+  in_ayrs_pot = Team { ..team_of("bo", "Bath"), id: "Ayr", pot: 0 }
+  expect not may_edit("bo", seeded, cup => cup.teams.push(in_ayrs_pot))
+}
+
 // N1 is in Group A and S2 in Group B. E3 has to skip Group A, which is the only one for S4.
 fn half_drawn() -> Tournament { after_rolls(cup_of(["ns", "es"]), [0, 0]) }
 
@@ -108,6 +117,19 @@ test "entries and conditions freeze at the first ball" {
   expect not may_edit(each("ann", "olga"), begun, cup => { cup.teams[3].entry.name = "Ayr" })
   expect not may_edit("olga", begun, cup => { cup.details.regions[1].limit = 2 })
   expect not is_allowed("olga", state_with(begun), current => current.tournaments.remove("cup"))
+}
+
+test "the first ball can't be saved together with another change" {
+  begun = after_rolls(cup_of(["ns", "es"]), [0])
+  is_changed = each(false, true)
+  expect may_edit("olga", cup_of(["ns", "es"]), cup => {
+    cup.balls = begun.balls
+    if is_changed { cup.details.regions[1].limit = 2 }
+  }) == not is_changed
+
+  var olgas = copy begun
+  for edit team in olgas.teams { team.secretary_id = "olga" }
+  expect not is_allowed("olga", State {}, current => current.tournaments.put("cup", olgas))
 }
 
 test "a team that has been drawn is never moved or put back" {

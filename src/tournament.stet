@@ -47,11 +47,26 @@ pub fn Tournament.region_of(self, team: Team) -> Region {
   @details.region(team.entry.region_id) else panic("a team's region can't be removed")
 }
 
-// The rules for one tournament that hold before its draw as well as during it.
-pub fn Tournament.is_well_formed(self) -> Bool {
+// The rest are the rules for one tournament that hold before its draw as well as during it.
+pub fn Tournament.fits_its_format(self) -> Bool {
+  // This has SPEC.md's sixteen, and not the constant that the code uses.
+  claim if result {
+    @teams.size <= @details.group_count * @details.pot_count <= 16
+  }
+
   @teams.size <= @details.places() <= max_teams
     and @teams.all(team => @details.region(team.entry.region_id) is not none)
     and @teams.all(team => 0 <= (team.pot else 0) < @details.pot_count)
-    and names.first_repeat(@details.regions.map(region => Text(region.name))) is none
+}
+
+pub fn Tournament.has_distinct_names(self) -> Bool {
+  names.first_repeat(@details.regions.map(region => Text(region.name))) is none
     and names.first_repeat(@teams.map(team => Text(team.entry.name))) is none
+}
+
+// The other rules find a team or a region by its id. So with a repeated one, a secretary could take
+// another team's pot, or a region could show a limit that the draw ignores.
+pub fn Tournament.has_distinct_ids(self) -> Bool {
+  @details.regions.all(region => @details.regions.count(other => other.id == region.id) == 1)
+    and @teams.all(team => @teams.count(other => other.id == team.id) == 1)
 }
