@@ -1,5 +1,6 @@
 // Says what keeps a draw from starting.
 import ../share/labels { pot_name }
+import ./counting
 import ./draw
 import ./tournament { Tournament }
 
@@ -9,6 +10,15 @@ pub data Obstacle { text: Text, is_conflict: Bool }
 pub fn obstacles(saved: Tournament) -> List<Obstacle> {
   // Nobody is told that a draw is ready if it can't be completed.
   claim if result.is_empty() and not saved.has_begun() { draw.is_on_course(saved) }
+
+  // And nothing is held against one that can. The store checks the other two conditions.
+  claim if draw.is_on_course(saved) and saved.fits_its_format() and saved.has_distinct_ids() {
+    result.is_empty()
+  } by {
+    counting.every_place_is_taken(saved)
+    counting.every_region_fits(saved)
+    counting.limits_can_fill_a_group(saved)
+  }
 
   if saved.has_begun() { return [] }
   var found = unfinished_work(saved).map(text => Obstacle { text, is_conflict: false })
@@ -26,6 +36,10 @@ pub fn obstacles(saved: Tournament) -> List<Obstacle> {
 }
 
 fn unfinished_work(saved: Tournament) -> List<Text> {
+  claim result.is_empty()
+    == (saved.teams.size >= saved.details.places()
+      and every team in saved.teams { team.pot is not none })
+
   var work = List<Text>()
   missing = saved.details.places() - saved.teams.size
   if missing > 0 {
@@ -51,6 +65,9 @@ fn tight_limits(saved: Tournament) -> List<Text> {
 
 // A pot that's short isn't reported, since a team is then missing, unseeded or in a crowded pot.
 fn crowded_pots(saved: Tournament) -> List<Text> {
+  claim result.is_empty()
+    == every pot in 0..saved.details.pot_count { saved.pot_size(pot) <= saved.details.group_count }
+
   group_count = saved.details.group_count
   var conflicts = List<Text>()
   for pot in 0..saved.details.pot_count {
@@ -64,6 +81,9 @@ fn crowded_pots(saved: Tournament) -> List<Text> {
 }
 
 fn crowded_regions(saved: Tournament) -> List<Text> {
+  claim result.is_empty()
+    == every region in saved.details.regions { counting.has_room_for(saved, region) }
+
   group_count = saved.details.group_count
   var conflicts = List<Text>()
   for region in saved.details.regions {
