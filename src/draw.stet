@@ -17,6 +17,15 @@ pub fn candidates(cup: Tournament) -> List<Int> {
     }
   }
 
+  // None of them is left out.
+  claim every team, entrant in cup.board().teams {
+    if entrant.group is none and every other in cup.board().teams {
+      other.group is not none or entrant.pot <= other.pot
+    } {
+      result.has(team)
+    }
+  }
+
   claim result.is_empty() == cup.board().is_finished()
 
   current = cup.board()
@@ -84,6 +93,8 @@ pub fn with_next_ball(cup: Tournament, roll: Roll, official_id: Str, now: Moment
     and is_fair(cup, ball)
     and ball.official_id == official_id
     and ball.drawn_at == now
+
+  claim result.balls.last()?.team == candidates(cup)[roll % candidates(cup).size]
 
   // So a press never gets stuck, whichever team comes out.
   claim never panics except ["deep recursion"]

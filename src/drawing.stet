@@ -19,6 +19,20 @@ export mutation press(_: Staff, seen: Seen<Lineup>, number: Int) -> After<Press,
 
 data Press { seen: Seen<Lineup>, number: Int, roll: Roll }
 
+// It's for the next ball of a possible draw, from a screen that's up to date, and no other official
+// has drawn in the last three seconds.
+spec fn Press.is_in_order(self, cup: Tournament, official_id: Str, now: Moment) -> Bool {
+  cup.fits_its_format()
+    and cup.has_distinct_ids()
+    and draw.is_on_course(cup)
+    and (any team in 0..cup.teams.size { cup.group_of(team) is none })
+    and @number == cup.balls.size + 1
+    and @seen.value == Lineup(@seen.value.id, cup)
+    and if cup.balls.last() is some(last) {
+      last.official_id == official_id or now >= last.drawn_at + 3s
+    }
+}
+
 Press is backend.Change {
   fn save(self, _: Staff, edit db: State, edit tx: Tx) {
     spec was = (old db).tournaments.row(@seen.value.id)
@@ -33,6 +47,9 @@ Press is backend.Change {
     }
 
     claim db.tournaments.differs_only_at((old db).tournaments, @seen.value.id)
+
+    // A press that's in order is never refused.
+    claim if was is some(cup) and @is_in_order(cup, tx.user_id, tx.now) { succeeds }
 
     id = @seen.value.id
     saved = access.to_follow(db, id)

@@ -50,9 +50,11 @@ pub fn Tournament.region_of(self, team: Team) -> Region {
 // The rest are the rules for one tournament that hold before its draw as well as during it.
 pub fn Tournament.fits_its_format(self) -> Bool {
   // This has SPEC.md's sixteen, and not the constant that the code uses.
-  claim if result {
-    @teams.size <= @details.group_count * @details.pot_count <= 16
-  }
+  claim result
+    == (@teams.size <= @details.group_count * @details.pot_count <= 16 and every team in @teams {
+      (any region in @details.regions { region.id == team.entry.region_id })
+        and if team.pot is some(pot) { 0 <= pot < @details.pot_count }
+    })
 
   @teams.size <= @details.places() <= max_teams
     and @teams.all(team => @details.region(team.entry.region_id) is not none)
