@@ -1,7 +1,7 @@
 // Puts each ball's skipped groups into words.
 import ../share/labels { group_letter, group_name, pot_name }
 import ./placement { Skip }
-import ./tournament { Team, Tournament }
+import ./tournament { Ball, Team, Tournament }
 
 pub data SkippedGroup { key group: Int, is_look_ahead: Bool, reason: Text }
 
@@ -14,7 +14,28 @@ pub data BallReport {
   drawn_at: Moment,
 }
 
+// There's one report for each ball, in order.
+pub spec fn are_faithful(shown: [BallReport], balls: [Ball]) -> Bool {
+  shown.size == balls.size
+    and every at, report in shown { report.number == at + 1 and tells_of(report, balls[at]) }
+}
+
+// Of the wording, this only says that each reason begins with its group's name.
+spec fn tells_of(report: BallReport, ball: Ball) -> Bool {
+  report.team == ball.team
+    and report.group == ball.placement.group
+    and report.drawn_at == ball.drawn_at
+    and report.skipped.size == ball.placement.skips.size
+    and every group, skipped in report.skipped {
+      skipped.group == group
+        and skipped.is_look_ahead == (ball.placement.skips[group] is :dead_end(_))
+        and skipped.reason.starts_with(group_name(group))
+    }
+}
+
 pub fn reports(cup: Tournament) -> List<BallReport> {
+  claim are_faithful(result, cup.balls)
+
   List.filled_by(cup.balls.size, at => report_on_last(as_it_stood(cup, at + 1)))
 }
 
@@ -23,6 +44,10 @@ fn as_it_stood(cup: Tournament, ball_count: Int) -> Tournament {
 }
 
 fn report_on_last(cup: Tournament) -> BallReport {
+  claim result.number == cup.balls.size
+    and cup.balls.last() is some(last)
+    and tells_of(result, last)
+
   ball = cup.balls[cup.balls.size - 1]
   var skipped = List<SkippedGroup>()
   for group, skip in ball.placement.skips {

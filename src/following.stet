@@ -21,9 +21,28 @@ pub fn Lineup.new(id: Str, saved: Tournament) -> Lineup {
   Lineup { id, details: saved.details, teams: saved.teams.map(team => PublicTeam(team)) }
 }
 
+// A ball names its team by position, so the order matters.
+spec fn is_lineup_of(lineup: Lineup, cup: Tournament) -> Bool {
+  lineup.details == cup.details
+    and lineup.teams.size == cup.teams.size
+    and every at, team in cup.teams {
+      lineup.teams[at].id == team.id
+        and lineup.teams[at].entry == team.entry
+        and lineup.teams[at].pot == team.pot
+    }
+}
+
 pub data Coverage { lineup: Lineup, obstacles: List<Obstacle>, balls: List<BallReport> }
 
 export query coverage(db: State, id: Text) -> Coverage by anyone {
+  claim succeeds == (db.tournaments.row(id) is not none)
+  claim if succeeds and db.tournaments.row(id) is some(cup) {
+    result.lineup.id == id
+      and is_lineup_of(result.lineup, cup)
+      and result.obstacles == readiness.obstacles(cup)
+      and commentary.are_faithful(result.balls, cup.balls)
+  }
+
   saved = access.to_follow(db, id)
   Coverage {
     lineup: Lineup(id, saved),
