@@ -1,4 +1,6 @@
+import random
 import ../share/choices { Entry }
+import ./model { Seating }
 import ./organizing { cup_details, north }
 import ./tournament { Team }
 
@@ -70,4 +72,96 @@ test "the tightest limits that hold the teams are always enough" (
   regions: [u8; 16],
 ) {
   expect texts(tight_cup(groups, pots, regions)).is_empty()
+}
+
+// With every place taken, seating everyone puts one team from each pot in each group.
+fn model_is_possible(cup: Tournament) -> Bool {
+  cup.teams.size == cup.details.group_count * cup.details.pot_count
+    and cup.teams.all(team => team.pot is not none)
+    and Seating(cup).can_seat(cup.teams)
+}
+
+fn model_work(cup: Tournament) -> List<Text> {
+  places = cup.details.group_count * cup.details.pot_count
+  (missing, unseeded) = (places - cup.teams.size, cup.teams.filter(team => team.pot is none).size)
+  var work = List<Text>()
+  if missing == 1 {
+    work.push("1 more team has to enter, to fill all {places} places.")
+  }
+
+  if missing > 1 {
+    work.push("{missing} more teams have to enter, to fill all {places} places.")
+  }
+
+  if unseeded == 1 { work.push("1 team has no pot yet.") }
+  if unseeded > 1 { work.push("{unseeded} teams have no pot yet.") }
+  work
+}
+
+fn model_conflicts(cup: Tournament) -> List<Text> {
+  (groups, pots) = (cup.details.group_count, cup.details.pot_count)
+  var conflicts = List<Text>(), total = 0
+  for region in cup.details.regions { total += region.limit }
+  if total < pots {
+    conflicts.push("A group needs {pots} teams, but the regions' limits add up to only {total}.")
+  }
+
+  for number in 1..=pots {
+    size = cup.teams.filter(team => team.pot == number - 1).size
+    if size > groups {
+      conflicts.push("Pot {number} has {size} teams, but there are only {groups} groups.")
+    }
+  }
+
+  for region in cup.details.regions {
+    size = cup.teams.filter(team => team.entry.region_id == region.id).size
+    var needed: Int = region.limit
+    while needed * groups < size { needed += 1 }
+    if needed > region.limit {
+      conflicts.push(
+        "{region.name} has {size} teams, but {groups} groups can hold only {region.limit * groups} "
+          + "of them. Its limit would have to be {needed}."
+      )
+    }
+  }
+
+  conflicts
+}
+
+fn check_against_model(cup: Tournament) {
+  found = obstacles(cup)
+  expect found.is_empty() == model_is_possible(cup)
+  expect found.filter(it => not it.is_conflict).map(it => it.text) == model_work(cup)
+  expect found.filter(it => it.is_conflict).map(it => it.text) == model_conflicts(cup)
+}
+
+test "the reasons agree with the model, for every way that six teams come from three regions" {
+  (group_count, north_limit) = (each(2, 3), each(1, 2))
+  for layout in 0..3.pow(6) {
+    letters = List.filled_by(6, at => "{Char("nse"[layout / 3.pow(at) % 3])}").join("")
+    var cup = cup_of(
+      List.filled_by(6 / group_count, pot => letters[pot * group_count..(pot + 1) * group_count])
+    )
+    cup.details.regions[0].limit = north_limit
+    check_against_model(cup)
+  }
+}
+
+// The model tries every seating of an impossible draw, so these have at most nine places.
+test "the reasons agree with the model when several things are wrong at once" (seed: u32) {
+  var rng = random.new(seed)
+  (group_count, pot_count) = [(2, 2), (2, 3), (2, 4), (3, 2), (3, 3), (4, 2)][rng.below(6)]
+  var cup = cup_of(List.filled(pot_count, "nnnn"[..group_count]))
+  cup.details.regions.truncate(1 + rng.below(4))
+  rng.shuffle(edit cup.details.regions)
+  for edit region in cup.details.regions { region.limit = 1 + rng.below(2) }
+  for edit team in cup.teams {
+    team.entry.region_id = north + rng.below(cup.details.regions.size)
+    if rng.below(16) == 0 { team.pot = rng.below(pot_count) }
+    if rng.below(16) == 0 { team.pot = none }
+  }
+
+  rng.shuffle(edit cup.teams)
+  if rng.below(4) == 0 { cup.teams.truncate(rng.below(cup.teams.size)) }
+  check_against_model(cup)
 }
