@@ -1,5 +1,4 @@
 import calls { Edit, ExportCall }
-import tasks
 import server/scenarios { anonymous, kill, start, wait }
 import ./account { joined, signed_in }
 import ./entries { coverage_of, enter_team }
@@ -94,19 +93,6 @@ test "everything freezes at the first ball" {
   })
 }
 
-test "two officials who press together draw one team" {
-  play(() => {
-    id = seeded_cup(["ns", "es"])
-    officials = [signed_in("admin"), invited("olga", :official).0]
-    pressing = press_for(id, 1)
-    simulate(only: [], () => {
-      replies = tasks.map_index(2, i => officials[i].post_call(pressing))
-      expect replies.count(reply => reply.contains("got there first")) == 1
-      expect drawn_count() == 1
-    })
-  })
-}
-
 test "it's still one team if the second official's screen moves on just before they press" {
   play(() => {
     (id, (olga, _)) = (seeded_cup(["ns", "es"]), invited("olga", :official))
@@ -116,20 +102,6 @@ test "it's still one team if the second official's screen moves on just before t
     wait(1s)
     olga.send(press_for(id, 2))
     expect drawn_count() == 2
-  })
-}
-
-test "a withdrawal and the first ball can't both succeed" {
-  play(() => {
-    (id, admin) = (seeded_cup(["ns", "es"]), signed_in("admin"))
-    racing = [
-      press_for(id, 1),
-      Server.entries.withdraw(id, Seen.of(coverage_of(id).lineup.teams[0])),
-    ]
-    simulate(only: [], () => {
-      _ = tasks.map_index(2, i => admin.post_call(racing[i]))
-      expect (drawn_count(), coverage_of(id).lineup.teams.size) is (1, 4) | (0, 3)
-    })
   })
 }
 

@@ -1,10 +1,10 @@
-import tasks
 import server/scenarios { TestClient, anonymous, kill, start }
 import ../share/choices { Count }
 import ./account { joined, signed_in }
 import ./following { Coverage }
 import ./main { play }
 import ./organizing { cup_details, north, south }
+import ./races { Timing, race }
 
 with scenarios
 
@@ -52,22 +52,20 @@ test "an entry needs an account, a name of its own and one of the regions" {
   })
 }
 
-test "of three secretaries who race for the last place, one gets it" {
+test "of three secretaries who race for the last place, one gets it" (timing: Timing) {
   play(() => {
     id = new_cup(2, 2)
     secretaries = ["ann", "bo", "cy"].map(name => joined(name))
     for i, secretary in secretaries { _ = enter_team(secretary, id, "Early {i}", north) }
-    simulate(only: [], () => {
-      replies = tasks.map_index(3, i => {
-        secretaries[i].post_call(Server.entries.enter(id, Entry {
-          name: "Late {i}",
-          region_id: south,
-        }))
-      })
-
-      expect replies.count(reply => reply.contains("All 4 places have been taken.")) == 2
-      expect coverage_of(id).lineup.teams.size == 4
+    replies = race(3, timing, i => {
+      secretaries[i].post_call(Server.entries.enter(id, Entry {
+        name: "Late {i}",
+        region_id: south,
+      }))
     })
+
+    expect replies.count(reply => reply.contains("All 4 places have been taken.")) == 2
+    expect coverage_of(id).lineup.teams.size == 4
   })
 }
 

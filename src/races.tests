@@ -1,0 +1,143 @@
+// Calls that race one another. A scene is long, so `simulate` alone tries only a dozen orders of
+// it. These tests also generate when each call starts, and every such input runs in an order of its
+// own.
+import calls { Edit, Seen }
+import sim
+import tasks
+import server/scenarios { Reply, TestClient, set_disk_fault, wait }
+import ../share/choices { Details, Entry }
+import ./account { signed_in }
+import ./drawing { press_for, seeded_cup }
+import ./entries { coverage_of }
+import ./following { Lineup }
+import ./main { play }
+import ./organizing { west }
+import ./people { invited }
+
+with scenarios
+
+pub type Milliseconds = Int where 0 <= it <= 20
+
+// On a slow disk, one call arrives while another is being saved.
+pub data Timing { starts: [Milliseconds; 3], sync: Milliseconds }
+
+pub fn race(count: Size, timing: Timing, call: concurrent fn(Int) -> Reply) -> List<Reply> {
+  set_disk_fault(:slow(Duration.from_ms(timing.sync)))
+  simulate(only: [], () => tasks.map_index(count, i => {
+    if timing.starts[i] > 0 { wait(Duration.from_ms(timing.starts[i])) }
+    call(i)
+  }))
+}
+
+fn is_accepted(reply: Reply) -> Bool { reply.status() == 200 }
+
+test "two officials who press together draw one team" (timing: Timing) {
+  play(() => {
+    id = seeded_cup(["ns", "es"])
+    officials = [signed_in("admin"), invited("olga", :official).0]
+    pressing = press_for(id, 1)
+    replies = race(2, timing, i => officials[i].post_call(pressing))
+    expect replies.count(is_accepted) == 1
+    expect replies.count(reply => reply.contains("got there first")) == 1
+    expect coverage_of(id).balls.size == 1
+  })
+}
+
+test "three officials draw one team, though one asks for the ball after" (timing: Timing) {
+  sim.set_max_delay(20ms)  // Presses that are three seconds apart aren't together.
+  play(() => {
+    id = seeded_cup(["ns", "es"])
+    officials = [signed_in("admin"), invited("olga", :official).0, invited("omar", :official).0]
+    officials[0].send(press_for(id, 1))
+    first = copy coverage_of(id).balls[0]
+    wait(3s)
+
+    presses = [2, 2, 3].map(number => press_for(id, number))
+    replies = race(3, timing, i => officials[i].post_call(presses[i]))
+    expect replies[..2].count(is_accepted) == 1
+    expect replies[..2].count(reply => reply.contains("got there first")) == 1
+    expect replies[2].contains("got there first") or replies[2].contains("Ball 2 comes next.")
+    expect coverage_of(id).balls is [kept, _] and kept == first
+  })
+}
+
+// After some of these the draw is still possible, so only the change itself can stop the ball.
+type Change =
+  | raise_limit
+  | lower_limit
+  | move_pot
+  | move_region
+  | rename_region
+  | remove_region
+  | add_pot
+  | withdraw
+
+// The draw needs North's limit to be 2.
+fn cup_to_change(admin: TestClient) -> Lineup {
+  id = seeded_cup(["nn", "ns"])
+  expect is_accepted(edit_details(admin, coverage_of(id).lineup, it => { it.regions[0].limit = 2 }))
+  copy coverage_of(id).lineup
+}
+
+fn edit_details(official: TestClient, seen: Lineup, make_edit: fn(edit Details)) -> Reply {
+  var edited = copy seen.details
+  make_edit(edit edited)
+  official.post_call(Server.organizing.update(seen.id, Edit.of(seen.details, edited)))
+}
+
+fn make_change(official: TestClient, seen: Lineup, change: Change) -> Reply {
+  team = seen.teams[0]
+  match change {
+    :raise_limit => edit_details(official, seen, it => { it.regions[1].limit = 2 })
+    :lower_limit => edit_details(official, seen, it => { it.regions[0].limit = 1 })
+    :rename_region => edit_details(official, seen, it => { it.regions[0].name = "Highlands" })
+    :remove_region => edit_details(official, seen, it => it.regions.truncate(3))
+    :add_pot => edit_details(official, seen, it => { it.pot_count = 3 })
+    :move_pot => official.post_call(Server.organizing.set_pot(seen.id, Seen.of(team), 1))
+    :withdraw => official.post_call(Server.entries.withdraw(seen.id, Seen.of(team)))
+    :move_region => {
+      moving = Edit.of(team.entry, Entry { ..team.entry, region_id: west })
+      official.post_call(Server.entries.update(seen.id, team.id, moving))
+    }
+  }
+}
+
+test "of the first ball and a change that race, exactly one succeeds" (timing: Timing) {
+  set_time_limit(5m)
+  change = Change.all[each(0..Change.all.size)]
+  play(() => {
+    admin = signed_in("admin")
+    seen = cup_to_change(admin)
+    pressing = press_for(seen.id, 1)
+    replies = race(2, timing, i => if i == 0 {
+      admin.post_call(pressing)
+    } else {
+      make_change(admin, seen, change)
+    })
+
+    shown = coverage_of(seen.id)
+    if is_accepted(replies[0]) {
+      expect replies[1].contains("The first ball has been drawn")
+      expect shown.balls.size == 1 and shown.lineup == seen
+    } else {
+      expect is_accepted(replies[1]) and replies[0].contains("have just changed")
+      expect shown.balls.is_empty() and shown.lineup != seen
+      expect shown.lineup.teams.size == if change is :withdraw { 3 } else { 4 }
+    }
+  })
+}
+
+test "of the first ball and a deletion that race, exactly one succeeds" (timing: Timing) {
+  play(() => {
+    (id, admin) = (seeded_cup(["ns", "es"]), signed_in("admin"))
+    racing = [press_for(id, 1), Server.organizing.delete(Seen.of(coverage_of(id).lineup))]
+    replies = race(2, timing, i => admin.post_call(racing[i]))
+    if is_accepted(replies[0]) {
+      expect replies[1].contains("The first ball has been drawn")
+        and coverage_of(id).balls.size == 1
+    } else {
+      expect is_accepted(replies[1]) and replies[0].contains("has been deleted")
+      expect coverage_of(id) fails e and e.kind is :not_found
+    }
+  })
+}
