@@ -1,14 +1,16 @@
 import calls { Edit, Seen }
 import server/access_test { Customer }
-import server/scenarios { TestClient, anonymous }
+import server/scenarios { TestClient, anonymous, checkpoint }
 import server/two_worlds
 import ../share/choices { Entry }
-import ./account { joined, signed_in }
+import ./account { joined, mailed_code, signed_in }
 import ./drawing { press_for, seeded_cup }
 import ./entries { enter_team, new_cup }
 import ./main { play }
 import ./organizing { north }
 import ./people { invited }
+import ./reset
+import ./following
 
 // This fails if a user can see or change what's another's, or use what's only for staff. It finds
 // each export by itself. What the app is meant to share is listed here.
@@ -38,17 +40,47 @@ test "only officials can tell what a secretary's email address is" with scenario
   })
 }
 
+test "only officials can tell what a secretary's name is" with scenarios {
+  set_time_limit(5m)
+  two_worlds.run(play, worlds => {
+    (admin, outsiders, since) = (signed_in("admin"), [joined("bo"), anonymous()], checkpoint())
+    _ = worlds.secretly_either(
+      owner: admin,
+      outsiders: outsiders,
+      () => admin.post_call(Server.people.invite("Ann Reid", "ann@example.com", :secretary)),
+      () => admin.post_call(Server.people.invite("Zoe Abernethy", "ann@example.com", :secretary)),
+    )
+    admin.send(Server.reset.set_password(mailed_code("ann", since), "a-password"))
+    id = new_cup(2, 2)
+    _ = enter_team(signed_in("ann"), id, "Ayr", north)
+    for outsider in outsiders { pry_at_first_team(outsider, id) }
+  })
+}
+
+// `two_worlds` can't make up these calls' arguments. It compares their refusals.
+fn pry_at_first_team(outsider: TestClient, id: Str) {
+  lineup = copy outsider.send(Server.following.coverage(id)).lineup
+  team = lineup.teams[0]
+  _ = outsider.post_call(Server.entries.enter(id, team.entry))
+  _ = outsider.post_call(Server.entries.update(id, team.id, Edit.of(team.entry, team.entry)))
+  _ = outsider.post_call(Server.entries.withdraw(id, Seen.of(team)))
+  _ = outsider.post_call(Server.drawing.press(Seen.of(lineup), 1))
+  _ = outsider.post_call(Server.reset.set_password("a-guess", "a-password"))
+}
+
 test "only officials can tell who entered a team" with scenarios {
   set_time_limit(5m)
   two_worlds.run(play, worlds => {
     (id, ann, amy) = (new_cup(2, 2), joined("ann"), joined("amy"))
     entering = Server.entries.enter(id, Entry { name: "Ayr", region_id: north })
+    outsiders = [invited("bo").0, anonymous()]
     _ = worlds.secretly_either(
       owner: signed_in("admin"),
-      outsiders: [joined("bo"), anonymous()],
+      outsiders: outsiders,
       () => ann.post_call(entering),
       () => amy.post_call(entering),
     )
+    for outsider in outsiders { pry_at_first_team(outsider, id) }
   })
 }
 

@@ -15,6 +15,7 @@ import server/saved_state
 import ./access
 import ./outcome  // so that its claims are proved
 import ./people
+import ./privacy  // so that its claim is proved
 import ./routes
 import ./state { database }
 

@@ -113,7 +113,12 @@ pub State is saved_state.Stored {
 
   // These hold for every row, so a new release also tests them on the rows that it starts with.
   fn invariants(before: State, after: State, edit checks: saved_state.Checks) {
-    State { tournaments, .. } = after
+    State { names, tournaments } = after
+
+    // Its owner may read a name, so that has to be the person whom it names.
+    are_own = names.all_changes(before.names, (id, _, now) => now is none or now?.owner == id)
+    kept_owners = checks.keeps_rule("a name belongs to the person whom it names", are_own)
+    proved require kept_owners
 
     all_fit =
       tournaments.all_changes(before.tournaments, (_, _, now) => now?.fits_its_format() != false)

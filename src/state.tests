@@ -53,6 +53,11 @@ test "only an official can set someone else's name" {
   expect is_allowed(person, State {}, current => current.names.put("ann", name)) == (person != "bo")
 }
 
+test "a name can't be handed to someone else to read" {
+  name = Private<UserName>("bo", "Ann")
+  expect not is_allowed(each("ann", "olga"), State {}, current => current.names.put("ann", name))
+}
+
 test "only an official creates, deletes or organizes a tournament" {
   person = each("ann", "olga")
   is_official = person == "olga"
