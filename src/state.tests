@@ -78,10 +78,22 @@ test "a secretary changes only their own entries" {
   expect may_edit(person, open_cup(), cup => cup.teams.clear()) == (person != "bo")
 }
 
+test "a secretary can't give a team the pot that another has" {
+  var seeded = open_cup()
+  seeded.teams[0].pot = 0
+  person = each("ann", "bo")
+  expect not may_edit(person, seeded, cup => cup.teams.push(Team {
+    ..team_of(person, "Bath"),
+    pot: 0,
+  }))
+}
+
 test "nobody enters a team in someone else's name" {
   person = each("ann", "bo", "olga")
   expect may_edit(person, open_cup(), cup => cup.teams.push(team_of("bo", "Bath")))
     == (person == "bo")
+  expect may_edit(person, open_cup(), cup => cup.teams.push(team_of("ann", "Bath")))
+    == (person == "ann")
   expect not may_edit(person, open_cup(), cup => { cup.teams[0].secretary_id = "bo" })
 }
 
@@ -121,6 +133,11 @@ test "entries and conditions freeze at the first ball" {
   begun = after_rolls(cup_of(["ns", "es"]), [0])
   expect not may_edit(each("ann", "olga"), begun, cup => { cup.teams[3].entry.name = "Ayr" })
   expect not may_edit("olga", begun, cup => { cup.details.regions[1].limit = 2 })
+  expect not may_edit("olga", begun, cup => {
+    cup.teams[1].pot = 1
+    cup.teams[2].pot = 0
+  })
+
   expect not is_allowed("olga", state_with(begun), current => current.tournaments.remove("cup"))
 }
 
@@ -139,6 +156,17 @@ test "the first ball can't be saved together with another change" {
 
 test "a team that has been drawn is never moved or put back" {
   expect not may_edit("olga", half_drawn(), cup => cup.balls.truncate(1))
+  expect not may_edit("olga", half_drawn(), cup => {
+    cup.balls[0].placement.group = 1
+    cup.balls[1].placement.group = 0
+  })
+
+  expect not may_edit("olga", half_drawn(), cup => {
+    cup.balls[1].placement.skips = [:region_full]
+  })
+
+  expect not may_edit("olga", half_drawn(), cup => { cup.balls[1].official_id = "omar" })
+  expect not may_edit("olga", half_drawn(), cup => { cup.balls[1].drawn_at += 1m })
   expect not may_edit("olga", half_drawn(), cup => {
     cup.balls = after_rolls(cup_of(["ns", "es"]), [1, 0]).balls
   })
