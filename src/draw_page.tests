@@ -87,6 +87,21 @@ test "a visitor reads every ball, and replays them" {
   })
 }
 
+test "the page puts each team in its ball's group, however many groups and pots there are" {
+  pots: List<Str> = if each(true, false) { ["nse", "sew"] } else { ["ns", "ew", "ne"] }
+  play(() => {
+    (id, admin) = (seeded_cup(pots), signed_in("admin"))
+    for number in 1..=6 { admin.send(press_for(id, number)) }
+    (tab, balls, names) =
+      (open_tab("/tournaments/{id}"), copy coverage_of(id).balls, drawn_names(id))
+    expect tab.count(css(".group")) == pots[0].size
+    for group, letter in ["A", "B", "C"] {
+      expect slots(tab, letter)
+        == balls.filter(ball => ball.group == group).map(ball => names[ball.number - 1])
+    }
+  })
+}
+
 test "before the draw, a secretary sees the places left and a star on their team" {
   play(() => {
     (id, ann, admin) = (new_cup(3, 2), joined("ann"), signed_in("admin"))

@@ -13,6 +13,10 @@ import ./tournament { Tournament }
 // nothing. The team is chosen only now, so there's no order to find out in advance.
 export mutation press(_: Staff, seen: Seen<Lineup>, number: Int) -> After<Press, ()> {
   claim succeeds and result.value.number == number and result.value.seen.value == seen.value
+  claim succeeds
+    and any Random.below(count) returned roll {
+      count == draw.roll_count and result.value.roll == roll
+    }
 
   After(Press { seen, number, roll: Random.below(draw.roll_count) })
 }
@@ -47,6 +51,12 @@ Press is backend.Change {
     }
 
     claim db.tournaments.differs_only_at((old db).tournaments, @seen.value.id)
+
+    // The roll alone decides which of the pot's teams that is.
+    claim if succeeds and was is some(cup) {
+      in_pot = draw.candidates(cup)
+      db.tournaments.row(@seen.value.id)?.balls.last()?.team == in_pot[@roll % in_pot.size]
+    }
 
     // A press that's in order is never refused.
     claim if was is some(cup) and @is_in_order(cup, tx.user_id, tx.now) { succeeds }

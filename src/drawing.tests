@@ -43,6 +43,24 @@ test "only an official draws, one ball at a time, until there are none" {
   })
 }
 
+test "a press for any ball that's out draws nothing, however late it comes" {
+  play(() => {
+    (id, admin, (olga, _)) =
+      (seeded_cup(["ns", "es"]), signed_in("admin"), invited("olga", :official))
+    for number in 1..=3 { admin.send(press_for(id, number)) }
+    before = coverage_of(id)
+    wait(1m)
+    for official in [admin, olga] {
+      for number in [Int.min_value(), 0, 1, 2, 3] {
+        expect official.send(press_for(id, number)) fails e
+          and e.message.contains("got there first")
+      }
+    }
+
+    expect coverage_of(id) == before
+  })
+}
+
 test "any team in the first pot can come out first" {
   play(() => {
     var firsts = Set<Int>()

@@ -52,6 +52,19 @@ test "an entry needs an account, a name of its own and one of the regions" {
   })
 }
 
+test "an edit can't take another team's name, or leave the regions" {
+  play(() => {
+    (id, ann) = (new_cup(2, 2), joined("ann"))
+    (_, team) = (enter_team(ann, id, "Ayr", north), enter_team(ann, id, "Bath", south))
+    renaming = Edit.of(team.entry, Entry { ..team.entry, name: " AYR" })
+    expect ann.send(Server.entries.update(id, team.id, renaming)) fails e
+      and e.message == "A team called AYR has already been entered."
+    moving = Edit.of(team.entry, Entry { ..team.entry, region_id: 9 })
+    expect ann.send(Server.entries.update(id, team.id, moving)) fails e
+      and e.message.starts_with("That region isn't")
+  })
+}
+
 test "of three secretaries who race for the last place, one gets it" (timing: Timing) {
   play(() => {
     id = new_cup(2, 2)

@@ -52,6 +52,11 @@ test "a mistake in the format or the regions is explained" {
     details.regions.clear()
     expect admin.send(Server.organizing.create(details)) fails e
       and e.message == "List from 1 to 16 regions."
+    details.regions = List.filled_by(17, id => Region { id, name: "Region {id}" })
+    expect admin.send(Server.organizing.create(details)) fails e
+      and e.message == "List from 1 to 16 regions."
+    details.regions.truncate(16)
+    expect admin.send(Server.organizing.create(details)) succeeds
   })
 }
 
@@ -69,6 +74,8 @@ test "only an official chooses a pot, and not from a screen that's behind" {
     expect admin.send(Server.organizing.set_pot(id, seen, 0)) fails e
       and e.message == "Someone has just changed Ayr, so it wasn't moved."
     expect coverage_of(id).lineup.teams[0].pot == 1
+    admin.send(Server.organizing.set_pot(id, Seen.of(coverage_of(id).lineup.teams[0]), none))
+    expect coverage_of(id).lineup.teams[0].pot is none
   })
 }
 
