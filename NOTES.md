@@ -21,12 +21,13 @@ The entries:
 - From the first ball on, nothing about a tournament changes but its draw, and it can't be deleted.
 
 The draw:
-- A draw that can't be completed never starts, and everyone can read why beforehand.
+- A draw that can't be completed never starts, and everyone can read why beforehand. One that can be completed is allowed to start.
 - Each press draws one team at random, from the first pot that still has any.
 - That team goes to the first group that still allows a complete draw.
 - No group ever has two teams from one pot, or more from a region than its limit.
 - No team is ever left without a group, and every group ends with one team from each pot.
-- Two officials who press together draw only one team.
+- Two officials who press together draw only one team, and each ball records who pressed for it and when.
+- Visitors see the balls as they were drawn, and every reason that they read is true.
 - A team that has been drawn is never drawn again, moved or put back.
 
 ## Other rules

@@ -12,22 +12,42 @@ Open http://127.0.0.1:8081, sign in as that admin, and choose New tournament. An
 Start reading at src/tournament.stet, which has the data, and src/state.stet, which has the rules. The draw is built up in board, lookahead, placement and draw.stet. The page is in site/.
 
 ## What's proved
-These hold for every mutation, and the store also checks them at each save:
+These hold for every mutation, and the store also checks them at each save (src/state.stet):
 - A draw that has begun can always be completed, so an impossible one never starts.
 - No group is ever over a region's limit, and when every team has been drawn, each group has exactly one from each pot.
 - A save adds at most one ball. Its team hasn't been drawn before, comes from the first pot that has any left, and goes to the first group that allows a complete draw.
-- The reason that's saved for each skipped group is true. Putting it into words is only tested.
+- Each group that the ball skipped has a saved reason, and that reason is true.
+- The ball records who really pressed, and when. It isn't within three seconds of the ball before, unless the same official drew both.
 - From the first ball on, the teams and conditions don't change, no ball is changed or removed, and the tournament isn't deleted.
-- A secretary changes only their own entries and chooses no pot, and nobody enters a team in another's name.
+- A secretary changes only their own entries and gives no team a pot, and nobody enters a team in another's name.
+- A tournament never comes to have more teams than places, more than sixteen places, or a team outside its regions or pots.
 
-It's also proved that the look-ahead finds a way to finish whenever there is one, and that the server calls a draw ready only if it can be completed.
+These are proved of the code that does each job:
+- The look-ahead finds a way to finish whenever there is one, and a draw that hasn't begun is called ready exactly when it can be completed.
+- A press for a ball that's already out draws nothing. One that's accepted draws just the ball that it names, and a fresh random number picks the team from all those left in the pot.
+- An official's press for the next ball of a possible draw isn't refused, if their screen is up to date and the last ball is their own or three seconds old.
+- Visitors are sent the saved teams and conditions, and every saved ball in order, with its team, its group, its time and the groups that it skipped.
+- A person's name makes no difference to what the queries in src/privacy.stet send a visitor or another secretary. Today those are all that read saved data and are open to them.
+
+Where the proofs stop:
+- They trust Stet's store and sign-in, and the server's clock and random numbers. Visitors have to trust the server for those too.
+- They end at what a query returns, and say nothing of the page.
+- They're about calls that return. Choosing and placing a team is proved not to panic, short of running out of stack, but the rest of a call isn't, and nothing is proved about how long one takes.
+- They tell teams and regions apart by their ids, which are only checked.
+- Tournaments that an earlier release saved are checked at a start, for their format and for a draw that can be completed. Their old balls aren't judged again.
+
+## What's checked at each save, and not proved
+- No two of a tournament's teams or regions share a name or an id.
+- Only an official sets someone else's name.
 
 ## What's only tested
-- That two presses together draw one team, including with lost replies, crashes and restarts.
-- That a draw which is possible is allowed to start, and that the reasons given against one are right.
-- That each team in a pot is as likely, given fair random numbers. Visitors have to trust the server for those.
-- That teams fit the format and have different names. The store checks this at each save.
-- Who can see people's names and addresses, the accounts, how long a ball takes, and everything on the page.
+- The sentences about skipped groups, and those against a draw. Both are compared with a plain model (src/model.tests): the first on generated draws of every format, and the second on possible and impossible conditions with up to nine places.
+- Calls at the same time: presses by two or three officials, the last place, and the first ball against a change of limit, pot, region or format, a withdrawal or a deletion. Each runs with some two hundred timings or more, which isn't every order.
+- That a press draws one team through lost replies, crashes and restarts.
+- That valid entries and edits are accepted, and that each of the store's rules refuses a bad change.
+- That each team in a pot is as likely, given fair random numbers.
+- That no mutation's reply gives away a name, and that no reply gives away an email address or who entered a team.
+- The accounts, the list of tournaments, how long a ball takes, and everything on the page.
 
 ## Stet's parts
 The page uses the starter's look, data_table, sortable, tabs, dialog, menus, toasts, avatar and icons. It leaves out combobox, since a region is one of a few and has a limit beside its name; shortcuts, since a stray key shouldn't draw a ball; and tooltips, since the reasons have to be readable on a phone or a projector. The groups and the log of balls are lists and not data tables, because their order is the draw's.
