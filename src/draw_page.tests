@@ -153,3 +153,17 @@ test "a press draws one ball, whatever the network or the finger does" {
     expect drawn_names(id).size == 2 and tab.is_visible("Draw ball 3")
   })
 }
+
+test "a press that's made together with another draws nothing, even if it arrives late" {
+  play(() => {
+    (id, admin) = (seeded_cup(["ns", "es"]), signed_in("admin"))
+    tab = invited("olga", :official).0.open_tab("/tournaments/{id}")
+    admin.send(press_for(id, 1))
+    expect becomes_true(1s, () => tab.is_visible("Draw ball 2"))
+    tab.set_network(each(:late_request(4s), :repeat(5s)), optional: true)
+    tab.click("Draw ball 2")
+    wait(45s)
+    expect drawn_names(id).size == 1
+    expect tab.has_text(css("body"), "yours drew nothing")
+  })
+}
