@@ -1,5 +1,6 @@
 // The Draw tab, as officials and visitors see it.
 import calls { Seen }
+import test_server { NetworkMode }
 import test_tabs { BrowserTab, css, open_tab }
 import server/scenarios { becomes_true, wait }
 import ./account { joined, signed_in }
@@ -165,5 +166,50 @@ test "a press that's made together with another draws nothing, even if it arrive
     wait(45s)
     expect drawn_names(id).size == 1
     expect tab.has_text(css("body"), "yours drew nothing")
+  })
+}
+
+type GapMs = Int where 0 <= it < 3000
+
+const networks: List<NetworkMode> = [
+  :ok,
+  :lost_request(3),
+  :lost_reply(3),
+  :late_request(4s),
+  :late_reply(4s),
+  :repeat(5s),
+]
+
+type Network = Int where 0 <= it < networks.size
+
+test "clicks within three seconds draw one team, whatever each official's network does" (
+  gap_ms: GapMs,
+  first_network: Network,
+  second_network: Network,
+  did_second_start: Bool,
+) {
+  play(() => {
+    id = seeded_cup(["ns", "es"])
+    officials = [signed_in("admin"), invited("olga", :official).0]
+    tabs = officials.map(official => official.open_tab("/tournaments/{id}"))
+    starter = tabs[if did_second_start { 1 } else { 0 }]
+    starter.click("Draw ball 1")
+    starter.click("Freeze and draw")
+    wait(10s)
+
+    tabs[0].set_network(networks[first_network], optional: true)
+    tabs[1].set_network(networks[second_network], optional: true)
+    tabs[0].click(css("button.gold"))
+    wait(Duration.from_ms(gap_ms))
+    tabs[1].click(css("button.gold"))
+    wait(45s)
+    expect drawn_names(id).size == 2
+
+    // Either of them can then go on.
+    starter.set_network(:ok)
+    starter.click("Draw ball 3")
+    wait(1s)
+    starter.click("Draw ball 4")
+    expect drawn_names(id).size == 4
   })
 }
