@@ -17,7 +17,7 @@ These hold for every mutation, and the store also checks them at each save (src/
 - No group is ever over a region's limit, and when every team has been drawn, each group has exactly one from each pot.
 - A save adds at most one ball. Its team hasn't been drawn before, comes from the first pot that has any left, and goes to the first group that allows a complete draw.
 - Each group that the ball skipped has a saved reason, and that reason is true.
-- The ball records who really pressed, and when. It isn't within three seconds of the ball before, unless the same official drew both.
+- The ball records who really pressed, and when the server saved it. It isn't within three seconds of the ball before, unless the same official drew both.
 - From the first ball on, the teams and conditions don't change, no ball is changed or removed, and the tournament isn't deleted.
 - A secretary changes only their own entries and gives no team a pot, and nobody enters a team in another's name.
 - A tournament never comes to have more teams than places, more than sixteen places, or a team outside its regions or pots.
@@ -43,6 +43,7 @@ Where the proofs stop:
 ## What's only tested
 - The sentences about skipped groups, and those against a draw. Both are compared with a plain model (src/model.tests): the first on generated draws of every format, and the second on possible and impossible conditions with up to nine places.
 - Calls at the same time: presses by two or three officials, the last place, and the first ball against a change of limit, pot, region or format, a withdrawal or a deletion. Each runs with some two hundred timings or more, which isn't every order.
+- That two officials who are watching the draw and click within three seconds draw one team, even if their requests are late, lost or repeated. The page sees to that, since the proved rule goes by when each press reaches the server.
 - That a press draws one team through lost replies, crashes and restarts.
 - That valid entries and edits are accepted, and that each of the store's rules refuses a bad change.
 - That each team in a pot is as likely, given fair random numbers.

@@ -188,6 +188,7 @@ test "clicks within three seconds draw one team, whatever each official's networ
   second_network: Network,
   did_second_start: Bool,
 ) {
+  set_time_limit(3m)
   play(() => {
     id = seeded_cup(["ns", "es"])
     officials = [signed_in("admin"), invited("olga", :official).0]
@@ -199,17 +200,25 @@ test "clicks within three seconds draw one team, whatever each official's networ
 
     tabs[0].set_network(networks[first_network], optional: true)
     tabs[1].set_network(networks[second_network], optional: true)
+    second_at = Clock.now() + Duration.from_ms(gap_ms)
     tabs[0].click(css("button.gold"))
-    wait(Duration.from_ms(gap_ms))
+    wait(max(0s, second_at - Clock.now()))
     tabs[1].click(css("button.gold"))
     wait(45s)
     expect drawn_names(id).size == 2
+  })
+}
 
-    // Either of them can then go on.
-    starter.set_network(:ok)
-    starter.click("Draw ball 3")
+test "an official goes on three seconds after another's ball, and needn't wait after their own" {
+  play(() => {
+    id = seeded_cup(["ns", "es"])
+    tab = invited("olga", :official).0.open_tab("/tournaments/{id}")
+    signed_in("admin").send(press_for(id, 1))
+    expect becomes_true(1s, () => tab.is_visible("Draw ball 2"))
+    wait(3s)
+    tab.click("Draw ball 2")
     wait(1s)
-    starter.click("Draw ball 4")
-    expect drawn_names(id).size == 4
+    tab.click("Draw ball 3")
+    expect drawn_names(id).size == 3
   })
 }

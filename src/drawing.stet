@@ -2,6 +2,7 @@
 import calls { Seen }
 import server/backend { After, Staff, Tx }
 import ../share/labels { group_name }
+import ../share/pressing { too_late }
 import ./access
 import ./draw { Roll }
 import ./following { Lineup }
@@ -81,9 +82,7 @@ fn check_is_next(saved: Tournament, number: Int, official_id: Str, now: Moment) 
   if saved.balls.last() is some(last)
       and (number <= saved.balls.size or last.is_together_with(official_id, now)) {
     (name, group) = (saved.teams[last.team].entry.name, group_name(last.placement.group))
-    fail calls.invalid(
-      "Another press got there first, so yours drew nothing. {name} went to {group}."
-    )
+    fail calls.invalid("{too_late} {name} went to {group}.")
   }
 
   if number != saved.balls.size + 1 {

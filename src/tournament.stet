@@ -1,5 +1,6 @@
 // A tournament as it's saved. It's small, so it's one row, and a rule can see all of it at once.
 import ../share/choices { Details, Entry, Region, max_teams }
+import ../share/pressing { together_within }
 import ./board { Board, Entrant }
 import ./names
 import ./placement { Placement }
@@ -9,11 +10,6 @@ pub data Team { id: Text, entry: Entry, secretary_id: Text, pot: Int? = none }
 
 // One press of the button. `team` is a position among the teams, which the first ball has frozen.
 pub data Ball { team: Int, placement: Placement, official_id: Text, drawn_at: Moment }
-
-// One official's ball can reach another's screen just as their finger comes down, and their press
-// is then for the next ball. So a press that comes this close counts as made together with the
-// first.
-const together_within = 3s
 
 pub fn Ball.is_together_with(self, official_id: Str, now: Moment) -> Bool {
   official_id != @official_id and @drawn_at - together_within < now < @drawn_at + together_within
