@@ -65,6 +65,24 @@ test "an edit can't take another team's name, or leave the regions" {
   })
 }
 
+test "a secretary can't swap two teams' pots by swapping their names" {
+  play(() => {
+    (id, ann, admin) = (new_cup(2, 2), joined("ann"), signed_in("admin"))
+    teams = ["Ayr", "Ayr Reserves"].map(name => enter_team(ann, id, name, north))
+    for pot, team in teams {
+      admin.send(Server.organizing.set_pot(id, Seen.of(team), pot))
+    }
+
+    renamings: List<(Int, Name)> = [(0, "Spare"), (1, "Ayr"), (0, "Ayr Reserves")]
+    for (at, name) in renamings {
+      was = copy coverage_of(id).lineup.teams[at].entry
+      _ = ann.send(Server.entries.update(id, teams[at].id, Edit.of(was, Entry { ..was, name })))
+    }
+
+    expect coverage_of(id).lineup.teams.map(team => team.pot) == [none, none]
+  })
+}
+
 test "of three secretaries who race for the last place, one gets it" (timing: Timing) {
   play(() => {
     id = new_cup(2, 2)
