@@ -1,7 +1,7 @@
 // How a tournament may change. `State.rules` asks these after every mutation. `was` is none for a
 // tournament that's being created, and `now` is none for one that's being deleted.
 import ./draw
-import ./tournament { Tournament }
+import ./tournament { Team, Tournament }
 
 // This is all that a secretary may do.
 pub fn is_only_to_own_entries(was: Tournament?, now: Tournament?, user_id: Str) -> Bool {
@@ -11,9 +11,14 @@ pub fn is_only_to_own_entries(was: Tournament?, now: Tournament?, user_id: Str) 
     and before.balls == after.balls
     and before.teams.filter(team => team.secretary_id != user_id)
       == after.teams.filter(team => team.secretary_id != user_id)
-    and after.teams.all(team => {
-      team.pot is none or before.teams.any(other => other.id == team.id and other.pot == team.pot)
-    })
+    and after.teams.all(team => team.pot is none or was_in_its_pot(team, before))
+}
+
+// An official chooses a pot for the team that they know by that name, and never sees its id.
+fn was_in_its_pot(team: Team, before: Tournament) -> Bool {
+  before.teams.any(other => {
+    other.id == team.id and other.entry.name == team.entry.name and other.pot == team.pot
+  })
 }
 
 pub fn adds_only_own_teams(was: Tournament?, now: Tournament?, user_id: Str) -> Bool {

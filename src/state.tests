@@ -88,6 +88,13 @@ test "a secretary can't give a team the pot that another has" {
   }))
 }
 
+test "only an official can put another name in a pot" {
+  var seeded = open_cup()
+  seeded.teams[0].pot = 0
+  person = each("ann", "olga")
+  expect may_edit(person, seeded, cup => { cup.teams[0].entry.name = "Bath" }) == (person == "olga")
+}
+
 test "nobody enters a team in someone else's name" {
   person = each("ann", "bo", "olga")
   expect may_edit(person, open_cup(), cup => cup.teams.push(team_of("bo", "Bath")))
