@@ -19,7 +19,7 @@ These hold for every mutation, and the store also checks them at each save (src/
 - Each group that the ball skipped has a saved reason, and that reason is true.
 - The ball records who really pressed, and when the server saved it. It isn't within three seconds of the ball before, unless the same official drew both.
 - From the first ball on, the teams and conditions don't change, no ball is changed or removed, and the tournament isn't deleted.
-- A secretary changes only their own entries and gives no team a pot, and nobody enters a team in another's name.
+- A secretary changes only their own entries and gives no team a pot, even by renaming one that has a pot, and nobody enters a team in another's name.
 - A tournament never comes to have more teams than places, more than sixteen places, or a team outside its regions or pots.
 
 These are proved of the code that does each job:
@@ -33,7 +33,7 @@ Where the proofs stop:
 - They trust Stet's store and sign-in, and the server's clock and random numbers. Visitors have to trust the server for those too.
 - They end at what a query returns, and say nothing of the page.
 - They're about calls that return. Choosing and placing a team is proved not to panic, short of running out of stack, but the rest of a call isn't, and nothing is proved about how long one takes.
-- They tell teams and regions apart by their ids, which are only checked.
+- They tell teams and regions apart by their ids, which are only checked, and can't know which club a name stands for.
 - Tournaments that an earlier release saved are checked at a start, for their format and for a draw that can be completed. Their old balls aren't judged again.
 
 ## What's checked at each save, and not proved

@@ -27,6 +27,8 @@ pub fn to_prepare(db: State, id: Str) -> Tournament {
   saved
 }
 
+pub fn may_choose_pots(user: User) -> Bool { roles.is_official(user.role) }
+
 pub fn may_change_team(user: User, team: Team) -> Bool {
   roles.is_official(user.role) or team.secretary_id == user.id
 }

@@ -5,6 +5,7 @@ import ../share/choices { Entry, Name }
 import ./access
 import ./following { PublicTeam }
 import ./names
+import ./roles { Role }
 import ./state { State }
 import ./tournament { Team, Tournament }
 
@@ -44,17 +45,27 @@ export mutation update(
   team_id: Text,
   change: Edit<Entry>,
 ) -> Entry {
-  // Every team keeps its pot.
+  // Every team keeps its pot, unless a secretary has renamed it.
   claim if succeeds {
     (old db).tournaments.row(id) is some(was)
       and db.tournaments.row(id) is some(now)
-      and now.teams.map(team => team.pot) == was.teams.map(team => team.pot)
+      and now.teams.size == was.teams.size
+      and every at, team in was.teams {
+        is_kept = now.teams[at].entry.name == team.entry.name or user.role >= Role.official.rank()
+        now.teams[at].pot == if is_kept { team.pot } else { none }
+      }
   }
 
   var saved = access.to_prepare(db, id)
   at = access.find_team_to_change(saved, user, team_id)
   entry = checked(change.over(saved.teams[at].entry), saved, team_id)
   spec before = saved.teams
+
+  // Under another name it may be another team, which no official has judged.
+  if entry.name != saved.teams[at].entry.name and not access.may_choose_pots(user) {
+    saved.teams[at].pot = none
+  }
+
   saved.teams[at].entry = entry
   prove if before[at].secretary_id == user.id {
     saved.teams.filter(team => team.secretary_id != user.id)
