@@ -52,6 +52,22 @@ test "an entry needs an account, a name of its own and one of the regions" {
   })
 }
 
+test "characters that can't be seen don't make a name, or a different one" {
+  name: Str =
+    each("Ayr\u{a0}United", "Ayr United\u{200b}", "Ayr Uni\u{ad}ted", "\u{ad}", "\u{3164}")
+  play(() => {
+    (id, ann) = (new_cup(2, 2), joined("ann"))
+    _ = enter_team(ann, id, "Ayr United", north)
+    expect enter_team(ann, id, name, north) fails e and e.kind is :invalid
+  })
+}
+
+test "a name can't reverse the words that follow it" {
+  play(() => {
+    expect enter_team(joined("ann"), new_cup(2, 2), "Ayr\u{202e}", north).entry.name == "Ayr"
+  })
+}
+
 test "an edit can't take another team's name, or leave the regions" {
   play(() => {
     (id, ann) = (new_cup(2, 2), joined("ann"))
