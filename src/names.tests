@@ -1,4 +1,11 @@
-import ../share/choices { Name }
+import calls { Edit }
+import server/scenarios { Reply, anonymous, checkpoint }
+import ../share/choices { Entry, Name }
+import ./account { mailed_code, signed_in }
+import ./entries { coverage_of, enter_team, new_cup }
+import ./main { play }
+import ./organizing { cup_details, north }
+import ./people
 
 test "a name is still valid once it has been tidied" (name: Name) {
   expect Name.of(tidy(name)) is not none
@@ -7,4 +14,70 @@ test "a name is still valid once it has been tidied" (name: Name) {
 test "so is one that's just a control character" {
   text = "{Char(u8(each(0..=160)))}"
   expect text.is_blank() == tidy(text).is_blank()
+}
+
+// These come from Unicode's tables, and not from the code's idea of what's hidden.
+fn chars_with(property: Str) -> List<Char> {
+  ends = unicode.property_ranges(property) else panic("there's no such property")
+  var chars = List<Char>()
+  for at in 0..ends.size by 2 {
+    for code in ends[at]..=ends[at + 1] { chars.push(Char.of(code) else panic("not a character")) }
+  }
+
+  chars
+}
+
+test "no character without ink tells two names apart" {
+  for c in chars_with(each("White_Space", "Cc", "Default_Ignorable_Code_Point")) {
+    expect are_alike("{c}Ayr {c} United{c}", "Ayr United")
+  }
+}
+
+test "no name keeps a character that changes the direction of text" {
+  for c in chars_with("Bidi_Control") { expect tidy("{c}A{c}yr{c}") == "Ayr" }
+}
+
+test "a name keeps the hidden characters that its script or its emoji need" {
+  name: Str = each("Évry", "الأهلي", "ذوب\u{200c}آهن", "Ayr \u{2764}\u{fe0f}\u{200d}\u{1f525}")
+  expect tidy(name) == name
+}
+
+type NameField = new_team | edited_team | title | region | invitation | joining
+
+// Returns the reply, and every name that's then on show.
+fn submit(field: NameField, name: Name) -> (Reply, List<Text>) {
+  (id, admin, since) = (new_cup(2, 2), signed_in("admin"), checkpoint())
+  (team, entry) = (enter_team(admin, id, "Bath", north), Entry { name, region_id: north })
+  var details = cup_details(2, 2)
+  if field is :title { details.title = name } else { details.regions[0].name = name }
+  reply = match field {
+    :new_team => admin.post_call(Server.entries.enter(id, entry))
+    :edited_team => admin.post_call(Server.entries.update(id, team.id, Edit.of(team.entry, entry)))
+    :title | :region => {
+      admin.post_call(Server.organizing.update(id, Edit.of(cup_details(2, 2), details)))
+    }
+    :invitation => admin.post_call(Server.people.invite(name, "ann@example.com", :secretary))
+    :joining => {
+      anonymous().send(Server.account.join("Ann", "ann@example.com", "a-password", none))
+      code = mailed_code("ann", since)
+      anonymous().post_call(Server.account.join(name, "ann@example.com", "a-password", code))
+    }
+  }
+
+  lineup = copy coverage_of(id).lineup
+  var shown = admin.send(Server.people.list()).map(person => person.name)
+  shown.append(lineup.teams.map(it => Text(it.entry.name)))
+  shown.append([Text(lineup.details.title), Text(lineup.details.regions[0].name)])
+  (reply, shown)
+}
+
+test "every field for a name tidies it, and refuses one that can't be seen" with scenarios {
+  (field, is_visible) = (NameField.all[each(0..NameField.all.size)], each(true, false))
+  play(() => {
+    if is_visible {
+      expect submit(field, " Ayr\u{a0}\u{a0}United\u{202e}").1.has("Ayr United")
+    } else {
+      expect submit(field, "\u{ad} \u{2800}\u{200e}").0.status() == 400
+    }
+  })
 }
