@@ -1,6 +1,7 @@
 // How a tournament may change. `State.rules` asks these after every mutation. `was` is none for a
 // tournament that's being created, and `now` is none for one that's being deleted.
 import ./draw
+import ./names
 import ./tournament { Team, Tournament }
 
 // This is all that a secretary may do.
@@ -29,6 +30,21 @@ pub fn adds_only_own_teams(was: Tournament?, now: Tournament?, user_id: Str) -> 
         and before.teams.any(
           other => other.id == team.id and other.secretary_id == team.secretary_id
         ))
+  })
+}
+
+// Saved names aren't judged again. Otherwise a release that found two of them alike wouldn't start,
+// and once they're frozen, nobody could mend that.
+pub fn repeats_no_name(was: Tournament?, now: Tournament?) -> Bool {
+  after = now else return true
+  adds_no_repeat(was?.team_names() else [], after.team_names())
+    and adds_no_repeat(was?.region_names() else [], after.region_names())
+}
+
+fn adds_no_repeat(before: [Text], after: [Text]) -> Bool {
+  after.all(name => {
+    is_new = after.count(other => other == name) > before.count(other => other == name)
+    not is_new or after.count(other => names.are_alike(other, name)) == 1
   })
 }
 

@@ -67,6 +67,12 @@ pub State is saved_state.Stored {
     kept_names = tx.keeps_rule("nobody enters a team in someone else's name", in_own_name)
     proved require kept_names
 
+    no_repeat = tournaments.all_changes(
+      before.tournaments,
+      (_, was, now) => changes.repeats_no_name(was, now),
+    )
+    tx.guard_rule("no team or region takes another's name", no_repeat)
+
     stays_frozen = tournaments.all_changes(
       before.tournaments,
       (_, was, now) => changes.respects_the_freeze(was, now),
@@ -124,12 +130,9 @@ pub State is saved_state.Stored {
       tournaments.all_changes(before.tournaments, (_, _, now) => now?.fits_its_format() != false)
     checks.guard_rule("a tournament's teams and regions fit its format", all_fit)
 
-    are_distinct = tournaments.all_changes(before.tournaments, (_, _, now) => {
-      cup = now else return true
-      cup.has_distinct_names() and cup.has_distinct_ids()
-    })
-
-    checks.guard_rule("no two teams or regions share a name or an id", are_distinct)
+    are_distinct =
+      tournaments.all_changes(before.tournaments, (_, _, now) => now?.has_distinct_ids() != false)
+    checks.guard_rule("no two teams or regions share an id", are_distinct)
 
     are_on_course = tournaments.all_changes(before.tournaments, (_, _, now) => {
       cup = now else return true

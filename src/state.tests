@@ -115,6 +115,16 @@ test "a tournament's teams and regions fit its format" {
   })
 }
 
+test "names that an earlier release let through don't stop a draw, but can't be added to" {
+  var cup = cup_of(["ns", "es"])
+  cup.teams[1].entry.name = "n1"
+  cup.details.regions[1].name = "NORTH"
+  begun = after_rolls(cup, [0])
+  expect may_edit("olga", cup, it => { it.balls = begun.balls })
+  expect not may_edit("olga", cup, it => { it.teams[2].entry.name = "N1" })
+  expect not may_edit("olga", cup, it => { it.details.regions[2].name = "north" })
+}
+
 test "no two teams or regions share an id" {
   expect not may_edit("olga", open_cup(), cup => { cup.details.regions[1].id = north })
 

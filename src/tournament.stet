@@ -2,7 +2,6 @@
 import ../share/choices { Details, Entry, Region, max_teams }
 import ../share/pressing { together_within }
 import ./board { Board, Entrant }
-import ./names
 import ./placement { Placement }
 
 // Pots are numbered from 0, and `pot` is none until an official has chosen one.
@@ -18,6 +17,10 @@ pub fn Ball.is_together_with(self, official_id: Str, now: Moment) -> Bool {
 pub data Tournament { details: Details, teams: List<Team> = [], balls: List<Ball> = [] }
 
 pub fn Tournament.has_begun(self) -> Bool { not @balls.is_empty() }
+
+pub fn Tournament.team_names(self) -> List<Text> { @teams.map(team => Text(team.entry.name)) }
+
+pub fn Tournament.region_names(self) -> List<Text> { @details.regions.map(it => Text(it.name)) }
 
 pub fn Tournament.pot_size(self, pot: Int) -> Int { @teams.count(team => team.pot == pot) }
 
@@ -55,11 +58,6 @@ pub fn Tournament.fits_its_format(self) -> Bool {
   @teams.size <= @details.places() <= max_teams
     and @teams.all(team => @details.region(team.entry.region_id) is not none)
     and @teams.all(team => 0 <= (team.pot else 0) < @details.pot_count)
-}
-
-pub fn Tournament.has_distinct_names(self) -> Bool {
-  names.first_repeat(@details.regions.map(region => Text(region.name))) is none
-    and names.first_repeat(@teams.map(team => Text(team.entry.name))) is none
 }
 
 // The other rules find a team or a region by its id. So with a repeated one, a secretary could take
