@@ -32,7 +32,7 @@ The draw:
 
 ## Other rules
 - A tournament has 2 to 8 groups, 2 to 8 pots, and 1 to 16 regions.
-- Names lose their extra spaces, and two that differ only in case count as the same.
+- Names lose their extra spaces of any kind, and any character that changes the direction of text. One with nothing to see is refused, and two that differ only in case or in hidden characters count as the same.
 - Places go to whoever enters first. A team keeps its pot when it's edited, unless its secretary changes its name, since it may then be another team.
 - A format can't have fewer places than there are entries, and a region with teams can't be removed. If a pot is removed, its teams need another.
 - Two presses count as together if they're for the same ball, or are by different officials within three seconds. A page also refuses a press for three seconds after a ball from any other screen has appeared on it, so that a slow network can't draw the two apart.

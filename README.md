@@ -37,7 +37,7 @@ Where the proofs stop:
 - Tournaments that an earlier release saved are checked at a start, for their format and for a draw that can be completed. Their old balls aren't judged again.
 
 ## What's checked at each save, and not proved
-- No two of a tournament's teams or regions share a name or an id.
+- No two of a tournament's teams or regions share an id, and none takes another's name. Names that an earlier release saved stay as they are.
 - Only an official sets someone else's name.
 
 ## What's only tested
@@ -46,6 +46,7 @@ Where the proofs stop:
 - That two officials who are watching the draw and click within three seconds draw one team, even if their requests are late, lost or repeated. The page sees to that, since the proved rule goes by when each press reaches the server.
 - That a press draws one team through lost replies, crashes and restarts.
 - That valid entries and edits are accepted, and that each of the store's rules refuses a bad change.
+- Which names count as the same, or as blank. That's tried with each of Unicode's spaces, controls and ignorable characters.
 - That each team in a pot is as likely, given fair random numbers.
 - That no mutation's reply gives away a name, and that no reply gives away an email address or who entered a team.
 - The accounts, the list of tournaments, how long a ball takes, and everything on the page.

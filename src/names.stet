@@ -1,10 +1,16 @@
 // Names that people type.
+import calls
 import unicode
 
-// A page shows a run of spaces as one, so names that differ only in their spaces would look alike.
-pub fn tidy(name: Str) -> Text { unicode.trim(name).words().list().join(" ") }
+// Returns the name to save, which is never longer than what was typed.
+pub fn checked(typed: Str) -> Text {
+  if visible_part(typed).is_empty() { fail calls.invalid("Enter a name that can be seen.") }
+  tidy(typed)
+}
 
-pub fn are_alike(a: Str, b: Str) -> Bool { unicode.name_key(tidy(a)) == unicode.name_key(tidy(b)) }
+pub fn are_alike(a: Str, b: Str) -> Bool {
+  unicode.name_key(visible_part(a)) == unicode.name_key(visible_part(b))
+}
 
 pub fn first_repeat(names: [Text]) -> Text? {
   for at, name in names {
@@ -12,6 +18,27 @@ pub fn first_repeat(names: [Text]) -> Text? {
   }
 
   none
+}
+
+// A page shows a run of spaces as one, so names that differ only in their spaces would look alike.
+fn tidy(name: Str) -> Text {
+  unsteered = unicode.split_where(name, steers_text).join("")
+  unicode.split_where(unsteered, is_gap).filter(word => not word.is_empty()).join(" ")
+}
+
+// A saved name keeps what this drops, since some scripts and emoji are shaped by it.
+fn visible_part(name: Str) -> Text {
+  tidy(unicode.split_where(tidy(name), unicode.is_default_ignorable).join(""))
+}
+
+// These can reverse the rest of a sentence that has the name in it.
+fn steers_text(c: Char) -> Bool {
+  c is '\u{61c}' | '\u{200e}' | '\u{200f}' | '\u{202a}'..='\u{202e}' | '\u{2066}'..='\u{2069}'
+}
+
+// The last are Braille's blank and Hangul's fillers, which look like spaces.
+fn is_gap(c: Char) -> Bool {
+  c.is_space() or unicode.category(c) is :control or c is '\u{2800}' | '\u{3164}' | '\u{ffa0}'
 }
 
 expect tidy("  North   East ") == "North East"

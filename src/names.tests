@@ -1,19 +1,29 @@
 import calls { Edit }
 import server/scenarios { Reply, anonymous, checkpoint }
 import ../share/choices { Entry, Name }
+import ../share/joining { anyone_may_join }
 import ./account { mailed_code, signed_in }
 import ./entries { coverage_of, enter_team, new_cup }
 import ./main { play }
 import ./organizing { cup_details, north }
 import ./people
 
-test "a name is still valid once it has been tidied" (name: Name) {
-  expect Name.of(tidy(name)) is not none
+test "a name is refused, or is still valid once it has been tidied" (name: Name) {
+  tidied = checked(name) catch _ {
+    expect not name.bytes.any(byte => byte is '!'..='~')
+    return
+  }
+
+  expect Name.of(tidied) is not none
 }
 
-test "so is one that's just a control character" {
-  text = "{Char(u8(each(0..=160)))}"
-  expect text.is_blank() == tidy(text).is_blank()
+test "one that's just a space or a control character is refused" {
+  code = u8(each(0..=160))
+  if code is '!'..='~' {
+    expect checked("{Char(code)}") == "{Char(code)}"
+  } else {
+    expect checked("{Char(code)}") fails _
+  }
 }
 
 // These come from Unicode's tables, and not from the code's idea of what's hidden.
@@ -27,9 +37,10 @@ fn chars_with(property: Str) -> List<Char> {
   chars
 }
 
-test "no character without ink tells two names apart" {
+test "no character without ink makes a name, or tells two apart" {
   for c in chars_with(each("White_Space", "Cc", "Default_Ignorable_Code_Point")) {
     expect are_alike("{c}Ayr {c} United{c}", "Ayr United")
+    expect checked("{c}") fails _
   }
 }
 
@@ -73,6 +84,7 @@ fn submit(field: NameField, name: Name) -> (Reply, List<Text>) {
 
 test "every field for a name tidies it, and refuses one that can't be seen" with scenarios {
   (field, is_visible) = (NameField.all[each(0..NameField.all.size)], each(true, false))
+  if field is :joining and not anyone_may_join { return }
   play(() => {
     if is_visible {
       expect submit(field, " Ayr\u{a0}\u{a0}United\u{202e}").1.has("Ayr United")

@@ -98,9 +98,9 @@ fn checked(typed: Details) -> Details {
   }
 
   var details = copy typed
-  details.title = Title.of(names.tidy(typed.title)) else panic("tidying only removes spaces")
+  details.title = Title.of(names.checked(typed.title)) else panic("a checked name still fits")
   for edit region in details.regions {
-    region.name = Name.of(names.tidy(region.name)) else panic("tidying only removes spaces")
+    region.name = Name.of(names.checked(region.name)) else panic("a checked name still fits")
   }
 
   if names.first_repeat(details.regions.map(region => Text(region.name))) is some(name) {
