@@ -58,3 +58,13 @@ test "an official deletes a tournament, which a secretary isn't offered" {
     expect tab.is_visible("No tournaments yet")
   })
 }
+
+test "an official's unsaved limit is still there after a look at the teams" {
+  play(() => {
+    tab = signed_in("admin").open_tab("/tournaments/{new_cup(2, 2)}?tab=conditions")
+    tab.type("Limit for region 2", "2 teams")
+    tab.click("Teams")
+    tab.click("Conditions")
+    expect tab.value("Limit for region 2") == "2"
+  })
+}
