@@ -1,0 +1,93 @@
+// Each form is filled in, left in each way, and only then saved.
+import test_tabs { BrowserTab }
+import server/scenarios { anonymous, wait }
+import ../share/choices { Details, Entry }
+import ./account { joined, signed_in }
+import ./entries { coverage_of, new_cup }
+import ./following
+import ./main { play }
+import ./organizing { east }
+
+with scenarios, test_tabs
+
+type Detour = reload | home_screen | draw_tab
+
+fn go_and_return(tab: BrowserTab, detour: Detour, tab_label: Str = "") {
+  wait(1s)
+  match detour {
+    :reload => tab.reload()
+    :home_screen => {
+      tab.click("Group Draw")
+      tab.back()
+    }
+    :draw_tab => {
+      tab.click("Draw")
+      tab.click(tab_label)
+    }
+  }
+
+  wait(1s)
+}
+
+fn fill_details(tab: BrowserTab, new_row: Int) {
+  tab.type("Tournament name", "Shield")
+  tab.type("Groups", "3")
+  tab.type("Region 1", "Coast")
+  tab.click("Add a region")
+  tab.type("Region {new_row}", "Isles")
+  tab.type("Limit for region {new_row}", "2 teams")
+}
+
+fn in_words(details: Details) -> Text {
+  regions = details.regions.map(region => "{region.name} {region.limit}")
+  "{details.title}, {details.group_count} groups: {regions.join(", ")}"
+}
+
+test "a new tournament's form keeps all that's in it until it's saved" {
+  play(() => {
+    tab = signed_in("admin").open_tab("/new")
+    fill_details(tab, 2)
+    go_and_return(tab, each(:reload, :home_screen))
+    tab.click("Create and open entries")
+    expect anonymous().send(Server.following.list()).map(it => in_words(it.details))
+      == ["Shield, 3 groups: Coast 1, Isles 2"]
+    tab.visit("/new")
+    expect tab.value("Tournament name") == ""
+  })
+}
+
+test "Cancel empties a new tournament's form" {
+  play(() => {
+    tab = signed_in("admin").open_tab("/new")
+    fill_details(tab, 2)
+    tab.click("Cancel")
+    tab.click("New tournament")
+    expect tab.value("Tournament name") == ""
+  })
+}
+
+test "the conditions' form keeps all that's in it until it's saved" {
+  play(() => {
+    id = new_cup(2, 2)
+    tab = signed_in("admin").open_tab("/tournaments/{id}?tab=conditions")
+    fill_details(tab, 5)
+    tab.click("Remove region 3")
+    go_and_return(tab, each(:reload, :home_screen, :draw_tab), tab_label: "Conditions")
+    tab.click("Save")
+    expect in_words(coverage_of(id).lineup.details)
+      == "Shield, 3 groups: Coast 1, South 1, West 1, Isles 2"
+  })
+}
+
+test "an entry's form keeps all that's in it until it's saved" {
+  play(() => {
+    id = new_cup(2, 2)
+    tab = joined("ann").open_tab("/tournaments/{id}?tab=teams")
+    tab.type("Team name", "Ayr")
+    tab.type("Home region", "East")
+    go_and_return(tab, each(:reload, :home_screen, :draw_tab), tab_label: "Teams")
+    tab.click("Enter team")
+    expect coverage_of(id).lineup.teams.map(team => team.entry)
+      == [Entry { name: "Ayr", region_id: east }]
+  })
+}
