@@ -37,4 +37,5 @@ The draw:
 - A format can't have fewer places than there are entries, and a region with teams can't be removed. If a pot is removed, its teams need another.
 - Two presses count as together if they're for the same ball, or are by different officials within three seconds. A page also refuses a press for three seconds after a ball from any other screen has appeared on it, so that a slow network can't draw the two apart.
 - The first ball is refused if the teams or conditions have changed since the official saw them.
+- An unsaved tournament, change of conditions or new entry is kept on that device, for that account, until it's saved or discarded.
 - A secretary's teams are starred in the draw. An official's aren't, since their screen may be on a projector.

@@ -1,5 +1,6 @@
 // Where an official changes a tournament's format, regions and limits, or deletes it.
 import calls
+import drafts
 import editing { Draft }
 import router
 import widgets/dialog
@@ -24,6 +25,7 @@ pub view ConditionsTab(coverage: Coverage) {
       }
     >
       <DetailsFields details={edit @draft}/>
+      <drafts.Autosave name="conditions"/>
       <footer><button class="primary">"Save"</button></footer>
     </form>
     <div class="stack">

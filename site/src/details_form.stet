@@ -1,4 +1,5 @@
 // The fields for a tournament's name, format and regions, and the screen that creates one.
+import drafts
 import editing { Draft }
 import icons { Icon }
 import router
@@ -32,9 +33,10 @@ view NewTournamentForm() {
     }
   >
     <DetailsFields details={edit @draft}/>
+    <drafts.Autosave name="new tournament"/>
     <footer>
       <button class="primary">"Create and open entries"</button>
-      <button type="button" on.click={router.push("/")}>"Cancel"</button>
+      <button type="button" on.click={form.reset(); router.push("/")}>"Cancel"</button>
     </footer>
   </form>
 }

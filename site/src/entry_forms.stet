@@ -1,4 +1,5 @@
 // The forms that enter a team and edit one.
+import drafts
 import editing { Draft }
 import widgets/dialog
 import widgets/toasts
@@ -22,6 +23,7 @@ pub view NewEntryForm(lineup: Lineup) {
   >
     <EntryFields lineup={lineup} entry={edit @draft}/>
     <button class="primary">"Enter team"</button>
+    <drafts.Autosave name="new entry"/>
   </form>
 }
 
