@@ -28,6 +28,10 @@ fieldset[name=code] { display: contents }
 p.alert { max-width: none }
 [role=tabpanel] > h2 { margin-bottom: 0 }
 
+/* A name, or a link in a notice, may be wider than a phone. */
+hgroup, .alert, .badge.region { overflow-wrap: anywhere }
+.badge.region { max-width: 100%; height: auto; white-space: normal }
+
 /* The groups and the pots. */
 .tiles { display: grid; grid-template-columns: repeat(auto-fit, minmax(min(15rem, 100%), 1fr)); gap: 0.75rem }
 
@@ -35,7 +39,7 @@ p.alert { max-width: none }
 .team .name { flex: 1; font-weight: 550; line-height: 1.25; overflow-wrap: anywhere }
 .team .star { display: flex; color: var(--primary-text) }
 .team .star svg { fill: currentColor }
-.team .region { max-width: 45%; height: auto; white-space: normal; overflow-wrap: anywhere }
+.team .region { max-width: 45% }
 
 .pitch .gold { min-height: 2.6rem; padding-inline: 1.4rem; border: 0; color: #2b2200; background: var(--gold); font-size: 1rem; font-weight: 700 }
 .pitch .gold:hover { background: #ffe08a }
