@@ -6,6 +6,8 @@ import ./tournament { Ball, Tournament }
 // Every number up to a pot's largest size divides this, so each team in a pot is as likely.
 pub const roll_count = 840
 
+claim every size in 1..=8 { roll_count >= size and roll_count % size == 0 }
+
 pub type Roll = Int where 0 <= it < roll_count
 
 // The teams that the next ball may be, which are those left in the first pot that has any.
