@@ -36,7 +36,15 @@ view NewTournamentForm() {
     <drafts.Autosave name="new tournament"/>
     <footer>
       <button class="primary">"Create and open entries"</button>
-      <button type="button" on.click={form.reset(); router.push("/")}>"Cancel"</button>
+      <button
+        type="button"
+        on.click={
+          form.reset()
+          router.push("/")
+        }
+      >
+        "Cancel"
+      </button>
     </footer>
   </form>
 }
