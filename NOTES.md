@@ -1,10 +1,12 @@
 # Notes
 
 ## Open questions
-- **Who counts as a club secretary?** The brief doesn't say, so anyone who joins does, and may enter several teams. Officials can withdraw an entry and disable its account. To admit only people who are invited, set `anyone_may_join` to false in share/joining.stet.
+- **Who counts as a club secretary?** The brief doesn't say, so anyone who joins does, and may enter several teams. So one stranger can take every place. Officials can withdraw an entry and disable its account, but they have to find that by its name, which needn't be unique. To admit only people who are invited, set `anyone_may_join` to false in share/joining.stet.
 - **What if the teams don't fill the groups?** Every group has to end with one team from each pot, so there are no byes, and 13 teams can't be drawn. The official is told so, and changes the format or the entries.
 - **Is there one regional limit, or one for each region?** Each region has its own, which starts at 1, so that one large region needn't loosen the rule for the rest.
-- **Can a draw that began by mistake be called off?** No, since that would be a way to redraw. Officials can create another tournament, and the first stays on show.
+- **Can a draw that began by mistake be called off?** No, since that would be a way to redraw. Officials can create another tournament, and the first stays on show. The second may have the same title and teams, so only that record discourages a redraw.
+- **May a secretary change a team that has its pot?** Yes, until the first ball. A new name, even a corrected spelling, costs the team its pot until an official chooses again. A new region doesn't, though it changes whom the team can meet, and nobody has to approve it. The alternative is to leave such teams to officials.
+- **Should names that look the same in two alphabets count as one?** They don't, so "Ayr" with a Cyrillic A can be entered beside "Ayr", and an official has to notice. The alternative is to refuse names that mix alphabets.
 
 ## Rules that always hold
 Who may see and do what:

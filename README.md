@@ -43,7 +43,7 @@ Where the proofs stop:
 ## What's only tested
 - The sentences about skipped groups, and those against a draw. Both are compared with a plain model (src/model.tests): the first on generated draws of every format, and the second on possible and impossible conditions with up to nine places.
 - Calls at the same time: presses by two or three officials, the last place, and the first ball against a change of limit, pot, region or format, a withdrawal or a deletion. Each runs with some two hundred timings or more, which isn't every order.
-- That two officials who are watching the draw and click within three seconds draw one team, even if their requests are late, lost or repeated. The page sees to that, since the proved rule goes by when each press reaches the server.
+- That two officials who are watching the draw and click within three seconds draw one team, even if their requests are late, lost or repeated. The page sees to that, since the proved rule goes by when each press reaches the server. Someone who opens the Draw tab within those three seconds has only the server's rule.
 - That a press draws one team through lost replies, crashes and restarts.
 - That valid entries and edits are accepted, and that each of the store's rules refuses a bad change.
 - Which names count as the same, or as blank. That's tried with each of Unicode's spaces, controls and ignorable characters.
@@ -52,7 +52,7 @@ Where the proofs stop:
 - The accounts, the list of tournaments, how long a ball takes, and everything on the page.
 
 ## Stet's parts
-The page uses the starter's look, data_table, sortable, tabs, dialog, menus, toasts, avatar and icons. It leaves out combobox, since a region is one of a few and has a limit beside its name; shortcuts, since a stray key shouldn't draw a ball; and tooltips, since the reasons have to be readable on a phone or a projector. The groups and the log of balls are lists and not data tables, because their order is the draw's.
+The page uses the starter's look, data_table, sortable, drafts, tabs, dialog, menus, toasts, avatar and icons. It leaves out combobox, since a region is one of a few and has a limit beside its name; shortcuts, since a stray key shouldn't draw a ball; and tooltips, since the reasons have to be readable on a phone or a projector. The groups and the log of balls are lists and not data tables, because their order is the draw's.
 
 ## Putting it online
 Stet's pages are experimental, and `stet doc KNOWN.pages` lists their known bugs.
