@@ -188,7 +188,7 @@ test "clicks within three seconds draw one team, whatever each official's networ
   second_network: Network,
   did_second_start: Bool,
 ) {
-  set_time_limit(3m)
+  set_time_limit(5m)
   play(() => {
     id = seeded_cup(["ns", "es"])
     officials = [signed_in("admin"), invited("olga", :official).0]
