@@ -1,17 +1,12 @@
 # Notes
 
 ## Open questions
-- **Who counts as a club secretary?** The brief doesn't say, so anyone who joins does, and may enter several teams. So one stranger can take every place. Officials can withdraw an entry and disable its account, but they have to find that by its name, which needn't be unique. To admit only people who are invited, set `anyone_may_join` to false in share/joining.stet.
-- **What if the teams don't fill the groups?** Every group has to end with one team from each pot, so there are no byes, and 13 teams can't be drawn. The official is told so, and changes the format or the entries.
-- **Is there one regional limit, or one for each region?** Each region has its own, which starts at 1, so that one large region needn't loosen the rule for the rest.
-- **Can a draw that began by mistake be called off?** No, since that would be a way to redraw. Officials can create another tournament, and the first stays on show. The second may have the same title and teams, so only that record discourages a redraw.
 - **May a secretary change a team that has its pot?** Yes, until the first ball. A new name, even a corrected spelling, costs the team its pot until an official chooses again. A new region doesn't, though it changes whom the team can meet, and nobody has to approve it. The alternative is to leave such teams to officials.
-- **Should names that look the same in two alphabets count as one?** They don't, so "Ayr" with a Cyrillic A can be entered beside "Ayr", and an official has to notice. The alternative is to refuse names that mix alphabets.
 
 ## Rules that always hold
 Who may see and do what:
 - A **visitor** needs no account. They see every tournament, its teams, pots and groups, and why each group was skipped. They change nothing.
-- A **secretary** also enters teams, and edits or withdraws their own. They never touch another's team, or choose a pot.
+- Anyone who joins is a **secretary**. A secretary also enters teams, as many as there are places for, and edits or withdraws their own. They never touch another's team, or choose a pot.
 - An **official** also creates tournaments, sets their format, regions, limits and pots, edits or withdraws any team, and draws the balls.
 - An **admin** is an official who also gives out roles.
 - A person's name and email address are seen only by that person and by officials.
@@ -23,6 +18,7 @@ The entries:
 - From the first ball on, nothing about a tournament changes but its draw, and it can't be deleted.
 
 The draw:
+- The teams have to fill the groups, so there are no byes.
 - A draw that can't be completed never starts, and everyone can read why beforehand. One that can be completed is allowed to start.
 - Each press draws one team at random, from the first pot that still has any.
 - That team goes to the first group that still allows a complete draw.
@@ -30,11 +26,11 @@ The draw:
 - No team is ever left without a group, and every group ends with one team from each pot.
 - Two officials who press together draw only one team, and each ball records who pressed for it and when.
 - Visitors see the balls as they were drawn, and every reason that they read is true.
-- A team that has been drawn is never drawn again, moved or put back.
+- A team that has been drawn is never drawn again, moved or put back, and a draw that has begun can't be called off.
 
 ## Other rules
-- A tournament has 2 to 8 groups, 2 to 8 pots, and 1 to 16 regions.
-- Names lose their extra spaces of any kind, and any character that changes the direction of text. One with nothing to see is refused, and two that differ only in case or in hidden characters count as the same.
+- A tournament has 2 to 8 groups, 2 to 8 pots, and 1 to 16 regions. Each region has its own limit, which starts at 1.
+- Names lose their extra spaces of any kind, and any character that changes the direction of text. One with nothing to see is refused, and two that differ only in case or in hidden characters count as the same. Names that look the same in two alphabets count as different.
 - Places go to whoever enters first. A team keeps its pot when it's edited, unless its secretary changes its name, since it may then be another team.
 - A format can't have fewer places than there are entries, and a region with teams can't be removed. If a pot is removed, its teams need another.
 - Two presses count as together if they're for the same ball, or are by different officials within three seconds. A page also refuses a press for three seconds after a ball from any other screen has appeared on it, so that a slow network can't draw the two apart.

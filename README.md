@@ -11,6 +11,9 @@ Open http://127.0.0.1:8081, sign in as that admin, and choose New tournament. An
 
 Start reading at src/tournament.stet, which has the data, and src/state.stet, which has the rules. The draw is built up in board, lookahead, placement and draw.stet. The page is in site/.
 
+## What it can't detect
+- Names that look the same in two alphabets count as different. So "Ayr" with a Cyrillic A can be entered beside "Ayr", and an official has to notice.
+
 ## What's proved
 These hold for every mutation, and the store also checks them at each save (src/state.stet):
 - A draw that has begun can always be completed, so an impossible one never starts.

@@ -44,3 +44,4 @@ fn is_gap(c: Char) -> Bool {
 expect tidy("  North   East ") == "North East"
 expect first_repeat(["Évry", "Ayr", " éVRY"]) == " éVRY"
 expect first_repeat(["Évry", "Evry"]) is none
+expect not are_alike("\u{410}yr", "Ayr")  // The first has a Cyrillic A.
