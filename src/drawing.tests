@@ -1,7 +1,7 @@
 import calls { Edit, ExportCall }
-import server/scenarios { anonymous, kill, start, wait }
+import server/scenarios { TestClient, anonymous, kill, start, wait }
 import ./account { joined, signed_in }
-import ./entries { coverage_of, enter_team }
+import ./entries { coverage_of, enter_team, new_cup }
 import ./main { play }
 import ./organizing { north }
 import ./people { invited }
@@ -16,6 +16,18 @@ pub fn seeded_cup(pots: [Str]) -> Text {
   for team in cup.teams {
     entered = enter_team(admin, id, team.entry.name, team.entry.region_id)
     admin.send(Server.organizing.set_pot(id, Seen.of(entered), team.pot))
+  }
+
+  id
+}
+
+// Pot 1 has Ayr (North) and Bath (South), and Pot 2 has Crewe (East) and Derby (West). This
+// secretary enters Crewe, and the admin enters the rest.
+pub fn spring_cup(secretary: TestClient) -> Text {
+  (id, admin) = (new_cup(2, 2), signed_in("admin"))
+  for at, name in ["Ayr", "Bath", "Crewe", "Derby"] {
+    team = enter_team(if name == "Crewe" { secretary } else { admin }, id, name, north + at)
+    admin.send(Server.organizing.set_pot(id, Seen.of(team), at / 2))
   }
 
   id

@@ -1,9 +1,10 @@
 import server/scenarios { TestClient, anonymous, kill, start }
 import ../share/choices { Count }
 import ./account { joined, signed_in }
+import ./drawing { press_for, spring_cup }
 import ./following { Coverage }
 import ./main { play }
-import ./organizing { cup_details, north, south }
+import ./organizing { cup_details, east, north, south }
 import ./races { Timing, race }
 
 with scenarios
@@ -18,6 +19,16 @@ pub fn enter_team(secretary: TestClient, id: Str, name: Str, region_id: Int) -> 
   secretary.send(Server.entries.enter(id, Entry { name, region_id }))
   copy (coverage_of(id).lineup.teams.last() else panic("it wasn't entered"))
 }
+
+// Edits the team at this position, from a screen that's up to date.
+pub fn edit_team(editor: TestClient, id: Str, at: Int, make_edit: fn(edit Entry)) {
+  team = copy coverage_of(id).lineup.teams[at]
+  var edited = copy team.entry
+  make_edit(edit edited)
+  _ = editor.send(Server.entries.update(id, team.id, Edit.of(team.entry, edited)))
+}
+
+pub fn obstacles_to(id: Str) -> List<Text> { coverage_of(id).obstacles.map(it => it.text) }
 
 test "only its secretary or an official edits or withdraws a team" {
   play(() => {
@@ -96,6 +107,39 @@ test "a secretary can't swap two teams' pots by swapping their names" {
     }
 
     expect coverage_of(id).lineup.teams.map(team => team.pot) == [none, none]
+  })
+}
+
+test "a team whose secretary changes its region has no pot until an official chooses again" {
+  play(() => {
+    (ann, admin) = (joined("ann"), signed_in("admin"))
+    id = spring_cup(ann)
+    for region_id in [north, east] {
+      edit_team(ann, id, 2, crewe => { crewe.region_id = region_id })
+      expect coverage_of(id).lineup.teams.map(team => team.pot) == [some(0), some(0), none, some(1)]
+      expect obstacles_to(id) == ["1 team has no pot yet."]
+      expect admin.send(press_for(id, 1)) fails e
+        and e.message == "The draw can't start. 1 team has no pot yet."
+    }
+
+    admin.send(Server.organizing.set_pot(id, Seen.of(coverage_of(id).lineup.teams[2]), 1))
+    expect obstacles_to(id).is_empty()
+  })
+}
+
+test "a team keeps its pot through a save that changes nothing, and an official's edit" {
+  play(() => {
+    (ann, admin) = (joined("ann"), signed_in("admin"))
+    id = spring_cup(ann)
+    edit_team(ann, id, 2, _ => {})
+    expect coverage_of(id).lineup.teams[2].pot == 1
+    edit_team(admin, id, 2, crewe => { crewe.region_id = north })
+    expect coverage_of(id).lineup.teams[2].pot == 1
+
+    for number in 1..=4 { admin.send(press_for(id, number)) }
+    [ayr, bath, crewe, derby] = coverage_of(id).balls.sorted_by(it => it.team).map(it => it.group)
+      else panic("four were drawn")
+    expect crewe == bath and ayr == derby and ayr != bath
   })
 }
 
