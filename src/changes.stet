@@ -15,10 +15,10 @@ pub fn is_only_to_own_entries(was: Tournament?, now: Tournament?, user_id: Str) 
     and after.teams.all(team => team.pot is none or was_in_its_pot(team, before))
 }
 
-// An official chooses a pot for the team that they know by that name, and never sees its id.
+// An official chooses a pot for the entry that they saw, and never sees its id.
 fn was_in_its_pot(team: Team, before: Tournament) -> Bool {
   before.teams.any(other => {
-    other.id == team.id and other.entry.name == team.entry.name and other.pot == team.pot
+    other.id == team.id and other.entry == team.entry and other.pot == team.pot
   })
 }
 

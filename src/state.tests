@@ -88,11 +88,13 @@ test "a secretary can't give a team the pot that another has" {
   }))
 }
 
-test "only an official can put another name in a pot" {
+test "only an official can change the name or region of a team that stays in its pot" {
   var seeded = open_cup()
   seeded.teams[0].pot = 0
   person = each("ann", "olga")
   expect may_edit(person, seeded, cup => { cup.teams[0].entry.name = "Bath" }) == (person == "olga")
+  expect may_edit(person, seeded, cup => { cup.teams[0].entry.region_id = south })
+    == (person == "olga")
 }
 
 test "nobody enters a team in someone else's name" {
