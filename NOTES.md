@@ -1,7 +1,7 @@
 # Notes
 
 ## Open questions
-- **May a secretary change a team that has its pot?** Yes, until the first ball. A new name, even a corrected spelling, costs the team its pot until an official chooses again. A new region doesn't, though it changes whom the team can meet, and nobody has to approve it. The alternative is to leave such teams to officials.
+None.
 
 ## Rules that always hold
 Who may see and do what:
@@ -15,6 +15,7 @@ Who may see and do what:
 The entries:
 - A tournament never has more teams than places, or more than sixteen places.
 - Each team is from one of its tournament's regions, and no two of its teams or regions share a name.
+- A team never keeps its pot through a change of its name or region, unless an official made the change.
 - From the first ball on, nothing about a tournament changes but its draw, and it can't be deleted.
 
 The draw:
@@ -31,7 +32,8 @@ The draw:
 ## Other rules
 - A tournament has 2 to 8 groups, 2 to 8 pots, and 1 to 16 regions. Each region has its own limit, which starts at 1.
 - Names lose their extra spaces of any kind, and any character that changes the direction of text. One with nothing to see is refused, and two that differ only in case or in hidden characters count as the same. Names that look the same in two alphabets count as different.
-- Places go to whoever enters first. A team keeps its pot when it's edited, unless its secretary changes its name, since it may then be another team.
+- Places go to whoever enters first.
+- A team whose secretary changes its name or region has no pot until an official chooses again, even if they change it back. The edit form says so beforehand. An official's edit keeps the pot, and so does a save that changes nothing.
 - A format can't have fewer places than there are entries, and a region with teams can't be removed. If a pot is removed, its teams need another.
 - Two presses count as together if they're for the same ball, or are by different officials within three seconds. A page also refuses a press for three seconds after a ball from any other screen has appeared on it, so that a slow network can't draw the two apart.
 - The first ball is refused if the teams or conditions have changed since the official saw them.

@@ -22,7 +22,8 @@ These hold for every mutation, and the store also checks them at each save (src/
 - Each group that the ball skipped has a saved reason, and that reason is true.
 - The ball records who really pressed, and when the server saved it. It isn't within three seconds of the ball before, unless the same official drew both.
 - From the first ball on, the teams and conditions don't change, no ball is changed or removed, and the tournament isn't deleted.
-- A secretary changes only their own entries and gives no team a pot, even by renaming one that has a pot, and nobody enters a team in another's name.
+- A secretary changes only their own entries and gives no team a pot. A team whose name or region they change doesn't keep its pot.
+- Nobody enters a team in another's name.
 - A tournament never comes to have more teams than places, more than sixteen places, or a team outside its regions or pots.
 
 These are proved of the code that does each job:

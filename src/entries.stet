@@ -45,13 +45,13 @@ export mutation update(
   team_id: Text,
   change: Edit<Entry>,
 ) -> Entry {
-  // Every team keeps its pot, unless a secretary has renamed it.
+  // Every team keeps its pot, unless a secretary has changed its name or region.
   claim if succeeds {
     (old db).tournaments.row(id) is some(was)
       and db.tournaments.row(id) is some(now)
       and now.teams.size == was.teams.size
       and every at, team in was.teams {
-        is_kept = now.teams[at].entry.name == team.entry.name or user.role >= Role.official.rank()
+        is_kept = now.teams[at].entry == team.entry or user.role >= Role.official.rank()
         now.teams[at].pot == if is_kept { team.pot } else { none }
       }
   }
@@ -61,8 +61,8 @@ export mutation update(
   entry = checked(change.over(saved.teams[at].entry), saved, team_id)
   spec before = saved.teams
 
-  // Under another name it may be another team, which no official has judged.
-  if entry.name != saved.teams[at].entry.name and not access.may_choose_pots(user) {
+  // Under another name it may be another team, and from another region it avoids other teams.
+  if entry != saved.teams[at].entry and not access.may_choose_pots(user) {
     saved.teams[at].pot = none
   }
 

@@ -2,7 +2,7 @@
 import test_tabs { BrowserTab, css, open_tab }
 import server/scenarios { becomes_true, wait }
 import ./account { join_by_form, joined, signed_in }
-import ./drawing { press_for, seeded_cup }
+import ./drawing { press_for, seeded_cup, spring_cup }
 import ./entries { coverage_of, enter_team, new_cup }
 import ./main { play }
 import ./organizing { north, south }
@@ -46,6 +46,21 @@ test "a secretary has buttons for their own team, and an official sees who enter
     expect secretary.is_visible("Edit Ayr") and not secretary.is_visible("Edit Bath")
     official = signed_in("admin").open_tab("/tournaments/{id}?tab=teams")
     expect column(official, 4) == ["ann", "bo"] and official.is_visible("Edit Bath")
+  })
+}
+
+test "a secretary is warned that a new region costs the team its pot, and visitors read why" {
+  play(() => {
+    ann = joined("ann")
+    id = spring_cup(ann)
+    tab = ann.open_tab("/tournaments/{id}?tab=teams")
+    tab.click("Edit Crewe")
+    expect tab.has_text(css("dialog .editor"), "changes its name or region, it loses its pot")
+    tab.type(css("dialog select"), "North")
+    tab.click("Save")
+    expect column(tab, 3) == ["Pot 1", "Pot 1", "No pot yet", "Pot 2"]
+    visitor = open_tab("/tournaments/{id}", browser: "visitor")
+    expect visitor.texts(css(".checklist p")) == ["1 team has no pot yet."]
   })
 }
 

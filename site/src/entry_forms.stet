@@ -43,7 +43,9 @@ pub view EntryEditor(lineup: Lineup, team: PublicTeam, on.close) {
       <h2>"Edit a team"</h2>
       <EntryFields lineup={lineup} entry={edit @draft}/>
       if team.pot is not none {
-        <p class="muted">"If its secretary renames it, an official has to choose its pot again."</p>
+        <p class="muted">
+          "If its secretary changes its name or region, it loses its pot until an official chooses again."
+        </p>
       }
       <footer>
         <button class="primary">"Save"</button>
