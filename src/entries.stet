@@ -56,6 +56,14 @@ export mutation update(
       }
   }
 
+  // A form that's sent back as it came changes nothing, whichever release saved the entry.
+  claim if succeeds
+      and (old db).tournaments.row(id) is some(was)
+      and was.teams.first_where(team => team.id == team_id) is some(team)
+      and change.over(team.entry) == team.entry {
+    db.tournaments.row(id) == was
+  }
+
   var saved = access.to_prepare(db, id)
   at = access.find_team_to_change(saved, user, team_id)
   entry = checked(change.over(saved.teams[at].entry), saved, team_id)
