@@ -28,6 +28,7 @@ These hold for every mutation, and the store also checks them at each save (src/
 
 These are proved of the code that does each job:
 - The look-ahead finds a way to finish whenever there is one, and a draw that hasn't begun is called ready exactly when it can be completed.
+- An edit that's accepted leaves every team its pot, but for one whose secretary has changed its name or region. One that sends the entry back as it was saved changes nothing.
 - A press for a ball that's already out draws nothing. One that's accepted draws just the ball that it names, and a fresh random number picks the team from all those left in the pot.
 - An official's press for the next ball of a possible draw isn't refused, if their screen is up to date and the last ball is their own or three seconds old.
 - Visitors are sent the saved teams and conditions, and every saved ball in order, with its team, its group, its time and the groups that it skipped.

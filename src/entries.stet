@@ -66,7 +66,9 @@ export mutation update(
 
   var saved = access.to_prepare(db, id)
   at = access.find_team_to_change(saved, user, team_id)
-  entry = checked(change.over(saved.teams[at].entry), saved, team_id)
+  typed = change.over(saved.teams[at].entry)
+  if typed == saved.teams[at].entry { return typed }  // Tidying an old name would cost it its pot.
+  entry = checked(typed, saved, team_id)
   spec before = saved.teams
 
   // Under another name it may be another team, and from another region it avoids other teams.
