@@ -12,7 +12,7 @@ with scenarios
 // Has the admin set up the tournament that `cup_of` describes, and returns its id.
 pub fn seeded_cup(pots: [Str]) -> Text {
   (admin, cup) = (signed_in("admin"), cup_of(pots))
-  id = admin.send(Server.organizing.create(cup.details))
+  id = new_cup(cup.details.group_count, cup.details.pot_count)
   for team in cup.teams {
     entered = enter_team(admin, id, team.entry.name, team.entry.region_id)
     admin.send(Server.organizing.set_pot(id, Seen.of(entered), team.pot))

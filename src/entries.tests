@@ -9,8 +9,12 @@ import ./races { Timing, race }
 
 with scenarios
 
+// A scene's first tournament is the Spring Cup, and the rest are numbered.
 pub fn new_cup(group_count: Count, pot_count: Count) -> Text {
-  signed_in("admin").send(Server.organizing.create(cup_details(group_count, pot_count)))
+  var details = cup_details(group_count, pot_count)
+  count = anonymous().send(Server.following.list()).size
+  if count > 0 { details.title = "Spring Cup {count + 1}" }
+  signed_in("admin").send(Server.organizing.create(details))
 }
 
 pub fn coverage_of(id: Str) -> Coverage { anonymous().send(Server.following.coverage(id)) }
