@@ -1,12 +1,16 @@
 // Scenes on data that an earlier release saved, and that today's rules wouldn't let through.
+import calls { Edit }
 import server/members
 import server/rules
 import server/saved_state
 import server/scenarios { run_command, start }
 import server/store
+import ../share/choices { Details }
 import ./account { signed_in }
+import ./drawing { press_for }
 import ./entries { coverage_of, edit_team }
 import ./main { server_settings }
+import ./organizing { creating_titled, retitling, titles }
 import ./readiness { cup_of }
 import ./state
 import ./tournament { Tournament }
@@ -65,5 +69,20 @@ test "a save that changes nothing keeps the pot of a team whose name was never t
     edit_team(signed_in("ann"), "cup-0", 2, _ => {})
     expect coverage_of("cup-0").lineup.teams[2].pot == 1
     expect coverage_of("cup-0") == before
+  })
+}
+
+test "two tournaments that share a title can be edited and drawn, but not joined by a third" {
+  play_on([cup_of(["ns", "ew"]), cup_of(["ns", "ew"])], () => {
+    (admin, was) = (signed_in("admin"), copy coverage_of("cup-0").lineup.details)
+    noticed = Details { ..was, notice: "At noon" }
+    expect admin.send(Server.organizing.update("cup-0", Edit.of(was, noticed))) == noticed
+    admin.send(press_for("cup-0", 1))
+    expect admin.send(creating_titled("Spring Cup")) fails e and e.kind is :invalid
+    _ = admin.send(retitling("cup-1", "SPRING CUP"))
+    expect titles() == ["SPRING CUP", "Spring Cup"]
+
+    _ = admin.send(retitling("cup-1", "Shield"))
+    expect admin.send(retitling("cup-1", "Spring Cup")) fails e and e.kind is :invalid
   })
 }

@@ -1,7 +1,9 @@
+import calls { ExportCall }
 import test_tabs
 import server/scenarios { anonymous }
 import ../share/choices { Count, Region }
 import ./account { joined, signed_in }
+import ./drawing { press_for, spring_cup }
 import ./entries { coverage_of, enter_team, new_cup }
 import ./main { play }
 import ./following
@@ -25,6 +27,20 @@ pub fn cup_details(group_count: Count, pot_count: Count) -> Details {
       Region { id: west, name: "West" },
     ],
   }
+}
+
+pub fn creating_titled(title: Title) -> ExportCall<Text> {
+  Server.organizing.create(Details { ..cup_details(2, 2), title })
+}
+
+pub fn retitling(id: Str, title: Title) -> ExportCall<Details> {
+  was = copy coverage_of(id).lineup.details
+  Server.organizing.update(id, Edit.of(was, Details { ..was, title }))
+}
+
+// Newest first.
+pub fn titles() -> List<Text> {
+  anonymous().send(Server.following.list()).map(summary => Text(summary.details.title))
 }
 
 test "only an official creates a tournament, and anyone sees it" {
@@ -113,6 +129,36 @@ test "an official deletes a tournament, unless a team has entered since they loo
     expect ann.send(deleting) fails e and e.kind is :forbidden
     admin.send(deleting)
     expect coverage_of(id) fails e and e.kind is :not_found
+  })
+}
+
+test "a draw can't be repeated under the same title" {
+  play(() => {
+    admin = signed_in("admin")
+    id = spring_cup(admin)
+    for number in 1..=4 { admin.send(press_for(id, number)) }
+    expect admin.send(creating_titled("Spring Cup")) fails e
+      and e.message == "There's already a tournament called Spring Cup."
+    expect admin.send(creating_titled("spring  CUP")) fails e
+      and e.message == "There's already a tournament called spring CUP."
+    expect admin.send(creating_titled("Spr\u{200b}ing Cup")) fails e and e.kind is :invalid
+
+    second = admin.send(creating_titled("Spring Cup 2"))
+    expect admin.send(retitling(second, "Spring Cup")) fails e
+      and e.message == "There's already a tournament called Spring Cup."
+    expect titles() == ["Spring Cup 2", "Spring Cup"]
+  })
+}
+
+test "a tournament may change its title's case, and a title that's given up is free" {
+  play(() => {
+    (id, admin) = (new_cup(2, 2), signed_in("admin"))
+    expect admin.send(retitling(id, "SPRING CUP")).title == "SPRING CUP"
+    _ = admin.send(retitling(id, "Shield"))
+    _ = admin.send(creating_titled("Spring Cup"))
+    admin.send(Server.organizing.delete(Seen.of(coverage_of(id).lineup)))
+    _ = admin.send(creating_titled("Shield"))
+    expect titles() == ["Shield", "Spring Cup"]
   })
 }
 

@@ -8,10 +8,10 @@ import server/scenarios { Reply, TestClient, set_disk_fault, wait }
 import ../share/choices { Details, Entry }
 import ./account { signed_in }
 import ./drawing { press_for, seeded_cup }
-import ./entries { coverage_of }
+import ./entries { coverage_of, new_cup }
 import ./following { Lineup }
 import ./main { play }
-import ./organizing { west }
+import ./organizing { creating_titled, retitling, titles, west }
 import ./people { invited }
 
 with scenarios
@@ -139,5 +139,35 @@ test "of the first ball and a deletion that race, exactly one succeeds" (timing:
       expect is_accepted(replies[1]) and replies[0].contains("has been deleted")
       expect coverage_of(id) fails e and e.kind is :not_found
     }
+  })
+}
+
+test "of two officials who create a deleted tournament's title together, one gets it" (
+  timing: Timing,
+) {
+  play(() => {
+    (id, officials) = (new_cup(2, 2), [signed_in("admin"), invited("olga", :official).0])
+    _ = officials[0].send(retitling(id, "SPRING CUP"))
+    officials[0].send(Server.organizing.delete(Seen.of(coverage_of(id).lineup)))
+    replies = race(2, timing, i => officials[i].post_call(creating_titled("Spring Cup")))
+    expect replies.count(is_accepted) == 1
+    expect replies.count(reply => reply.contains("already a tournament called Spring Cup")) == 1
+    expect titles() == ["Spring Cup"]
+  })
+}
+
+test "of two retitlings and a new tournament that race for a title, one gets it" (timing: Timing) {
+  play(() => {
+    admin = signed_in("admin")
+    retitlings = [retitling(new_cup(2, 2), "Shield"), retitling(new_cup(2, 2), "SHIELD")]
+    replies = race(3, timing, i => if i < 2 {
+      admin.post_call(retitlings[i])
+    } else {
+      admin.post_call(creating_titled("shield"))
+    })
+
+    expect replies.count(is_accepted) == 1
+    expect replies.count(reply => reply.contains("already a tournament called")) == 2
+    expect titles().count(title => title.lower_ascii() == "shield") == 1
   })
 }
