@@ -8,9 +8,10 @@ pub fn checked(typed: Str) -> Text {
   tidy(typed)
 }
 
-pub fn are_alike(a: Str, b: Str) -> Bool {
-  unicode.name_key(visible_part(a)) == unicode.name_key(visible_part(b))
-}
+// Names that count as the same have the same key.
+pub fn key_of(name: Str) -> Text { unicode.name_key(visible_part(name)) }
+
+pub fn are_alike(a: Str, b: Str) -> Bool { key_of(a) == key_of(b) }
 
 pub fn first_repeat(names: [Text]) -> Text? {
   for at, name in names {

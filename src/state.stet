@@ -16,10 +16,19 @@ pub type UserName = Text
 pub type State {
   // By user id. Tournaments are public, but the people behind them aren't.
   pub names: store.Table<Text, Private<UserName>> = store.Table(),
-  pub tournaments: store.Table<Text, Tournament> = store.Table(),  // by id
+
+  // By id.
+  pub tournaments: store.Table<Text, Tournament, store.InMemory, TournamentIndexes> = store.Table(),
 }
 
 pub State is store.Tables
+
+pub data TournamentIndexes { title: store.Index<Text> }
+
+pub TournamentIndexes is store.Indexes<Text, Tournament> {
+  // It isn't unique, since an earlier release let tournaments share a title.
+  fn add_keys(edit self, _id: Text, cup: Tournament) { @title.add(cup.title_key()) }
+}
 
 pub const database = saved_state.Database<State>.new()
 
@@ -72,6 +81,14 @@ pub State is saved_state.Stored {
       (_, was, now) => changes.repeats_no_name(was, now),
     )
     tx.guard_rule("no team or region takes another's name", no_repeat)
+
+    are_free = tournaments.all_new_values(
+      before.tournaments,
+      cup => cup.title_key(),
+      title => tournaments.count_by(it => it.title, title) == 1,
+    )
+    kept_titles = tx.keeps_rule("no tournament takes a title that another has", are_free)
+    proved require kept_titles
 
     stays_frozen = tournaments.all_changes(
       before.tournaments,

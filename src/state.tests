@@ -1,7 +1,7 @@
 // These tests break each rule in `State.rules` on purpose. The mutations never do, so nothing else
 // would notice if a rule were weakened or removed.
 
-import ../share/choices { Entry, Name }
+import ../share/choices { Details, Entry, Name, Title }
 import ./draw { after_rolls }
 import ./organizing { cup_details, north, south }
 import ./placement { Placement }
@@ -125,6 +125,29 @@ test "names that an earlier release let through don't stop a draw, but can't be 
   expect may_edit("olga", cup, it => { it.balls = begun.balls })
   expect not may_edit("olga", cup, it => { it.teams[2].entry.name = "N1" })
   expect not may_edit("olga", cup, it => { it.details.regions[2].name = "north" })
+}
+
+fn titled(title: Title) -> Tournament {
+  Tournament { details: Details { ..cup_details(2, 2), title } }
+}
+
+test "no tournament takes a title that another has" {
+  var saved = state_with(titled("Spring Cup"))
+  saved.tournaments.insert("shield", titled("Shield"))
+  id: Text = each("shield", "new")
+  title: Title = each("Spring Cup", "spring\u{a0}CUP\u{200b}", "Spring Cup 2")
+  expect is_allowed("olga", saved, current => current.tournaments.put(id, titled(title)))
+    == (title == "Spring Cup 2")
+  expect not is_allowed("olga", saved, current => {
+    current.tournaments.put(id, titled("Plate"))
+    current.tournaments.put("cup", titled("Plate"))
+  })
+}
+
+test "tournaments that already share a title may keep it" {
+  var saved = state_with(titled("Spring Cup"))
+  saved.tournaments.insert("twin", titled("Spring Cup"))
+  expect is_allowed("olga", saved, current => current.tournaments.put("twin", titled("SPRING CUP")))
 }
 
 test "no two teams or regions share an id" {

@@ -2,6 +2,7 @@
 import ../share/choices { Details, Entry, Region, max_teams }
 import ../share/pressing { together_within }
 import ./board { Board, Entrant }
+import ./names
 import ./placement { Placement }
 
 // Pots are numbered from 0, and `pot` is none until an official has chosen one.
@@ -17,6 +18,8 @@ pub fn Ball.is_together_with(self, official_id: Str, now: Moment) -> Bool {
 pub data Tournament { details: Details, teams: List<Team> = [], balls: List<Ball> = [] }
 
 pub fn Tournament.has_begun(self) -> Bool { not @balls.is_empty() }
+
+pub fn Tournament.title_key(self) -> Text { names.key_of(@details.title) }
 
 pub fn Tournament.team_names(self) -> List<Text> { @teams.map(team => Text(team.entry.name)) }
 
