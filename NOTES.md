@@ -13,6 +13,7 @@ Who may see and do what:
 - Nobody enters a team in someone else's name.
 
 The entries:
+- No tournament takes a title that another has, even when two officials save together.
 - A tournament never has more teams than places, or more than sixteen places.
 - Each team is from one of its tournament's regions, and no two of its teams or regions share a name.
 - A team never keeps its pot through a change of its name or region, unless an official made the change.
@@ -32,6 +33,7 @@ The draw:
 ## Other rules
 - A tournament has 2 to 8 groups, 2 to 8 pots, and 1 to 16 regions. Each region has its own limit, which starts at 1.
 - Names lose their extra spaces of any kind, and any character that changes the direction of text. One with nothing to see is refused, and two that differ only in case or in hidden characters count as the same. Names that look the same in two alphabets count as different.
+- Titles are compared as names are, and the refusal gives the title. A tournament may keep its own or change its case, and deleting or retitling it frees the title. Two that an earlier release saved with one title can still be edited and drawn.
 - Places go to whoever enters first.
 - A team whose secretary changes its name or region has no pot until an official chooses again, even if they change it back. The edit form says so beforehand. An official's edit keeps the pot, and so does a save that changes nothing.
 - A format can't have fewer places than there are entries, and a region with teams can't be removed. If a pot is removed, its teams need another.

@@ -12,6 +12,7 @@ Open http://127.0.0.1:8081, sign in as that admin, and choose New tournament. An
 Start reading at src/tournament.stet, which has the data, and src/state.stet, which has the rules. The draw is built up in board, lookahead, placement and draw.stet. The page is in site/.
 
 ## What it can't detect
+- A draw can't be repeated under the same title, but a repeat under a different title can't be detected.
 - Names that look the same in two alphabets count as different. So "Ayr" with a Cyrillic A can be entered beside "Ayr", and an official has to notice.
 
 ## What's proved
@@ -24,6 +25,7 @@ These hold for every mutation, and the store also checks them at each save (src/
 - From the first ball on, the teams and conditions don't change, no ball is changed or removed, and the tournament isn't deleted.
 - A secretary changes only their own entries and gives no team a pot. A team whose name or region they change doesn't keep its pot.
 - Nobody enters a team in another's name.
+- No tournament is created with, or changed to, a title that another has. Which titles count as the same is only tested.
 - A tournament never comes to have more teams than places, more than sixteen places, or a team outside its regions or pots.
 
 These are proved of the code that does each job:
@@ -47,10 +49,10 @@ Where the proofs stop:
 
 ## What's only tested
 - The sentences about skipped groups, and those against a draw. Both are compared with a plain model (src/model.tests): the first on generated draws of every format, and the second on possible and impossible conditions with up to nine places.
-- Calls at the same time: presses by two or three officials, the last place, and the first ball against a change of limit, pot, region or format, a withdrawal or a deletion. Each runs with some two hundred timings or more, which isn't every order.
+- Calls at the same time: presses by two or three officials, the last place, a title, and the first ball against a change of limit, pot, region or format, a withdrawal or a deletion. Each runs with some two hundred timings or more, which isn't every order.
 - That two officials who are watching the draw and click within three seconds draw one team, even if their requests are late, lost or repeated. The page sees to that, since the proved rule goes by when each press reaches the server. Someone who opens the Draw tab within those three seconds has only the server's rule.
 - That a press draws one team through lost replies, crashes and restarts.
-- That valid entries and edits are accepted, and that each of the store's rules refuses a bad change.
+- That valid entries, edits and titles are accepted, and that each of the store's rules refuses a bad change.
 - Which names count as the same, or as blank. That's tried with each of Unicode's spaces, controls and ignorable characters.
 - That each team in a pot is as likely, given fair random numbers.
 - That no mutation's reply gives away a name, and that no reply gives away an email address or who entered a team.

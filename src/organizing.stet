@@ -9,8 +9,10 @@ import ./state { State }
 import ./tournament { Team, Tournament }
 
 export mutation create(_: Staff, edit db: State, edit tx: Tx, details: Details) -> Text {
+  cup = Tournament { details: checked(details) }
+  check_title_is_free(db, cup.details.title)
   id = tx.new_id()
-  db.tournaments.insert(id, Tournament { details: checked(details) })
+  db.tournaments.insert(id, cup)
   id
 }
 
@@ -28,6 +30,10 @@ export mutation update(_: Staff, edit db: State, id: Text, change: Edit<Details>
 
   var saved = access.to_prepare(db, id)
   details = checked(change.over(saved.details))
+  if not names.are_alike(details.title, saved.details.title) {
+    check_title_is_free(db, details.title)
+  }
+
   check_keeps_teams(details, saved)
   spec before = saved
   saved.details = details
@@ -57,6 +63,12 @@ export mutation delete(_: Staff, edit db: State, seen: Seen<Lineup>) {
   id = seen.value.id
   seen.check_unchanged(Lineup(id, access.to_prepare(db, id)))
   db.tournaments.remove(id)
+}
+
+fn check_title_is_free(db: State, title: Str) {
+  if db.tournaments.count_by(it => it.title, names.key_of(title)) > 0 {
+    fail calls.invalid("There's already a tournament called {title}.")
+  }
 }
 
 fn check_keeps_teams(details: Details, saved: Tournament) {

@@ -5,7 +5,7 @@ import ./account { joined, signed_in }
 import ./drawing { seeded_cup }
 import ./entries { coverage_of, enter_team, new_cup }
 import ./main { play }
-import ./organizing { north }
+import ./organizing { north, titles }
 
 with scenarios, test_tabs
 
@@ -66,5 +66,39 @@ test "an official's unsaved limit is still there after a look at the teams" {
     tab.click("Teams")
     tab.click("Conditions")
     expect tab.value("Limit for region 2") == "2"
+  })
+}
+
+test "a title that's taken is refused by name, and each form keeps what was typed" {
+  play(() => {
+    _ = new_cup(2, 2)
+    tab = signed_in("admin").open_tab("/new")
+    tab.type("Tournament name", "Spring Cup")
+    tab.type("Region 1", "Coast")
+    tab.click("Create and open entries")
+    expect tab.is_visible("There's already a tournament called Spring Cup.")
+    expect tab.value("Tournament name") == "Spring Cup" and tab.value("Region 1") == "Coast"
+
+    tab.type("Tournament name", "Shield")
+    tab.click("Create and open entries")
+    tab.click("Conditions")
+    tab.type("Tournament name", "spring cup")
+    tab.type("Region 1", "Hills")
+    tab.click("Save")
+    expect tab.is_visible("There's already a tournament called spring cup.")
+    expect tab.value("Tournament name") == "spring cup" and tab.value("Region 1") == "Hills"
+    expect titles() == ["Shield", "Spring Cup"]
+  })
+}
+
+test "a new tournament whose reply is lost isn't told that its own title is taken" {
+  play(() => {
+    tab = signed_in("admin").open_tab("/new")
+    tab.type("Tournament name", "Shield")
+    tab.type("Region 1", "Coast")
+    tab.set_network(each(:lost_reply(1), :repeat(5s)))
+    tab.click("Create and open entries")
+    wait(45s)
+    expect tab.texts(css("h1")) == ["Shield"] and titles() == ["Shield"]
   })
 }
