@@ -6,6 +6,7 @@ import ./drawing { press_for, seeded_cup, spring_cup }
 import ./entries { coverage_of, enter_team, new_cup }
 import ./main { play }
 import ./organizing { north, south }
+import ./people { invited }
 
 with scenarios, test_tabs
 
@@ -46,6 +47,23 @@ test "a secretary has buttons for their own team, and an official sees who enter
     expect secretary.is_visible("Edit Ayr") and not secretary.is_visible("Edit Bath")
     official = signed_in("admin").open_tab("/tournaments/{id}?tab=teams")
     expect column(official, 4) == ["ann", "bo"] and official.is_visible("Edit Bath")
+  })
+}
+
+test "an official can tell which of two people with one name entered a team" {
+  play(() => {
+    id = new_cup(2, 2)
+    ((sam, _), (lee, _)) =
+      (invited("sam", full_name: "Sam Lee"), invited("lee", full_name: "Sam Lee"))
+    _ = (enter_team(sam, id, "Elgin", north), enter_team(lee, id, "Forfar", south))
+    address: Text = "/tournaments/{id}?tab=teams"
+    official = signed_in("admin").open_tab(address)
+    expect column(official, 1) == ["Elgin", "Forfar"]
+    expect column(official, 4) == ["Sam Lee sam@example.com", "Sam Lee lee@example.com"]
+
+    expect column(sam.open_tab(address), 4) == ["You", ""]
+    expect column(lee.open_tab(address), 4) == ["", "You"]
+    expect column(open_tab(address, browser: "visitor"), 4).is_empty()
   })
 }
 
