@@ -1,6 +1,6 @@
 import calls { Edit, Seen }
 import server/access_test { Customer }
-import server/scenarios { TestClient, anonymous, checkpoint }
+import server/scenarios { TestClient, anonymous, as_user, checkpoint }
 import server/two_worlds
 import ../share/choices { Entry }
 import ./account { joined, mailed_code, signed_in }
@@ -30,13 +30,25 @@ test "each route keeps users apart" with scenarios {
 test "only officials can tell what a secretary's email address is" with scenarios {
   set_time_limit(5m)
   two_worlds.run(play, worlds => {
-    (admin, (bo, _)) = (signed_in("admin"), invited("bo"))
+    (admin, outsiders, since) = (signed_in("admin"), [invited("bo").0, anonymous()], checkpoint())
     _ = worlds.secretly_either(
       owner: admin,
-      outsiders: [bo, anonymous()],
+      outsiders: outsiders,
       () => admin.post_call(Server.people.invite("Ann", "ann@example.com", :secretary)),
       () => admin.post_call(Server.people.invite("Ann", "amy@example.com", :secretary)),
     )
+    is_amy = admin.send(Server.people.list()).any(person => person.email == "amy@example.com")
+    login: Str = if is_amy { "amy" } else { "ann" }
+    admin.send(Server.reset.set_password(mailed_code(login, since), "a-password"))
+
+    // A scene's random ids depend on its client's name, so that's the same in both worlds.
+    signing_in = Server.account.sign_in("{login}@example.com", "a-password")
+    (id, secretary) = (new_cup(2, 2), as_user("ann").with_login(anonymous().post_call(signing_in)))
+    _ = enter_team(secretary, id, "Ayr", north)
+
+    // The outsiders will repeat that sign-in, and they aren't meant to know the password.
+    secretary.send(Server.account.change_password("a-password", "another-password"))
+    for outsider in outsiders { pry_at_first_team(outsider, id) }
   })
 }
 

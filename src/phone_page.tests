@@ -4,9 +4,10 @@ import test_tabs { BrowserTab, css, open_tab }
 import server/scenarios
 import ./account { signed_in }
 import ./drawing { press_for }
-import ./entries { enter_team }
+import ./entries { enter_team, new_cup }
 import ./main { play }
 import ./organizing { cup_details, north }
+import ./people { invited }
 
 with scenarios, test_tabs
 
@@ -57,5 +58,21 @@ test "the longest names fit on every screen, before the draw and after it" {
 
     for number in 1..=4 { admin.send(press_for(id, number)) }
     expect too_wide(tab, screens[..3]) == []
+  })
+}
+
+test "an official can read all of a long email address, on a phone or a wider screen" {
+  set_time_limit(3m)
+  play(() => {
+    (id, login) = (new_cup(2, 2), "w".repeat(64))
+    _ = enter_team(invited(login, full_name: "W".repeat(100)).0, id, "Ayr", north)
+    tab = signed_in("admin").open_tab("/tournaments/{id}?tab=teams")
+    for width in [320, 390, 800, 1280] {
+      tab.resize(width, 800)
+      expect tab.is_visible("{login}@example.com")
+      shown = tab.bounding_box(css(".email"))
+      expect 0.0 <= shown.x and shown.x + shown.width <= F64(width)
+      expect not tab.overflows_horizontally(css("html, td"))
+    }
   })
 }

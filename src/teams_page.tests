@@ -1,4 +1,5 @@
 // The Teams tab, as each kind of person uses it.
+import calls { Seen }
 import test_tabs { BrowserTab, css, open_tab }
 import server/scenarios { becomes_true, wait }
 import ./account { join_by_form, joined, signed_in }
@@ -64,6 +65,38 @@ test "an official can tell which of two people with one name entered a team" {
     expect column(sam.open_tab(address), 4) == ["You", ""]
     expect column(lee.open_tab(address), 4) == ["", "You"]
     expect column(open_tab(address, browser: "visitor"), 4).is_empty()
+  })
+}
+
+type Sam = Int where 0 <= it < 3
+
+test "an official finds each team's account, whoever entered it, and nobody else does" (
+  entered_by: [Sam; 4],
+  has_begun: Bool,
+) {
+  set_time_limit(5m)
+  play(() => {
+    (id, admin) = (new_cup(2, 2), signed_in("admin"))
+    sams = List.filled_by(3, sam => invited("sam{sam}", full_name: "Sam Lee").0)
+    address: Text = "/tournaments/{id}?tab=teams"
+    official = invited("olga", :official).0.open_tab(address)
+
+    // The table has them in the opposite order.
+    for at, name in ["Deal", "Cork", "Bath", "Ayr"] {
+      team = enter_team(sams[entered_by[at]], id, name, north + at)
+      admin.send(Server.organizing.set_pot(id, Seen.of(team), at / 2))
+    }
+
+    if has_begun { admin.send(press_for(id, 1)) }
+    wait(2s)
+    expect column(official, 4) == entered_by.reversed().map(sam => "Sam Lee sam{sam}@example.com")
+    official.click("Draw")
+    expect not official.screen().contains("@") and not official.screen().contains("Sam Lee")
+
+    sent_to_visitor = open_tab(address, browser: "visitor").received_text()
+    expect sent_to_visitor.contains("Cork") and not sent_to_visitor.contains("@example.com")
+    sent_to_sam = sams[0].open_tab(address).received_text()
+    expect not sent_to_sam.contains("sam1@") and not sent_to_sam.contains("sam2@")
   })
 }
 
