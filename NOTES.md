@@ -9,7 +9,7 @@ Who may see and do what:
 - Anyone who joins is a **secretary**. A secretary also enters teams, as many as there are places for, and edits or withdraws their own. They never touch another's team, or choose a pot.
 - An **official** also creates tournaments, sets their format, regions, limits and pots, edits or withdraws any team, and draws the balls.
 - An **admin** is an official who also gives out roles.
-- A person's name and email address are seen only by that person and by officials.
+- A person's name and email address, and which teams they entered, reach only that person and officials.
 - Nobody enters a team in someone else's name.
 
 The entries:
@@ -40,4 +40,5 @@ The draw:
 - Two presses count as together if they're for the same ball, or are by different officials within three seconds. A page also refuses a press for three seconds after a ball from any other screen has appeared on it, so that a slow network can't draw the two apart.
 - The first ball is refused if the teams or conditions have changed since the official saw them.
 - An unsaved tournament, change of conditions or new entry is kept on that device, for that account, until it's saved or discarded.
+- The Teams tab shows officials the name and email address of whoever entered each team, also after the first ball. An official's own name there is "You". The Draw tab shows neither.
 - A secretary's teams are starred in the draw. An official's aren't, since their screen may be on a projector.

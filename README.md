@@ -55,7 +55,8 @@ Where the proofs stop:
 - That valid entries, edits and titles are accepted, and that each of the store's rules refuses a bad change.
 - Which names count as the same, or as blank. That's tried with each of Unicode's spaces, controls and ignorable characters.
 - That each team in a pot is as likely, given fair random numbers.
-- That no mutation's reply gives away a name, and that no reply gives away an email address or who entered a team.
+- That no mutation's reply gives away a name, and that no reply gives an email address, or who entered a team, to anyone but that person or an official.
+- That officials see the right address beside each team.
 - The accounts, the list of tournaments, how long a ball takes, and everything on the page.
 
 ## Stet's parts

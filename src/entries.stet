@@ -1,12 +1,12 @@
 // Entering teams, and editing or withdrawing them. Each `id` is a tournament's.
 import calls { Edit, Seen }
-import server/backend { Tx, User }
+import server/backend { Staff, Tx, User }
 import ../share/choices { Entry, Name }
 import ./access
 import ./following { PublicTeam }
 import ./names
 import ./roles { Role }
-import ./state { State }
+import ./state { database, State }
 import ./tournament { Team, Tournament }
 
 pub data ChangeableTeam { team_id: Text, is_own: Bool, secretary: Text }
@@ -19,6 +19,18 @@ export query changeable(user: User?, db: State, id: Text) -> List<ChangeableTeam
     team_id: team.id,
     is_own: team.secretary_id == person.id,
     secretary: access.name_of(db, person.id, person.role, team.secretary_id) else "",
+  })
+}
+
+pub data TeamEmail { team_id: Text, email: Text }
+
+// The email address of whoever entered each team. A query that takes `db` can't read the accounts.
+export query emails(_: Staff, id: Text) -> List<TeamEmail> {
+  teams = access.to_follow(database.state(), id).teams
+  accounts = database.members()
+  teams.map(team => {
+    account = accounts.get(team.secretary_id) else panic("only an unused account can be removed")
+    TeamEmail { team_id: team.id, email: account.name }
   })
 }
 

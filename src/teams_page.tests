@@ -47,7 +47,8 @@ test "a secretary has buttons for their own team, and an official sees who enter
     expect column(secretary, 1) == ["Ayr", "Bath"] and column(secretary, 4) == ["You", ""]
     expect secretary.is_visible("Edit Ayr") and not secretary.is_visible("Edit Bath")
     official = signed_in("admin").open_tab("/tournaments/{id}?tab=teams")
-    expect column(official, 4) == ["ann", "bo"] and official.is_visible("Edit Bath")
+    expect column(official, 4) == ["ann ann@example.com", "bo bo@example.com"]
+      and official.is_visible("Edit Bath")
   })
 }
 
@@ -143,5 +144,28 @@ test "an edit that the first ball overtakes is refused, with the reason" {
     expect column(tab, 3) == ["Pot 2", "Pot 1", "Pot 1", "Pot 2"]
     expect tab.is_visible("Entries froze when the first ball was drawn.")
       and not tab.is_visible("Edit N1")
+  })
+}
+
+test "an official sees the address of their own account, and of one that's disabled" {
+  play(() => {
+    (id, admin, (ann, ann_id)) = (new_cup(2, 2), signed_in("admin"), invited("ann"))
+    _ = (enter_team(ann, id, "Ayr", north), enter_team(admin, id, "Bath", south))
+    admin.send(Server.people.set_disabled(ann_id, true))
+    expect column(admin.open_tab("/tournaments/{id}?tab=teams"), 4)
+      == ["ann ann@example.com", "You admin@example.com"]
+  })
+}
+
+test "the addresses leave the screen of an official who is demoted" {
+  play(() => {
+    (id, (olga, olga_id)) = (new_cup(2, 2), invited("olga", :official))
+    _ = enter_team(joined("ann"), id, "Ayr", north)
+    tab = olga.open_tab("/tournaments/{id}?tab=teams")
+    expect tab.is_visible("ann@example.com")
+    signed_in("admin").send(Server.people.set_role(olga_id, :secretary))
+    expect becomes_true(1m, () => not tab.screen().contains("ann@example.com"))
+    expect column(tab, 1) == ["Ayr"]
+    expect olga.send(Server.entries.emails(id)) fails e and e.kind is :forbidden
   })
 }

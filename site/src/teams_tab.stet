@@ -6,7 +6,7 @@ import extra/data_table
 import widgets/dialog
 import ../../share/labels { pot_name }
 import ../../src/account { Viewer }
-import ../../src/entries { ChangeableTeam }
+import ../../src/entries { ChangeableTeam, TeamEmail }
 import ../../src/following { Coverage, Lineup, PublicTeam }
 import ./badges { RegionBadge }
 import ./entry_forms { EntryEditor, NewEntryForm }
@@ -30,7 +30,18 @@ pub view TeamsTab(coverage: Coverage, viewer: Viewer?, changeable: List<Changeab
     <NewEntryForm lineup={@lineup}/>
   }
   <h2>"{@lineup.teams.size} of {@places} places taken"</h2>
-  <TeamTable lineup={@lineup} changeable={changeable} is_open={@is_open}/>
+  if viewer?.is_official == true {
+    <OfficialsTable lineup={@lineup} changeable={changeable} is_open={@is_open}/>
+  } else {
+    <TeamTable lineup={@lineup} changeable={changeable} is_open={@is_open}/>
+  }
+}
+
+// Only this view asks for the addresses, so they can't turn up on another tab.
+view OfficialsTable(lineup: Lineup, changeable: List<ChangeableTeam>, is_open: Bool) {
+  live emails = Server.entries.emails(lineup.id)
+
+  <TeamTable lineup={lineup} changeable={changeable} is_open={is_open} emails={@emails else []}/>
 }
 
 // The texts that the table sorts by.
@@ -62,7 +73,12 @@ fn columns_for(has_changeable: Bool, is_open: Bool) -> List<data_table.Column> {
   columns
 }
 
-view TeamTable(lineup: Lineup, changeable: List<ChangeableTeam>, is_open: Bool) {
+view TeamTable(
+  lineup: Lineup,
+  changeable: List<ChangeableTeam>,
+  is_open: Bool,
+  emails: List<TeamEmail> = [],
+) {
   live rows = lineup.teams.map(team => row_for(lineup, team, changeable))
   live columns = columns_for(not changeable.is_empty(), is_open)
   live table = data_table.table(@rows, row => row.id, @columns, default_sort: "name")
@@ -73,6 +89,11 @@ view TeamTable(lineup: Lineup, changeable: List<ChangeableTeam>, is_open: Bool) 
       match field {
         "name" => <strong>{row.name}</strong>
         "region" => <RegionBadge details={lineup.details} region_id={team.entry.region_id}/>
+        "secretary" if emails.first_where(it => it.team_id == row.id) is some(found) => {
+          <div class="entered-by">
+            "{row.secretary} " <small class="email muted">{found.email}</small>
+          </div>
+        }
         "actions" => if changeable.any(it => it.team_id == row.id) {
           <TeamButtons lineup={lineup} team={team}/>
         }
