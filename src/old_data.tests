@@ -1,5 +1,6 @@
 // Scenes on data that an earlier release saved, and that today's rules wouldn't let through.
 import calls { Edit }
+import test_tabs { css, open_tab }
 import server/members
 import server/rules
 import server/saved_state
@@ -7,8 +8,9 @@ import server/scenarios { run_command, start }
 import server/store
 import ../share/choices { Details }
 import ./account { signed_in }
+import ./draw { after_rolls }
 import ./drawing { press_for }
-import ./entries { coverage_of, edit_team }
+import ./entries { coverage_of, edit_team, obstacles_to }
 import ./main { server_settings }
 import ./organizing { creating_titled, retitling, titles }
 import ./readiness { cup_of }
@@ -84,5 +86,51 @@ test "two tournaments that share a title can be edited and drawn, but not joined
 
     _ = admin.send(retitling("cup-1", "Shield"))
     expect admin.send(retitling("cup-1", "Spring Cup")) fails e and e.kind is :invalid
+  })
+}
+
+fn cup_with_two_ayrs() -> Tournament {
+  var cup = cup_of(["ns", "ew"])
+  cup.teams[0].entry.name = "Ayr United"
+  cup.teams[1].entry.name = "Ayr\u{a0}United"
+  cup
+}
+
+test "two teams of one name stop the draw until one is renamed" with test_tabs {
+  play_on([cup_with_two_ayrs()], () => {
+    (admin, visitor) = (signed_in("admin"), open_tab("/tournaments/cup-0"))
+    expect visitor.texts(css(".checklist p")) == ["2 teams are called Ayr United."]
+    expect admin.send(press_for("cup-0", 1)) fails e
+      and e.message == "The draw can't start. 2 teams are called Ayr United."
+
+    edit_team(admin, "cup-0", 1, second => { second.name = "Bath" })
+    expect obstacles_to("cup-0").is_empty()
+    admin.send(press_for("cup-0", 1))
+  })
+}
+
+test "two regions of one name stop the draw until one is renamed" {
+  var cup = cup_of(["ns", "ew"])
+  cup.details.regions[1].name = "Nor\u{200b}th"
+  play_on([cup], () => {
+    admin = signed_in("admin")
+    expect obstacles_to("cup-0") == ["2 regions are called North."]
+    expect admin.send(press_for("cup-0", 1)) fails e
+      and e.message == "The draw can't start. 2 regions are called North."
+
+    var mended = copy cup.details
+    mended.regions[1].name = "South"
+    _ = admin.send(Server.organizing.update("cup-0", Edit.of(cup.details, mended)))
+    admin.send(press_for("cup-0", 1))
+  })
+}
+
+test "a draw that began with alike names carries on to its end" {
+  var cup = cup_with_two_ayrs()
+  cup.details.regions[1].name = "Nor\u{200b}th"
+  play_on([after_rolls(cup, [0])], () => {
+    expect obstacles_to("cup-0").is_empty()
+    for number in 2..=4 { signed_in("admin").send(press_for("cup-0", number)) }
+    expect coverage_of("cup-0").balls.size == 4
   })
 }
