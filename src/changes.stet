@@ -33,8 +33,7 @@ pub fn adds_only_own_teams(was: Tournament?, now: Tournament?, user_id: Str) -> 
   })
 }
 
-// Saved names aren't judged again. Otherwise a release that found two of them alike wouldn't start,
-// and once they're frozen, nobody could mend that.
+// Saved names are left to the first ball, so that two that are alike don't stop other changes.
 pub fn repeats_no_name(was: Tournament?, now: Tournament?) -> Bool {
   after = now else return true
   adds_no_repeat(was?.team_names() else [], after.team_names())
@@ -46,6 +45,12 @@ fn adds_no_repeat(before: [Text], after: [Text]) -> Bool {
     is_new = after.count(other => other == name) > before.count(other => other == name)
     not is_new or after.count(other => names.are_alike(other, name)) == 1
   })
+}
+
+// Later balls aren't held to this, since nobody can mend a name once it's frozen.
+pub fn begins_with_distinct_names(was: Tournament?, now: Tournament?) -> Bool {
+  after = now else return true
+  was?.has_begun() == true or not after.has_begun() or after.has_distinct_names()
 }
 
 pub fn respects_the_freeze(was: Tournament?, now: Tournament?) -> Bool {

@@ -13,6 +13,14 @@ pub fn key_of(name: Str) -> Text { unicode.name_key(visible_part(name)) }
 
 pub fn are_alike(a: Str, b: Str) -> Bool { key_of(a) == key_of(b) }
 
+pub fn are_distinct(names: [Text]) -> Bool {
+  claim result == every at, name in names {
+    every earlier in 0..at { not are_alike(names[earlier], name) }
+  }
+
+  first_repeat(names) is none
+}
+
 pub fn first_repeat(names: [Text]) -> Text? {
   for at, name in names {
     if names[..at].any(earlier => are_alike(earlier, name)) { return name }

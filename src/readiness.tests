@@ -1,5 +1,5 @@
 import random
-import ../share/choices { Entry }
+import ../share/choices { Entry, Name }
 import ./model { Seating }
 import ./organizing { cup_details, north }
 import ./tournament { Team }
@@ -98,6 +98,35 @@ fn model_work(cup: Tournament) -> List<Text> {
   work
 }
 
+// Each is a spelling, and how it reads.
+const spellings: List<(Name, Text)> = [
+  ("Ayr United", "Ayr United"),
+  ("Ayr\u{a0}United", "Ayr United"),
+  ("AYR UNI\u{200b}TED", "AYR UNITED"),
+  ("Bath\u{202e}", "Bath"),
+  ("bath", "bath"),
+  ("\u{ad}", ""),
+]
+
+fn model_repeats(names: [Text], noun: Str) -> List<Text> {
+  as_read = names.map(name => spellings.first_where(it => it.0 == name)?.1 else name)
+  var repeats = List<Text>()
+  for at, name in as_read {
+    is_first = not as_read[..at].any(other => other.equals_no_case_ascii(name))
+    count = as_read.count(other => other.equals_no_case_ascii(name))
+    if not is_first or count == 1 { continue }
+    repeats.push(
+      if name == "" {
+        "{count} {noun} have names that can't be seen."
+      } else {
+        "{count} {noun} are called {name}."
+      }
+    )
+  }
+
+  repeats
+}
+
 fn model_conflicts(cup: Tournament) -> List<Text> {
   (groups, pots) = (cup.details.group_count, cup.details.pot_count)
   var conflicts = List<Text>(), total = 0
@@ -130,9 +159,11 @@ fn model_conflicts(cup: Tournament) -> List<Text> {
 
 fn check_against_model(cup: Tournament) {
   found = obstacles(cup)
-  expect found.is_empty() == model_is_possible(cup)
+  repeats = model_repeats(cup.teams.map(team => Text(team.entry.name)), "teams")
+    + model_repeats(cup.details.regions.map(region => Text(region.name)), "regions")
+  expect found.is_empty() == (model_is_possible(cup) and repeats.is_empty())
   expect found.filter(it => not it.is_conflict).map(it => it.text) == model_work(cup)
-  expect found.filter(it => it.is_conflict).map(it => it.text) == model_conflicts(cup)
+  expect found.filter(it => it.is_conflict).map(it => it.text) == model_conflicts(cup) + repeats
 }
 
 test "the reasons agree with the model, for every way that six teams come from three regions" {
@@ -163,5 +194,15 @@ test "the reasons agree with the model when several things are wrong at once" (s
 
   rng.shuffle(edit cup.teams)
   if rng.below(4) == 0 { cup.teams.truncate(rng.below(cup.teams.size)) }
+  check_against_model(cup)
+
+  for edit team in cup.teams {
+    if rng.below(3) == 0 { team.entry.name = spellings[rng.below(spellings.size)].0 }
+  }
+
+  for edit region in cup.details.regions {
+    if rng.below(2) == 0 { region.name = spellings[rng.below(spellings.size)].0 }
+  }
+
   check_against_model(cup)
 }

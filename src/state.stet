@@ -82,6 +82,13 @@ pub State is saved_state.Stored {
     )
     tx.guard_rule("no team or region takes another's name", no_repeat)
 
+    begins_distinct = tournaments.all_changes(
+      before.tournaments,
+      (_, was, now) => changes.begins_with_distinct_names(was, now),
+    )
+    kept_distinct = tx.keeps_rule("no draw begins with two teams or regions alike", begins_distinct)
+    proved require kept_distinct
+
     are_free = tournaments.all_new_values(
       before.tournaments,
       cup => cup.title_key(),

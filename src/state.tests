@@ -117,12 +117,24 @@ test "a tournament's teams and regions fit its format" {
   })
 }
 
-test "names that an earlier release let through don't stop a draw, but can't be added to" {
+test "alike names that an earlier release let through stop the first ball, but no other" {
+  var cup = cup_of(["ns", "es"])
+  if each(true, false) {
+    cup.teams[3].entry.name = "n1"
+  } else {
+    cup.details.regions[3].name = "NORTH"
+  }
+
+  (one_drawn, two_drawn) = (after_rolls(cup, [0]), after_rolls(cup, [0, 0]))
+  expect not may_edit("olga", cup, it => { it.balls = one_drawn.balls })
+  expect may_edit("olga", one_drawn, it => { it.balls = two_drawn.balls })
+}
+
+test "those names don't stop other changes, but can't be added to" {
   var cup = cup_of(["ns", "es"])
   cup.teams[1].entry.name = "n1"
   cup.details.regions[1].name = "NORTH"
-  begun = after_rolls(cup, [0])
-  expect may_edit("olga", cup, it => { it.balls = begun.balls })
+  expect may_edit("olga", cup, it => { it.teams[0].pot = 1 })
   expect not may_edit("olga", cup, it => { it.teams[2].entry.name = "N1" })
   expect not may_edit("olga", cup, it => { it.details.regions[2].name = "north" })
 }
