@@ -15,13 +15,13 @@ Who may see and do what:
 The entries:
 - No tournament takes a title that another has, even when two officials save together.
 - A tournament never has more teams than places, or more than sixteen places.
-- Each team is from one of its tournament's regions, and no two of its teams or regions share a name.
+- Each team is from one of its tournament's regions. No team or region takes another's name, and no draw begins while two of its teams or regions share one.
 - A team never keeps its pot through a change of its name or region, unless an official made the change.
 - From the first ball on, nothing about a tournament changes but its draw, and it can't be deleted.
 
 The draw:
 - The teams have to fill the groups, so there are no byes.
-- A draw that can't be completed never starts, and everyone can read why beforehand. One that can be completed is allowed to start.
+- A draw that can't be completed never starts, and everyone can read why beforehand. One that can be completed, and has no two names alike, is allowed to start.
 - Each press draws one team at random, from the first pot that still has any.
 - That team goes to the first group that still allows a complete draw.
 - No group ever has two teams from one pot, or more from a region than its limit.
@@ -33,6 +33,7 @@ The draw:
 ## Other rules
 - A tournament has 2 to 8 groups, 2 to 8 pots, and 1 to 16 regions. Each region has its own limit, which starts at 1.
 - Names lose their extra spaces of any kind, and any character that changes the direction of text. One with nothing to see is refused, and two that differ only in case or in hidden characters count as the same. Names that look the same in two alphabets count as different.
+- Alike teams or regions that an earlier release saved are reported to everyone, by name, with the other things that stop the draw. A draw that had already begun with them carries on to its end.
 - Titles are compared as names are, and the refusal gives the title. A tournament may keep its own or change its case, and deleting or retitling it frees the title. Two that an earlier release saved with one title can still be edited and drawn.
 - Places go to whoever enters first.
 - A team whose secretary changes its name or region has no pot until an official chooses again, even if they change it back. The edit form says so beforehand. An official's edit keeps the pot, and so does a save that changes nothing.

@@ -18,6 +18,7 @@ Start reading at src/tournament.stet, which has the data, and src/state.stet, wh
 ## What's proved
 These hold for every mutation, and the store also checks them at each save (src/state.stet):
 - A draw that has begun can always be completed, so an impossible one never starts.
+- No draw begins while two of its teams, or two of its regions, have names that count as the same.
 - No group is ever over a region's limit, and when every team has been drawn, each group has exactly one from each pot.
 - A save adds at most one ball. Its team hasn't been drawn before, comes from the first pot that has any left, and goes to the first group that allows a complete draw.
 - Each group that the ball skipped has a saved reason, and that reason is true.
@@ -25,14 +26,14 @@ These hold for every mutation, and the store also checks them at each save (src/
 - From the first ball on, the teams and conditions don't change, no ball is changed or removed, and the tournament isn't deleted.
 - A secretary changes only their own entries and gives no team a pot. A team whose name or region they change doesn't keep its pot.
 - Nobody enters a team in another's name.
-- No tournament is created with, or changed to, a title that another has. Which titles count as the same is only tested.
+- No tournament is created with, or changed to, a title that another has.
 - A tournament never comes to have more teams than places, more than sixteen places, or a team outside its regions or pots.
 
 These are proved of the code that does each job:
-- The look-ahead finds a way to finish whenever there is one, and a draw that hasn't begun is called ready exactly when it can be completed.
-- An edit that's accepted leaves every team its pot, but for one whose secretary has changed its name or region. One that sends the entry back as it was saved changes nothing.
+- The look-ahead finds a way to finish whenever there is one, and a draw that hasn't begun is called ready exactly when it can be completed and has no two names alike.
+- Editing a team costs no team its pot, unless its own secretary has changed its name or region. An edit that sends the entry back as it was saved changes nothing.
 - A press for a ball that's already out draws nothing. One that's accepted draws just the ball that it names, and a fresh random number picks the team from all those left in the pot.
-- An official's press for the next ball of a possible draw isn't refused, if their screen is up to date and the last ball is their own or three seconds old.
+- An official's press for the next ball of a possible draw isn't refused, if their screen is up to date and the last ball is their own or three seconds old. Alike names can stop only the first ball.
 - Visitors are sent the saved teams and conditions, and every saved ball in order, with its team, its group, its time and the groups that it skipped.
 - A person's name makes no difference to what the queries in src/privacy.stet send a visitor or another secretary. Today those are all that read saved data and are open to them.
 
@@ -40,11 +41,12 @@ Where the proofs stop:
 - They trust Stet's store and sign-in, and the server's clock and random numbers. Visitors have to trust the server for those too.
 - They end at what a query returns, and say nothing of the page.
 - They're about calls that return. Choosing and placing a team is proved not to panic, short of running out of stack, but the rest of a call isn't, and nothing is proved about how long one takes.
+- Which names and titles count as the same is only tested.
 - They tell teams and regions apart by their ids, which are only checked, and can't know which club a name stands for.
-- Tournaments that an earlier release saved are checked at a start, for their format and for a draw that can be completed. Their old balls aren't judged again.
+- Tournaments that an earlier release saved are checked at a start, for their format and for a draw that can be completed. Their old balls aren't judged again, nor their titles, nor the names in a draw that has begun.
 
 ## What's checked at each save, and not proved
-- No two of a tournament's teams or regions share an id, and none takes another's name. Names that an earlier release saved stay as they are.
+- No two of a tournament's teams or regions share an id, and none takes another's name.
 - Only an official sets someone else's name.
 
 ## What's only tested
@@ -54,6 +56,7 @@ Where the proofs stop:
 - That a press draws one team through lost replies, crashes and restarts.
 - That valid entries, edits and titles are accepted, and that each of the store's rules refuses a bad change.
 - Which names count as the same, or as blank. That's tried with each of Unicode's spaces, controls and ignorable characters.
+- That the server starts on old data that has alike names or titles, and that the names can be mended.
 - That each team in a pot is as likely, given fair random numbers.
 - That no mutation's reply gives away a name, and that no reply gives an email address, or who entered a team, to anyone but that person or an official.
 - That officials see the right address beside each team.

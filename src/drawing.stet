@@ -25,10 +25,11 @@ export mutation press(_: Staff, seen: Seen<Lineup>, number: Int) -> After<Press,
 data Press { seen: Seen<Lineup>, number: Int, roll: Roll }
 
 // It's for the next ball of a possible draw, from a screen that's up to date, and no other official
-// has drawn in the last three seconds.
+// has drawn in the last three seconds. A first ball also needs names that can be told apart.
 spec fn Press.is_in_order(self, cup: Tournament, official_id: Str, now: Moment) -> Bool {
   cup.fits_its_format()
     and cup.has_distinct_ids()
+    and (cup.has_begun() or cup.has_distinct_names())
     and draw.is_on_course(cup)
     and (any team in 0..cup.teams.size { cup.group_of(team) is none })
     and @number == cup.balls.size + 1

@@ -13,20 +13,35 @@ pub fn key_of(name: Str) -> Text { unicode.name_key(visible_part(name)) }
 
 pub fn are_alike(a: Str, b: Str) -> Bool { key_of(a) == key_of(b) }
 
-pub fn are_distinct(names: [Text]) -> Bool {
-  claim result == every at, name in names {
-    every earlier in 0..at { not are_alike(names[earlier], name) }
-  }
-
-  first_repeat(names) is none
-}
-
 pub fn first_repeat(names: [Text]) -> Text? {
   for at, name in names {
     if names[..at].any(earlier => are_alike(earlier, name)) { return name }
   }
 
   none
+}
+
+// `name` is what can be seen of the first of them, which may be nothing.
+pub data Repeat { name: Text, count: Int }
+
+pub fn repeats(names: [Text]) -> List<Repeat> {
+  claim result.is_empty() == every at, name in names {
+    every later in at + 1..names.size { not are_alike(name, names[later]) }
+  }
+
+  keys = names.map(name => key_of(name))
+  var found = List<Repeat>()
+  for at, key in keys {
+    invariant found.is_empty() == every done in 0..at {
+      every later in done + 1..keys.size { keys[done] != keys[later] }
+    }
+
+    if keys[at + 1..].has(key) and not keys[..at].has(key) {
+      found.push(Repeat { name: visible_part(names[at]), count: keys.count(other => other == key) })
+    }
+  }
+
+  found
 }
 
 // A page shows a run of spaces as one, so names that differ only in their spaces would look alike.

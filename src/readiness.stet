@@ -2,17 +2,23 @@
 import ../share/labels { pot_name }
 import ./counting
 import ./draw
+import ./names
 import ./tournament { Tournament }
 
 // A conflict needs something to be changed, where the rest only need the work to be finished.
 pub data Obstacle { text: Text, is_conflict: Bool }
 
 pub fn obstacles(saved: Tournament) -> List<Obstacle> {
-  // Nobody is told that a draw is ready if it can't be completed.
-  claim if result.is_empty() and not saved.has_begun() { draw.is_on_course(saved) }
+  // Nobody is told that a draw is ready if it can't be completed, or has two names alike.
+  claim if result.is_empty() and not saved.has_begun() {
+    draw.is_on_course(saved) and saved.has_distinct_names()
+  }
 
-  // And nothing is held against one that can. The store checks the other two conditions.
-  claim if draw.is_on_course(saved) and saved.fits_its_format() and saved.has_distinct_ids() {
+  // And nothing else is held against one. The store checks its format and its ids.
+  claim if draw.is_on_course(saved)
+      and saved.fits_its_format()
+      and saved.has_distinct_ids()
+      and (saved.has_begun() or saved.has_distinct_names()) {
     result.is_empty()
   } by {
     counting.every_place_is_taken(saved)
@@ -22,7 +28,10 @@ pub fn obstacles(saved: Tournament) -> List<Obstacle> {
 
   if saved.has_begun() { return [] }
   var found = unfinished_work(saved).map(text => Obstacle { text, is_conflict: false })
-  for text in tight_limits(saved) + crowded_pots(saved) + crowded_regions(saved) {
+  for text in tight_limits(saved)
+      + crowded_pots(saved)
+      + crowded_regions(saved)
+      + alike_names(saved) {
     found.push(Obstacle { text, is_conflict: true })
   }
 
@@ -98,4 +107,20 @@ fn crowded_regions(saved: Tournament) -> List<Text> {
   }
 
   conflicts
+}
+
+// Only an earlier release can have saved these.
+fn alike_names(saved: Tournament) -> List<Text> {
+  claim result.is_empty() == saved.has_distinct_names()
+
+  names.repeats(saved.team_names()).map(repeat => in_words(repeat, "teams"))
+    + names.repeats(saved.region_names()).map(repeat => in_words(repeat, "regions"))
+}
+
+fn in_words(repeat: names.Repeat, noun: Str) -> Text {
+  if repeat.name.is_empty() {
+    return "{repeat.count} {noun} have names that can't be seen."
+  }
+
+  "{repeat.count} {noun} are called {repeat.name}."
 }

@@ -26,7 +26,7 @@ pub fn Tournament.team_names(self) -> List<Text> { @teams.map(team => Text(team.
 pub fn Tournament.region_names(self) -> List<Text> { @details.regions.map(it => Text(it.name)) }
 
 pub fn Tournament.has_distinct_names(self) -> Bool {
-  names.are_distinct(@team_names()) and names.are_distinct(@region_names())
+  names.repeats(@team_names()).is_empty() and names.repeats(@region_names()).is_empty()
 }
 
 pub fn Tournament.pot_size(self, pot: Int) -> Int { @teams.count(team => team.pot == pot) }
