@@ -13,19 +13,38 @@ pub type Notice = Text where it.char_count() <= 160, "Keep this to 160 character
 pub type Count = Int where 2 <= it <= 8, "Choose a number from 2 to 8."
 pub type Limit = Int where 1 <= it <= 8, "Choose a limit from 1 to 8."
 
+// Groups are numbered from 0.
+pub type Group = Int where 0 <= it < 8
+
+// With fewer, a group that has a bye would have only one team.
+pub const min_pots_for_byes = 3
+
 // At most `limit` of a region's teams may share a group.
 pub data Region { key id: Int, name: Name, limit: Limit = 1 }
 
-// What officials decide. A group has one team from each pot, so `pot_count` is also its size.
+// What officials decide. A group has one team from each pot, except that those in `byes` have none
+// from the last.
 pub data Details {
   title: Title,
   notice: Notice = "",
   group_count: Count = 4,
   pot_count: Count = 4,
   regions: List<Region>,
+  byes: List<Group> = [],
 }
 
-pub fn Details.places(self) -> Int { @group_count * @pot_count }
+pub fn Details.places(self) -> Int { @group_count * @pot_count - @byes.size }
+
+pub fn Details.format(self) -> Text {
+  if @byes.is_empty() { return "{@group_count} groups of {@pot_count}" }
+  "{@group_count} groups of {@pot_count - 1} or {@pot_count}"
+}
+
+pub fn Details.has_valid_byes(self) -> Bool {
+  @byes.all(group => group < @group_count and @byes.count(other => other == group) == 1)
+    and @byes.size < @group_count
+    and (@byes.is_empty() or @pot_count >= min_pots_for_byes)
+}
 
 pub fn Details.region(self, id: Int) -> read Region? {
   @regions.first_where(region => region.id == id)

@@ -1,7 +1,8 @@
 // What officials do to a tournament before its draw.
 import calls { Edit, Seen }
 import server/backend { Staff, Tx }
-import ../share/choices { Details, Name, Title, max_teams }
+import ../share/choices { Details, Group, Name, Title, max_teams, min_pots_for_byes }
+import ../share/labels { group_name }
 import ./access
 import ./following { Lineup, PublicTeam }
 import ./names
@@ -17,7 +18,7 @@ export mutation create(_: Staff, edit db: State, edit tx: Tx, details: Details) 
 }
 
 export mutation update(_: Staff, edit db: State, id: Text, change: Edit<Details>) -> Details {
-  // Every team stays, and keeps its pot unless that's removed.
+  // Every team stays, and keeps its pot unless that's removed. So a bye costs no team its pot.
   claim if succeeds {
     (old db).tournaments.row(id) is some(was)
       and db.tournaments.row(id) is some(now)
@@ -93,11 +94,12 @@ fn check_keeps_teams(details: Details, saved: Tournament) {
 
 // Tidies what was typed, or says what's wrong with it.
 fn checked(typed: Details) -> Details {
-  claim if succeeds { result.places() <= max_teams }
+  claim if succeeds { result.places() <= max_teams and result.has_valid_byes() }
 
-  if typed.places() > max_teams {
+  var details = Details { ..typed, byes: checked_byes(typed) }
+  if details.places() > max_teams {
     fail calls.invalid(
-      "{typed.group_count} groups of {typed.pot_count} make {typed.places()} teams, and a draw takes at most {max_teams}."
+      "{details.format()} make {details.places()} teams, and a draw takes at most {max_teams}."
     )
   }
 
@@ -109,7 +111,6 @@ fn checked(typed: Details) -> Details {
     fail calls.invalid("Two regions have been mixed up. Remove one and add it again.")
   }
 
-  var details = copy typed
   details.title = Title.of(names.checked(typed.title)) else panic("a checked name still fits")
   for edit region in details.regions {
     region.name = Name.of(names.checked(region.name)) else panic("a checked name still fits")
@@ -120,4 +121,27 @@ fn checked(typed: Details) -> Details {
   }
 
   details
+}
+
+// These are sorted, so that ticking the same groups in another order isn't a change.
+fn checked_byes(typed: Details) -> List<Group> {
+  // A group that has been removed takes its bye with it.
+  byes = typed.byes.filter(group => group < typed.group_count).sorted()
+  for group in byes {
+    if byes.count(other => other == group) > 1 {
+      fail calls.invalid("{group_name(group)} can have only one bye.")
+    }
+  }
+
+  if not byes.is_empty() and typed.pot_count < min_pots_for_byes {
+    fail calls.invalid(
+      "Byes need {min_pots_for_byes} pots or more, so that every team has an opponent."
+    )
+  }
+
+  if byes.size >= typed.group_count {
+    fail calls.invalid("At least one group has to be without a bye.")
+  }
+
+  byes
 }

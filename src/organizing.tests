@@ -15,11 +15,15 @@ pub const south = 2
 pub const east = 3
 pub const west = 4
 
-pub fn cup_details(group_count: Count, pot_count: Count) -> Details {
+// "AC" is Groups A and C.
+pub fn lettered(groups: Str) -> List<Group> { groups.bytes.map(letter => Group(letter - 'A')) }
+
+pub fn cup_details(group_count: Count, pot_count: Count, byes: Str = "") -> Details {
   Details {
     title: "Spring Cup",
     group_count,
     pot_count,
+    byes: lettered(byes),
     regions: [
       Region { id: north, name: "North" },
       Region { id: south, name: "South" },
@@ -36,6 +40,11 @@ pub fn creating_titled(title: Title) -> ExportCall<Text> {
 pub fn retitling(id: Str, title: Title) -> ExportCall<Details> {
   was = copy coverage_of(id).lineup.details
   Server.organizing.update(id, Edit.of(was, Details { ..was, title }))
+}
+
+pub fn giving_byes(id: Str, groups: Str) -> ExportCall<Details> {
+  was = copy coverage_of(id).lineup.details
+  Server.organizing.update(id, Edit.of(was, Details { ..was, byes: lettered(groups) }))
 }
 
 // Newest first.
@@ -115,6 +124,76 @@ test "a new format keeps every team, and empties only the pots that have gone" {
     _ = admin.send(shrinking)
     expect coverage_of(id).lineup.teams.map(team => team.pot)
       == [some(0), some(1), some(2), none, none]
+  })
+}
+
+test "byes that break a rule are refused with the reason, in a new tournament or a saved one" {
+  play(() => {
+    (id, admin) = (new_cup(2, 2), signed_in("admin"))
+    for (details, reason) in [
+      (
+        cup_details(4, 2, byes: "A"),
+        "Byes need 3 pots or more, so that every team has an opponent.",
+      ),
+      (cup_details(3, 3, byes: "ABC"), "At least one group has to be without a bye."),
+      (
+        cup_details(5, 4, byes: "ABC"),
+        "5 groups of 3 or 4 make 17 teams, and a draw takes at most 16.",
+      ),
+      (
+        cup_details(5, 4, byes: "ABCF"),
+        "5 groups of 3 or 4 make 17 teams, and a draw takes at most 16.",
+      ),
+      (cup_details(4, 4, byes: "BAB"), "Group B can have only one bye."),
+    ] {
+      expect admin.send(Server.organizing.create(Details { ..details, title: "Shield" })) fails e
+        and e.message == reason
+      expect admin.send(Server.organizing.update(id, Edit.of(cup_details(2, 2), details))) fails e
+        and e.message == reason
+    }
+  })
+}
+
+test "byes aren't among the sixteen places, and only an official gives them" {
+  play(() => {
+    admin = signed_in("admin")
+    id = admin.send(Server.organizing.create(cup_details(5, 4, byes: "EDCB")))
+    saved = copy coverage_of(id).lineup.details
+    expect saved.places() == 16 and saved.byes == lettered("BCDE")
+    expect admin.send(giving_byes(id, "BCD")) fails e
+      and e.message == "5 groups of 3 or 4 make 17 teams, and a draw takes at most 16."
+    expect joined("ann").send(giving_byes(id, "ABCD")) fails e and e.kind is :forbidden
+    expect admin.send(giving_byes(id, "CBED")) == saved
+  })
+}
+
+test "a bye takes a place that no team has, and costs no team its pot" {
+  play(() => {
+    (id, admin) = (new_cup(3, 3), signed_in("admin"))
+    for i in 0..8 {
+      team = enter_team(admin, id, "Team {i}", north)
+      admin.send(Server.organizing.set_pot(id, Seen.of(team), 2 - i / 3))
+    }
+
+    teams = copy coverage_of(id).lineup.teams
+    expect admin.send(giving_byes(id, "AB")) fails e
+      and e.message == "That makes 7 places, but 8 teams have entered."
+    for groups in ["A", "", "B", "C"] {
+      expect admin.send(giving_byes(id, groups)).byes == lettered(groups)
+      expect coverage_of(id).lineup.teams == teams
+    }
+
+    expect enter_team(admin, id, "Late", north) fails e
+      and e.message == "All 8 places have been taken."
+  })
+}
+
+test "removing a group removes its bye" {
+  play(() => {
+    (admin, was) = (signed_in("admin"), cup_details(4, 3, byes: "BD"))
+    id = admin.send(Server.organizing.create(was))
+    shrinking = Server.organizing.update(id, Edit.of(was, Details { ..was, group_count: 3 }))
+    expect admin.send(shrinking) == cup_details(3, 3, byes: "B")
   })
 }
 

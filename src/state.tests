@@ -117,6 +117,23 @@ test "a tournament's teams and regions fit its format" {
   })
 }
 
+test "only an official gives byes, and only those that the format allows" {
+  person = each("ann", "olga")
+  three_pots = Tournament { ..open_cup(), details: cup_details(3, 3) }
+  expect may_edit(person, three_pots, cup => cup.details.byes.push(0)) == (person == "olga")
+  for details in [
+    cup_details(4, 2, byes: "A"),
+    cup_details(3, 3, byes: "ABC"),
+    cup_details(3, 3, byes: "AA"),
+    cup_details(3, 3, byes: "D"),
+    cup_details(5, 4, byes: "ABC"),
+  ] {
+    expect not may_edit("olga", open_cup(), cup => { cup.details = details })
+  }
+
+  expect not may_edit("olga", cup_of(["ns", "ew", "ns"]), cup => cup.details.byes.push(0))
+}
+
 test "alike names that an earlier release let through stop the first ball, but no other" {
   var cup = cup_of(["ns", "es"])
   if each(true, false) {

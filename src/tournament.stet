@@ -55,14 +55,23 @@ pub fn Tournament.region_of(self, team: Team) -> Region {
 
 // The rest are the rules for one tournament that hold before its draw as well as during it.
 pub fn Tournament.fits_its_format(self) -> Bool {
-  // This has SPEC.md's sixteen, and not the constant that the code uses.
+  // This has NOTES.md's sixteen and three, and not the constants that the code uses.
+  spec byes = @details.byes
   claim result
-    == (@teams.size <= @details.group_count * @details.pot_count <= 16 and every team in @teams {
-      (any region in @details.regions { region.id == team.entry.region_id })
-        and if team.pot is some(pot) { 0 <= pot < @details.pot_count }
-    })
+    == (@teams.size <= @details.group_count * @details.pot_count - byes.size <= 16
+      and byes.size < @details.group_count
+      and (every group in byes {
+        group < @details.group_count
+          and byes.count(other => other == group) == 1
+          and @details.pot_count >= 3
+      })
+      and every team in @teams {
+        (any region in @details.regions { region.id == team.entry.region_id })
+          and if team.pot is some(pot) { 0 <= pot < @details.pot_count }
+      })
 
   @teams.size <= @details.places() <= max_teams
+    and @details.has_valid_byes()
     and @teams.all(team => @details.region(team.entry.region_id) is not none)
     and @teams.all(team => 0 <= (team.pot else 0) < @details.pot_count)
 }
