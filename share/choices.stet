@@ -35,6 +35,15 @@ pub data Details {
 
 pub fn Details.places(self) -> Int { @group_count * @pot_count - @byes.size }
 
+pub fn Details.has_bye(self, group: Int, pot: Int) -> Bool {
+  pot == @pot_count - 1 and @byes.any(other => other == group)
+}
+
+// How many teams the pot takes.
+pub fn Details.places_in(self, pot: Int) -> Int {
+  if pot == @pot_count - 1 { @group_count - @byes.size } else { @group_count }
+}
+
 pub fn Details.format(self) -> Text {
   if @byes.is_empty() { return "{@group_count} groups of {@pot_count}" }
   "{@group_count} groups of {@pot_count - 1} or {@pot_count}"

@@ -3,8 +3,22 @@
 // `group` is none until the team has been placed.
 pub data Entrant { pot: Int, region: Int, group: Int? = none }
 
-// `limits` says how many teams from each region may share a group.
-pub data Board { group_count: Size, limits: List<Size>, teams: List<Entrant> }
+// `limits` says how many teams from each region may share a group. The groups in `byes` get no team
+// from `last_pot`.
+pub data Board {
+  group_count: Size,
+  limits: List<Size>,
+  teams: List<Entrant>,
+  last_pot: Int,
+  byes: List<Int>,
+}
+
+pub fn Board.has_bye(self, group: Int, pot: Int) -> Bool { pot == @last_pot and @byes.has(group) }
+
+// How many teams the group takes from the pot.
+pub fn Board.share(self, group: Int, pot: Int) -> Int {
+  if @has_bye(group, pot) { 0 } else { 1 }
+}
 
 pub fn Board.limit(self, region: Int) -> Size { @limits.get(region) else 0 }
 
@@ -16,13 +30,14 @@ pub fn Board.from_region(self, group: Int, region: Int) -> Int {
   @teams.count(team => team.group == group and team.region == region)
 }
 
-// No group has two teams from one pot, or more from a region than its limit.
+// No group has two teams from one pot, a team where it has a bye, or more from a region than its
+// limit.
 pub spec fn Board.is_legal(self) -> Bool {
   (every team in @teams {
     if team.group is some(group) { 0 <= group < @group_count }
   })
     and (every group: Int {
-      every pot: Int { @from_pot(group, pot) <= 1 }
+      every pot: Int { @from_pot(group, pot) <= @share(group, pot) }
     })
     and (every group: Int {
       every region: Int { @from_region(group, region) <= @limit(region) }
@@ -35,7 +50,7 @@ pub fn Board.keeps_the_rules(self) -> Bool {
   @teams.all(team => {
     group = team.group else return true
     0 <= group < @group_count
-      and @from_pot(group, team.pot) <= 1
+      and @from_pot(group, team.pot) <= @share(group, team.pot)
       and @from_region(group, team.region) <= @limit(team.region)
   })
 }
@@ -44,6 +59,8 @@ pub fn Board.keeps_the_rules(self) -> Bool {
 pub spec fn Board.leads_to(self, later: Board) -> Bool {
   later.group_count == @group_count
     and later.limits == @limits
+    and later.last_pot == @last_pot
+    and later.byes == @byes
     and later.teams.size == @teams.size
     and every i in 0..@teams.size { @teams[i].leads_to(later.teams[i]) }
 }
@@ -57,7 +74,7 @@ pub fn Board.has_room(self, team: Int, group: Int) -> Bool {
   require 0 <= team < @teams.size
 
   Entrant { pot, region, .. } = @teams[team]
-  @from_pot(group, pot) == 0 and @from_region(group, region) < @limit(region)
+  @from_pot(group, pot) < @share(group, pot) and @from_region(group, region) < @limit(region)
 }
 
 pub fn Board.placing(self, team: Int, group: Int) -> Board {

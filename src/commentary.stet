@@ -68,6 +68,7 @@ fn explain(cup: Tournament, drawn: Team, group: Int, skip: Skip) -> Text {
   members =
     cup.balls.filter(ball => ball.placement.group == group).map(ball => cup.teams[ball.team])
   match skip {
+    :bye => "has a bye in {pot_of(drawn)}."
     :pot_taken => {
       "already has {names_of(members.filter(team => team.pot == drawn.pot))} from {pot_of(drawn)}."
     }

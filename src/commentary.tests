@@ -1,7 +1,7 @@
 import random
 import ./draw { Roll, after_rolls }
 import ./model { Seating }
-import ./readiness { cup_of, tight_cup }
+import ./readiness { autumn_cup, cup_of, tight_cup, tight_cup_with_byes }
 
 // The reasons that are given for this ball, when the teams come out in order.
 fn reasons(cup: Tournament, number: Int) -> List<Text> {
@@ -39,6 +39,23 @@ test "a look-ahead leaves out the teams that aren't part of the problem" {
   expect reasons(cup_of(["nnsew", "wnnne"]), 6).is_empty()
   expect reasons(cup_of(["sewnn", "wnnne"]), 6)[0]
     == "Group A has room, but that would leave only Groups B and C for N7 (North, Pot 2), N8 (North, Pot 2) and N9 (North, Pot 2). They couldn't all fit."
+}
+
+test "a team from the last pot is told of the bye, and not of a region's limit" {
+  expect reasons(autumn_cup("A"), 1).is_empty()
+  expect reasons(autumn_cup("A"), 5) == ["Group A has a bye in Pot 3."]
+  expect reasons(autumn_cup("B"), 5).is_empty()
+}
+
+test "a look-ahead doesn't count a group with a bye as open to the last pot" {
+  expect reasons(autumn_cup("B"), 1)
+    == ["Group A has room, but that would leave no group for Elgin (North, Pot 3)."]
+
+  bath = reports(after_rolls(autumn_cup("A"), [1]))[0]
+  expect bath.group == 1
+    and bath.skipped.map(skip => skip.reason) == [
+      "Group A has room, but that would leave only Group B for Ayr (North, Pot 1) and Elgin (North, Pot 3). They couldn't both fit.",
+    ]
 }
 
 // The rest reads a draw as a visitor would, from just its teams and its reports.
@@ -82,7 +99,9 @@ fn check_reason(seated: Seating, drawn: Team, waiting: [Team], skip: SkippedGrou
     (seated.pot_mates(drawn, skip.group), seated.neighbors(drawn, skip.group))
   home = seated.home_of(drawn)
   expect skip.is_look_ahead == seated.open_groups(drawn).has(skip.group)
-  if pot_mates is [mate] {
+  if seated.meets_a_bye(drawn, skip.group) {
+    expect said == "has a bye in Pot {pot_number(drawn)}."
+  } else if pot_mates is [mate] {
     expect said == "already has {mate.entry.name} from Pot {pot_number(drawn)}."
   } else if neighbors.size == home.limit {
     names = in_words(neighbors.map(team => Text(team.entry.name)))
@@ -121,4 +140,9 @@ test "every sentence about a draw of any format is true" (seed: u32) {
   rng.shuffle(edit cup.teams)
   rng.shuffle(edit cup.details.regions)
   check_commentary(after_rolls(cup, List.filled_by(cup.teams.size, _ => Roll(rng.below(840)))))
+}
+
+test "every sentence about a draw with byes is true" (seed: u32, rolls: [Roll; 16]) {
+  cup = tight_cup_with_byes(seed)
+  check_commentary(after_rolls(cup, rolls[..cup.teams.size]))
 }

@@ -36,14 +36,14 @@ pub fn candidates(cup: Tournament) -> List<Int> {
   waiting.filter(team => current.teams[team].pot == first_pot)
 }
 
-// Each pot has one team for each group, and no team is anywhere else.
+// Each pot has one team for each group that has no bye in it, and no team is anywhere else.
 pub fn has_full_pots(cup: Tournament) -> Bool {
   claim result
-    == ((every pot in 0..cup.details.pot_count { cup.pot_size(pot) == cup.details.group_count })
+    == ((every pot in 0..cup.details.pot_count { cup.pot_size(pot) == cup.details.places_in(pot) })
       and every team in cup.teams { team.pot is some(pot) and 0 <= pot < cup.details.pot_count })
 
   for pot in 0..cup.details.pot_count {
-    if cup.pot_size(pot) != cup.details.group_count { return false }
+    if cup.pot_size(pot) != cup.details.places_in(pot) { return false }
   }
 
   cup.teams.all(team => team.pot is some(pot) and 0 <= pot < cup.details.pot_count)

@@ -1,4 +1,4 @@
-import ./readiness { cup_of, tight_cup }
+import ./readiness { autumn_cup, cup_of, tight_cup, tight_cup_with_byes }
 
 pub fn after_rolls(cup: Tournament, rolls: [Roll]) -> Tournament {
   var current = copy cup
@@ -28,7 +28,18 @@ test "a draw of any format goes pot by pot, and ends within the rules" (
 ) {
   var start = tight_cup(groups, pots, regions)
   start.teams.reverse()
-  cup = after_rolls(start, rolls[..start.teams.size])
+  check_ending(after_rolls(start, rolls[..start.teams.size]))
+}
+
+test "a group with a bye ends with a team from every pot but the last" (
+  seed: u32,
+  rolls: [Roll; 16],
+) {
+  start = tight_cup_with_byes(seed)
+  check_ending(after_rolls(start, rolls[..start.teams.size]))
+}
+
+fn check_ending(cup: Tournament) {
   for at, ball in cup.balls {
     expect cup.teams[ball.team].pot == at / cup.details.group_count
   }
@@ -36,12 +47,19 @@ test "a draw of any format goes pot by pot, and ends within the rules" (
   for group in 0..cup.details.group_count {
     teams =
       cup.balls.filter(ball => ball.placement.group == group).map(ball => cup.teams[ball.team])
-    expect teams.map(team => team.pot else -1)
-      == List.filled_by(cup.details.pot_count, pot => Int(pot))
+    size = cup.details.pot_count - cup.details.byes.count(bye => bye == group)
+    expect teams.map(team => team.pot else -1) == List.filled_by(size, pot => Int(pot))
     for region in cup.details.regions {
       expect teams.count(team => team.entry.region_id == region.id) <= region.limit
     }
   }
+}
+
+test "in any order, Ayr ends in the group with the bye, and Bath and Elgin in the other" {
+  (bye, short) = each(("A", 0), ("B", 1))
+  cup = after_rolls(autumn_cup(bye), [each(0, 1), 0, each(0, 1), 0, 0])
+  expect cup.group_of(0) == short and cup.group_of(1) == 1 - short and cup.group_of(4) == 1 - short
+  expect cup.board().is_finished()
 }
 
 // Searching in the order of entry would try every pairing of the sevens before it reached N16.

@@ -3,13 +3,19 @@
 import ./board { Entrant }
 
 // Each text is a pot, and each letter in it is a team's region.
-pub fn board_of(pots: [Str], limit: Size = 1) -> Board {
+pub fn board_of(pots: [Str], limit: Size = 1, byes: [Int] = []) -> Board {
   var teams = List<Entrant>()
   for pot, regions in pots {
     for letter in regions.bytes { teams.push(Entrant { pot, region: letter - 'a' }) }
   }
 
-  Board { group_count: pots[0].size, limits: List.filled(26, limit), teams }
+  Board {
+    group_count: pots[0].size,
+    limits: List.filled(26, limit),
+    teams,
+    last_pot: pots.size - 1,
+    byes,
+  }
 }
 
 pub fn model_can_finish(start: Board) -> Bool {
@@ -27,6 +33,7 @@ pub fn obeys_the_rules(ending: Board) -> Bool {
   ending.teams.all(team => {
     mates = ending.teams.filter(other => other.group == team.group)
     mates.count(mate => mate.pot == team.pot) == 1
+      and not (team.pot == ending.last_pot and ending.byes.any(group => team.group == group))
       and mates.count(mate => mate.region == team.region) <= ending.limits[team.region]
   })
 }
@@ -37,7 +44,14 @@ pub type SmallRegion = Int where 0 <= it <= 3
 pub fn small_board(regions: [SmallRegion; 6], is_wide: Bool) -> Board {
   group_count: Size = if is_wide { 3 } else { 2 }
   teams = List.filled_by(6, i => Entrant { pot: i / group_count, region: regions[i] })
-  Board { group_count, limits: [1, 1, 1, 2], teams }
+  Board { group_count, limits: [1, 1, 1, 2], teams, last_pot: teams[5].pot, byes: [] }
+}
+
+// Three pots for three groups, of which one or two have a bye.
+pub fn board_with_byes(regions: [SmallRegion; 8], choice: u8) -> Board {
+  byes = [0, 1, 2].filter(group => ((1 + choice % 6) >> group) & 1 == 1)
+  teams = List.filled_by(9 - byes.size, i => Entrant { pot: i / 3, region: regions[i] })
+  Board { group_count: 3, limits: [1, 1, 1, 2], teams, last_pot: 2, byes }
 }
 
 test "a region can't have more teams than its limit lets the groups hold" {
@@ -58,7 +72,19 @@ test "the search agrees with the model" (
   is_wide: Bool,
   moves: [(u8, u8); 4],
 ) {
-  var current = small_board(regions, is_wide)
+  check_search(small_board(regions, is_wide), moves)
+}
+
+test "the search agrees with the model when there are byes" (
+  regions: [SmallRegion; 8],
+  byes: u8,
+  moves: [(u8, u8); 4],
+) {
+  check_search(board_with_byes(regions, byes), moves)
+}
+
+fn check_search(start: Board, moves: [(u8, u8)]) {
+  var current = copy start
   expect can_finish(current) == model_can_finish(current)
   for (pick, spot) in moves {
     waiting = current.waiting()

@@ -3,13 +3,21 @@
 import ../share/choices { Region }
 import ./tournament { Team, Tournament }
 
-pub data Seating { regions: List<Region>, groups: List<List<Team>> }
+// `sizes` says how many teams each group ends with. It takes them from that many of the first pots.
+pub data Seating { regions: List<Region>, groups: List<List<Team>>, sizes: List<Int> }
 
 pub fn Seating.new(cup: Tournament) -> Seating {
   Seating {
     regions: cup.details.regions,
     groups: List.filled(cup.details.group_count, List<Team>()),
+    sizes: List.filled_by(cup.details.group_count, group => {
+      cup.details.pot_count - cup.details.byes.count(bye => bye == group)
+    }),
   }
+}
+
+pub fn Seating.meets_a_bye(self, team: Team, group: Int) -> Bool {
+  team.pot is some(pot) and pot >= @sizes[group]
 }
 
 pub fn Seating.home_of(self, team: Team) -> Region {
@@ -26,7 +34,9 @@ pub fn Seating.neighbors(self, team: Team, group: Int) -> List<Team> {
 
 pub fn Seating.open_groups(self, team: Team) -> List<Int> {
   List.filled_by(@groups.size, group => Int(group)).filter(group => {
-    @pot_mates(team, group).is_empty() and @neighbors(team, group).size < @home_of(team).limit
+    not @meets_a_bye(team, group)
+      and @pot_mates(team, group).is_empty()
+      and @neighbors(team, group).size < @home_of(team).limit
   })
 }
 

@@ -3,14 +3,16 @@ import ./board { Board }
 import ./lookahead { can_be_finished, can_be_placed, can_finish, can_place }
 
 // A dead end has room for the team, but the `stranded` teams then couldn't all be placed.
-pub type Skip = pot_taken | region_full | dead_end(stranded: List<Int>)
+pub type Skip = pot_taken | region_full | dead_end(stranded: List<Int>) | bye
 
 // `skips` has the reason for each group before `group`.
 pub data Placement { group: Int, skips: List<Skip> }
 
 spec fn is_true_reason(start: Board, team: Int, group: Int, skip: Skip) -> Bool {
   entrant = start.teams.get(team) else return false
+  if start.has_bye(group, entrant.pot) { return skip is :bye }  // It comes before any other reason.
   match skip {
+    :bye => false
     :pot_taken => start.from_pot(group, entrant.pot) > 0
     :region_full => start.from_region(group, entrant.region) >= start.limit(entrant.region)
     :dead_end(stranded) => start.has_room(team, group)
@@ -65,6 +67,7 @@ fn reason_to_skip(start: Board, team: Int, group: Int) -> Skip? {
   proof board.room_keeps_it_legal(start, team, group)
   proof lookahead.legal_if_it_can_be_finished(start.placing(team, group))
 
+  if start.has_bye(group, start.teams[team].pot) { return :bye }
   if start.from_pot(group, start.teams[team].pot) > 0 { return :pot_taken }
   if not start.has_room(team, group) { return :region_full }
 

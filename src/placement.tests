@@ -1,4 +1,6 @@
-import ./lookahead { SmallRegion, board_of, model_can_finish, obeys_the_rules, small_board }
+import ./lookahead {
+  SmallRegion, board_of, board_with_byes, model_can_finish, obeys_the_rules, small_board,
+}
 
 // Puts the first teams in these groups.
 fn with_groups(start: Board, groups: [Int]) -> Board {
@@ -28,6 +30,16 @@ test "the look-ahead reaches past the pot that's being drawn" {
   expect place(start, 2) == Placement { group: 1, skips: [:dead_end([4, 5])] }
 }
 
+test "a bye is the reason, even where the region's limit would keep the team out too" {
+  start = with_groups(board_of(["ab", "cd", "a"], byes: [0]), [0, 1, 0, 1])
+  expect place(start, 4) == Placement { group: 1, skips: [:bye] }
+}
+
+test "the look-ahead allows for a bye from the first ball" {
+  start = board_of(["ab", "cd", "a"], byes: [1])
+  expect place(start, 0) == Placement { group: 1, skips: [:dead_end([4])] }
+}
+
 test "an impossible draw places nobody" { expect place(board_of(["aa", "ab"]), 0) is none }
 
 test "in any order, each team goes where the model puts it" (
@@ -35,9 +47,21 @@ test "in any order, each team goes where the model puts it" (
   is_wide: Bool,
   picks: [u8; 6],
 ) {
-  var current = small_board(regions, is_wide)
+  check_placements(small_board(regions, is_wide), picks)
+}
+
+test "with byes too, each team goes where the model puts it" (
+  regions: [SmallRegion; 8],
+  byes: u8,
+  picks: [u8; 8],
+) {
+  check_placements(board_with_byes(regions, byes), picks)
+}
+
+fn check_placements(start: Board, picks: [u8]) {
+  var current = copy start
   if not model_can_finish(current) { return }
-  for pick in picks {
+  for pick in picks[..start.teams.size] {
     waiting = current.waiting()
     team = waiting[pick % waiting.size]
     works =

@@ -5,7 +5,7 @@ import ../share/choices { Details, Entry, Name, Title }
 import ./draw { after_rolls }
 import ./organizing { cup_details, north, south }
 import ./placement { Placement }
-import ./readiness { cup_of }
+import ./readiness { autumn_cup, cup_of }
 import ./tournament { Ball, Team }
 
 fn team_of(secretary_id: Str, name: Name) -> Team {
@@ -280,7 +280,7 @@ test "a ball with the right group is refused if its reason is false or missing" 
 }
 
 test "a group that's full is blamed on the right thing" {
-  skip: placement.Skip = each(:pot_taken, :region_full, :dead_end([3]))
+  skip: placement.Skip = each(:pot_taken, :region_full, :dead_end([3]), :bye)
   (one_drawn, two_drawn) =
     (after_rolls(cup_of(["ns", "ne"]), [0]), after_rolls(cup_of(["ns", "ne"]), [0, 0]))
 
@@ -289,6 +289,21 @@ test "a group that's full is blamed on the right thing" {
     == (skip is :pot_taken)
   expect may_edit("olga", two_drawn, cup => cup.balls.push(ball_for(2, [skip])))
     == (skip is :region_full)
+}
+
+test "a team from the last pot passes a group with a bye, and for that reason" {
+  // Ayr is in Group A, so Elgin's region would keep it out too.
+  (cup, skip) = (after_rolls(autumn_cup("A"), [0, 0, 0, 0]), each(placement.Skip.bye, :region_full))
+  expect may_edit("olga", cup, it => it.balls.push(ball_for(4, [skip]))) == (skip is :bye)
+
+  unhindered = after_rolls(cup_of(["ns", "ns", "e"], byes: "A"), [0, 0, 0, 0])
+  expect not may_edit("olga", unhindered, it => it.balls.push(ball_for(4, [])))
+}
+
+test "byes freeze at the first ball" {
+  begun = after_rolls(cup_of(["ns", "ns", "e"], byes: "A"), [0])
+  expect not may_edit("olga", begun, cup => { cup.details.byes = [1] })
+  expect not may_edit("olga", begun, cup => cup.details.byes.clear())
 }
 
 // Olga drew the last ball of `half_drawn` at the epoch.

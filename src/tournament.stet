@@ -46,6 +46,8 @@ pub fn Tournament.board(self) -> Board {
         else -1,
       group: @group_of(at),
     }),
+    last_pot: @details.pot_count - 1,
+    byes: @details.byes.map(group => Int(group)),
   }
 }
 
