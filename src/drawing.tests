@@ -1,18 +1,21 @@
 import calls { Edit, ExportCall }
 import server/scenarios { TestClient, anonymous, kill, start, wait }
 import ./account { joined, signed_in }
-import ./entries { coverage_of, enter_team, new_cup }
+import ./entries { coverage_of, edit_team, enter_team, new_cup, obstacles_to }
 import ./main { play }
-import ./organizing { north }
+import ./organizing { giving_byes, north }
 import ./people { invited }
-import ./readiness { cup_of }
+import ./readiness { autumn_cup, cup_of }
 
 with scenarios
 
 // Has the admin set up the tournament that `cup_of` describes, and returns its id.
-pub fn seeded_cup(pots: [Str]) -> Text {
-  (admin, cup) = (signed_in("admin"), cup_of(pots))
-  id = new_cup(cup.details.group_count, cup.details.pot_count)
+pub fn seeded_cup(pots: [Str]) -> Text { set_up(cup_of(pots)) }
+
+// The same for this tournament's format, byes and teams.
+pub fn set_up(cup: Tournament) -> Text {
+  admin = signed_in("admin")
+  id = new_cup(cup.details.group_count, cup.details.pot_count, byes: cup.details.byes)
   for team in cup.teams {
     entered = enter_team(admin, id, team.entry.name, team.entry.region_id)
     admin.send(Server.organizing.set_pot(id, Seen.of(entered), team.pot))
@@ -154,5 +157,75 @@ test "a draw goes on from where it was after a restart" {
     start([])
     expect coverage_of(id) == before
     admin.send(press_for(id, 4))
+  })
+}
+
+test "a draw with a bye ends with its last team" {
+  play(() => {
+    (id, admin) = (set_up(autumn_cup("A")), signed_in("admin"))
+    for number in 1..=5 { admin.send(press_for(id, number)) }
+    expect admin.send(press_for(id, 6)) fails e and e.message == "Every team has been drawn."
+    expect coverage_of(id).balls is [_, _, _, _, elgin]
+      and (elgin.team, elgin.group) == (4, 1)
+      and elgin.skipped.map(skip => skip.reason) == ["Group A has a bye in Pot 3."]
+  })
+}
+
+test "a draw with a bye doesn't start while a region has too many teams" {
+  play(() => {
+    (id, admin) = (set_up(autumn_cup("A")), signed_in("admin"))
+    edit_team(admin, id, 2, crewe => { crewe.region_id = north })
+    expect admin.send(press_for(id, 1)) fails e
+      and e.message.starts_with("The draw can't start. North has 3 teams, but 2 groups can hold")
+  })
+}
+
+test "a bye makes up for a late withdrawal" {
+  play(() => {
+    (id, admin) = (seeded_cup(["nsew", "nsew", "nsew", "nsew"]), signed_in("admin"))
+    expect admin.send(giving_byes(id, "B")) fails e
+      and e.message == "That makes 15 places, but 16 teams have entered."
+    admin.send(Server.entries.withdraw(id, Seen.of(coverage_of(id).lineup.teams[5])))
+    expect obstacles_to(id)
+      == ["1 more team has to enter, to fill all 16 places. A bye could fill its place instead."]
+
+    _ = admin.send(giving_byes(id, "B"))
+    expect enter_team(joined("ann"), id, "Late", north) fails e
+      and e.message == "All 15 places have been taken."
+    crowded = "Pot 4 has 4 teams and takes only 3, since 1 group has a bye."
+    expect obstacles_to(id) == [crowded]
+    expect admin.send(press_for(id, 1)) fails e and e.message == "The draw can't start. {crowded}"
+
+    admin.send(
+      Server.organizing.set_pot(id, Seen.of(coverage_of(id).lineup.teams[each(11..15)]), 1)
+    )
+    expect obstacles_to(id).is_empty()
+    for number in 1..=15 { admin.send(press_for(id, number)) }
+    shown = coverage_of(id)
+    for group in 0..4 {
+      members = shown.balls.filter(ball => ball.group == group)
+      pots = members.map(ball => shown.lineup.teams[ball.team].pot else -1)
+      expect pots == [0, 1, 2, 3][..if group == 1 { 3 } else { 4 }]
+    }
+  })
+}
+
+test "a bye that has moved unseen stops the first ball, and then it freezes and outlasts a restart" {
+  play(() => {
+    (id, admin, (olga, _)) =
+      (set_up(autumn_cup("A")), signed_in("admin"), invited("olga", :official))
+    early_press = press_for(id, 1)
+    _ = olga.send(giving_byes(id, "B"))
+    expect admin.send(early_press) fails e and e.message.contains("have just changed")
+    admin.send(press_for(id, 1))
+    for groups in ["A", ""] {
+      expect olga.send(giving_byes(id, groups)) fails e and e.message.contains("are frozen")
+    }
+
+    kill()
+    start([])
+    expect coverage_of(id).lineup.details.byes == [1]
+    for number in 2..=5 { admin.send(press_for(id, number)) }
+    expect coverage_of(id).balls is [_, _, _, _, elgin] and elgin.group == 0
   })
 }

@@ -1,5 +1,5 @@
 import server/scenarios { TestClient, anonymous, kill, start }
-import ../share/choices { Count }
+import ../share/choices { Count, Details, Group }
 import ./account { joined, signed_in }
 import ./drawing { press_for, spring_cup }
 import ./following { Coverage }
@@ -10,8 +10,8 @@ import ./races { Timing, race }
 with scenarios
 
 // A scene's first tournament is the Spring Cup, and the rest are numbered.
-pub fn new_cup(group_count: Count, pot_count: Count) -> Text {
-  var details = cup_details(group_count, pot_count)
+pub fn new_cup(group_count: Count, pot_count: Count, byes: [Group] = []) -> Text {
+  var details = Details { ..cup_details(group_count, pot_count), byes }
   count = anonymous().send(Server.following.list()).size
   if count > 0 { details.title = "Spring Cup {count + 1}" }
   signed_in("admin").send(Server.organizing.create(details))

@@ -1,4 +1,5 @@
 // Says what keeps a draw from starting.
+import ../share/choices { Details, min_pots_for_byes }
 import ../share/labels { pot_name }
 import ./counting
 import ./draw
@@ -35,8 +36,9 @@ pub fn obstacles(saved: Tournament) -> List<Obstacle> {
     found.push(Obstacle { text, is_conflict: true })
   }
 
-  // By de Werra's theorem on coloring a bipartite graph's edges, the counts above decide it. The
-  // search confirms that, and comes last because it can be very slow on a draw that they rule out.
+  // By de Werra's theorem on coloring a bipartite graph's edges, the counts above decide it. That
+  // goes for byes too: count each as a team from a region of its own, and then reletter the groups.
+  // The search confirms it, and comes last because it can be slow on a draw that they rule out.
   if found.is_empty() and not draw.is_on_course(saved) {
     found.push(Obstacle { text: "No draw fits these pots and limits.", is_conflict: true })
   }
@@ -54,6 +56,7 @@ fn unfinished_work(saved: Tournament) -> List<Text> {
   if missing > 0 {
     work.push(
       "{missing.with_noun("more team has", "more teams have")} to enter, to fill all {saved.details.places()} places."
+        + offer_of_byes(saved.details, missing)
     )
   }
 
@@ -65,24 +68,45 @@ fn unfinished_work(saved: Tournament) -> List<Text> {
   work
 }
 
+// It's empty unless the format would allow a bye for every team that's missing.
+fn offer_of_byes(details: Details, missing: Int) -> Str {
+  if details.pot_count < min_pots_for_byes or details.byes.size + missing >= details.group_count {
+    return ""
+  }
+
+  if missing == 1 {
+    " A bye could fill its place instead."
+  } else {
+    " Byes could fill their places instead."
+  }
+}
+
 // This can be told before anyone has entered.
 fn tight_limits(saved: Tournament) -> List<Text> {
   most = saved.details.regions.sum(region => region.limit)
   if most >= saved.details.pot_count { return [] }
-  ["A group needs {saved.details.pot_count} teams, but the regions' limits add up to only {most}."]
+  subject: Str = if saved.details.byes.is_empty() { "A group" } else { "A group without a bye" }
+  [
+    "{subject} needs {saved.details.pot_count} teams, but the regions' limits add up to only {most}.",
+  ]
 }
 
 // A pot that's short isn't reported, since a team is then missing, unseeded or in a crowded pot.
 fn crowded_pots(saved: Tournament) -> List<Text> {
-  claim result.is_empty()
-    == every pot in 0..saved.details.pot_count { saved.pot_size(pot) <= saved.details.group_count }
+  claim result.is_empty() == every pot in 0..saved.details.pot_count {
+    saved.pot_size(pot) <= saved.details.places_in(pot)
+  }
 
   group_count = saved.details.group_count
   var conflicts = List<Text>()
   for pot in 0..saved.details.pot_count {
-    count = saved.pot_size(pot)
-    if count > group_count {
+    (count, places) = (saved.pot_size(pot), saved.details.places_in(pot))
+    if count <= places { continue }
+    if places == group_count {
       conflicts.push("{pot_name(pot)} has {count} teams, but there are only {group_count} groups.")
+    } else {
+      byes = (group_count - places).with_noun("group has a bye", "groups have byes")
+      conflicts.push("{pot_name(pot)} has {count} teams and takes only {places}, since {byes}.")
     }
   }
 
