@@ -77,6 +77,15 @@ pub fn Board.has_room(self, team: Int, group: Int) -> Bool {
   @from_pot(group, pot) < @share(group, pot) and @from_region(group, region) < @limit(region)
 }
 
+// Both groups can take as many more from this team's pot, and as many more from its region.
+pub fn Board.are_alike_for(self, team: Int, one: Int, other: Int) -> Bool {
+  require 0 <= team < @teams.size
+
+  Entrant { pot, region, .. } = @teams[team]
+  @share(one, pot) - @from_pot(one, pot) == @share(other, pot) - @from_pot(other, pot)
+    and @from_region(one, region) == @from_region(other, region)
+}
+
 pub fn Board.placing(self, team: Int, group: Int) -> Board {
   require 0 <= team < @teams.size
 
@@ -91,8 +100,8 @@ pub fn Board.is_waiting(self, team: Int) -> Bool {
   0 <= team < @teams.size and @teams[team].group is none
 }
 
-// These come pot by pot, which keeps a search short. The empty groups are all alike, so it then
-// never has to rearrange the first pot of a draw that can be finished.
+// These come pot by pot, which keeps a search short. A pot that has byes comes first, since its
+// teams have the fewest groups to choose from.
 pub fn Board.waiting(self) -> List<Int> {
   claim every team: Int { result.has(team) == @is_waiting(team) }
 
@@ -101,7 +110,7 @@ pub fn Board.waiting(self) -> List<Int> {
     if entrant.group is none { found.push(team) }
   }
 
-  found.sort_by(team => @teams[team].pot)
+  found.sort_by(team => (@byes.is_empty() or @teams[team].pot != @last_pot, @teams[team].pot))
   found
 }
 

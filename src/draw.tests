@@ -68,3 +68,17 @@ test "the order in which teams entered doesn't slow the draw" {
   cup.teams.sort_by(team => team.entry.name.starts_with("N"))
   expect after_rolls(cup, List.filled(16, Roll(0))).board().is_finished()
 }
+
+test "the only two groups without a bye are kept for the last pot's two northern teams" (
+  rolls: [Roll; 16],
+) {
+  cup = after_rolls(cup_of(["nnnnnss", "wwwwwww", "nn"], byes: "CDEFG"), rolls)
+  regions = List.filled_by(7, group => {
+    cup.balls
+      .filter(ball => ball.placement.group == group)
+      .map(ball => cup.teams[ball.team].entry.name[..1])
+      .join("")
+  })
+
+  expect regions == ["SWN", "SWN", "NW", "NW", "NW", "NW", "NW"]
+}

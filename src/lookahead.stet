@@ -23,13 +23,21 @@ pub fn can_place(start: Board, teams: [Int]) -> Bool {
   if start.teams[team].group is not none { return can_place(start, teams[1..]) }
 
   for group in 0..start.group_count {
-    if start.has_room(team, group) and can_place(start.placing(team, group), teams[1..]) {
-      return true
-    }
+    if not start.has_room(team, group) or is_like_an_earlier_group(start, teams, group) { continue }
+    if can_place(start.placing(team, group), teams[1..]) { return true }
   }
 
   prove every ending: Board { not (start.is_legal() and places_all(start, teams, ending)) } by {
     goes_through_a_group(start, teams, ending)
+  }
+
+  false
+}
+
+// If these teams can't tell two groups apart, whatever fails in the first fails in the second.
+fn is_like_an_earlier_group(start: Board, teams: [Int], group: Int) -> Bool {
+  for earlier in 0..group {
+    if teams.all(team => start.are_alike_for(team, earlier, group)) { return true }
   }
 
   false

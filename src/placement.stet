@@ -93,5 +93,5 @@ fn stranded_teams(dead_end: Board) -> List<Int> {
     if not can_place(dead_end, others) { stranded = others }
   }
 
-  stranded
+  stranded.sorted_by(team => dead_end.teams[team].pot)
 }

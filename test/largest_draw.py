@@ -1,9 +1,11 @@
 #!/usr/bin/env python3
-"""Draws sixteen teams on the built server, in a layout that makes the look-ahead search a lot.
+"""Draws the largest formats on the built server, in layouts that make the look-ahead search a lot.
 
-Four presses race for each ball, and only one of them may draw a team.
+Four presses race for each ball, and only one of them may draw a team. Each ball, and each check of
+whether the draw can start, has to take less than a second.
 """
 import json
+import math
 import os
 import subprocess
 import time
@@ -14,10 +16,23 @@ from concurrent.futures import ThreadPoolExecutor
 
 URL = os.environ["URL"]
 ADMIN = {"email": "admin@example.com", "password": "a-long-test-password"}
-NORTH, SOUTH, EAST = range(3)
 
-# Each is a pot and a region. Only the eastern team's group can take the last team.
-TEAMS = [(0, EAST)] + [(1, SOUTH)] * 7 + [(0, NORTH)] * 7 + [(1, NORTH)]
+# Each has its pots, in which a letter is a team's region, and then the groups that have a bye.
+LAYOUTS = [
+    ("ennnnnnn sssssssn", ""),  # Only the eastern team's group can take the last team.
+    ("nnnnnss wwwwwww nn", "CDEFG"),
+    ("nnnnnss wwwwwww nn", "ABCDE"),
+    # These were found by searching for slow ones.
+    ("ddidbdd igcacig d", "BCDEFG"),
+    ("bbediac cdaecda bb", "CDEFG"),
+    ("jjaaaaa aaaaaaa aa", "ABCDE"),
+    ("hhjgfc ejgfcj hhhh", "EF"),
+    ("bjjchj gbbbgg ggbg", "EF"),
+    ("dgadc ggggg dcdcc c", "ABCD"),
+    ("cfgf cccc cbcb bcb", "D"),
+    ("bdj bbd bbb bbb ddd d", "AB"),
+]
+ROUNDS = 3  # The balls come out in another order each time.
 
 browser = urllib.request.build_opener(
     urllib.request.ProxyHandler({}), urllib.request.HTTPCookieProcessor()
@@ -40,12 +55,27 @@ def wait_for_server():
     raise SystemExit("The server didn't start.")
 
 
-def set_up():
-    regions = [{"id": id, "name": name, "limit": 1} for id, name in enumerate(["North", "South", "East"])]
-    details = {"title": "Cup", "group_count": 8, "pot_count": 2, "regions": regions}
-    cup = call("organizing/create", details=details)
-    for number, (pot, region) in enumerate(TEAMS):
-        call("entries/enter", id=cup, entry={"name": f"Team {number}", "region_id": region})
+def timed(job):
+    began = time.monotonic()
+    result = job()
+    seconds = time.monotonic() - began
+    assert seconds < 1, f"That took {seconds:.1f} s."
+    return result, seconds
+
+
+def set_up(title, pots, byes):
+    letters, group_count = "".join(pots), len(pots[0])
+    regions = [
+        {"id": ord(letter), "name": letter, "limit": math.ceil(letters.count(letter) / group_count)}
+        for letter in sorted(set(letters))
+    ]
+    details = {"title": title, "group_count": group_count, "pot_count": len(pots), "regions": regions}
+    cup = call("organizing/create", details={**details, "byes": [ord(bye) - ord("A") for bye in byes]})
+
+    # They enter region by region, so that the pots are mixed up.
+    teams = sorted((letter, pot) for pot in range(len(pots)) for letter in pots[pot])
+    for number, (letter, pot) in enumerate(teams):
+        call("entries/enter", id=cup, entry={"name": f"Team {number}", "region_id": ord(letter)})
         team = call("following/coverage", id=cup)["lineup"]["teams"][-1]
         call("organizing/set_pot", id=cup, seen=team, pot=pot)
     return cup
@@ -61,21 +91,27 @@ def press(lineup, number):
 
 
 def draw(cup):
-    lineup = call("following/coverage", id=cup)["lineup"]
-    for number in range(1, len(TEAMS) + 1):
-        began = time.monotonic()
+    """Returns how long the slowest step took."""
+    coverage, slowest = timed(lambda: call("following/coverage", id=cup))
+    assert coverage["obstacles"] == []
+    lineup = coverage["lineup"]
+    for number in range(1, len(lineup["teams"]) + 1):
         with ThreadPoolExecutor(4) as fingers:
-            assert sum(fingers.map(press, [lineup] * 4, [number] * 4)) == 1
-        seconds = time.monotonic() - began
-        print(f"ball {number}: {seconds:.3f} s")
-        assert seconds < 5
+            drawn, seconds = timed(lambda: sum(fingers.map(press, [lineup] * 4, [number] * 4)))
+        assert drawn == 1
+        slowest = max(slowest, seconds)
+    return slowest
 
 
 def check_groups(cup):
-    balls = call("following/coverage", id=cup)["balls"]
-    for group in range(8):
-        first, second = [TEAMS[ball["team"]] for ball in balls if ball["group"] == group]
-        assert (first[0], second[0]) == (0, 1) and first[1] != second[1]
+    coverage = call("following/coverage", id=cup)
+    details, teams = coverage["lineup"]["details"], coverage["lineup"]["teams"]
+    for group in range(details["group_count"]):
+        members = [teams[ball["team"]] for ball in coverage["balls"] if ball["group"] == group]
+        size = details["pot_count"] - details["byes"].count(group)
+        assert [team["pot"] for team in members] == list(range(size))
+        for region in details["regions"]:
+            assert sum(team["entry"]["region_id"] == region["id"] for team in members) <= region["limit"]
 
 
 settings = {**os.environ, "ADMIN_EMAIL": ADMIN["email"], "ADMIN_PASSWORD": ADMIN["password"]}
@@ -83,9 +119,10 @@ server = subprocess.Popen([os.environ["PROGRAM"]], env=settings)
 try:
     wait_for_server()
     call("account/sign_in", **ADMIN)
-    cup = set_up()
-    draw(cup)
-    check_groups(cup)
+    for number, (pots, byes) in enumerate(LAYOUTS * ROUNDS):
+        cup = set_up(f"Cup {number}", pots.split(), byes)
+        print(f"{pots} with byes in {byes or 'no group'}: {draw(cup):.3f} s at most")
+        check_groups(cup)
 finally:
     server.terminate()
     server.wait()
