@@ -4,16 +4,17 @@ import test_server { NetworkMode }
 import test_tabs { BrowserTab, css, open_tab }
 import server/scenarios { becomes_true, wait }
 import ./account { joined, signed_in }
-import ./drawing { press_for, seeded_cup }
+import ./drawing { press_for, seeded_cup, set_up }
 import ./entries { coverage_of, enter_team, new_cup }
 import ./main { play }
 import ./organizing { north }
 import ./people { invited }
+import ./readiness { autumn_cup }
 
 with scenarios, test_tabs
 
 fn slots(tab: BrowserTab, group: Str) -> List<Text> {
-  tab.texts(css("[aria-label='Group {group}'] :is(.name, li.muted)"))
+  tab.texts(css("[aria-label='Group {group}'] :is(.name, li.muted, .bye)"))
 }
 
 fn drawn_names(id: Str) -> List<Text> {
@@ -100,6 +101,47 @@ test "the page puts each team in its ball's group, however many groups and pots 
       expect slots(tab, letter)
         == balls.filter(ball => ball.group == group).map(ball => names[ball.number - 1])
     }
+  })
+}
+
+test "a visitor sees a bye in its group before the draw, during it and in the replay" {
+  play(() => {
+    (id, admin, bye) = (set_up(autumn_cup("A")), signed_in("admin"), "Bye: no team from Pot 3")
+    tab = open_tab("/")
+    expect tab.texts(css("li small")) == ["2 groups of 2 or 3 · 5 of 5 teams entered"]
+    tab.visit("/tournaments/{id}?tab=teams")
+    expect tab.texts(css("hgroup p")) == ["2 groups of 2 or 3"]
+    expect tab.is_visible("5 of 5 places taken")
+    tab.click("Draw")
+    expect tab.is_visible("Ready for the first ball")
+    expect slots(tab, "A") == ["Pot 1", "Pot 2", bye]
+    expect slots(tab, "B") == ["Pot 1", "Pot 2", "Pot 3"]
+
+    for number in 1..=2 { admin.send(press_for(id, number)) }
+    expect becomes_true(2s, () => tab.is_visible("Ball 2 of 5"))
+    expect slots(tab, "A") == ["Ayr", "Pot 2", bye]
+
+    for number in 3..=5 { admin.send(press_for(id, number)) }
+    expect becomes_true(2s, () => tab.is_visible("The draw is complete"))
+    expect tab.texts(css(".route p")) == ["Group A has a bye in Pot 3.", "Goes to Group B"]
+    expect slots(tab, "A") == ["Ayr", drawn_names(id)[2], bye]
+    expect slots(tab, "B") == ["Bath", drawn_names(id)[3], "Elgin"]
+    expect not admin.open_tab("/tournaments/{id}").is_visible("Draw ball 6")
+
+    tab.click("Replay the draw")
+    expect tab.is_visible("Replay: ball 1 of 5") and slots(tab, "A")[1..] == ["Pot 2", bye]
+  })
+}
+
+test "a team called Bye is shown as a team" {
+  play(() => {
+    var cup = autumn_cup("A")
+    cup.teams[4].entry.name = "Bye"
+    (id, admin) = (set_up(cup), signed_in("admin"))
+    for number in 1..=5 { admin.send(press_for(id, number)) }
+    tab = open_tab("/tournaments/{id}")
+    expect tab.texts(css(".group li:last-child .team > *")) == ["Bye", "North"]
+    expect tab.texts(css(".bye")) == ["Bye: no team from Pot 3"]
   })
 }
 

@@ -2,10 +2,11 @@
 import test_tabs { BrowserTab, css }
 import server/scenarios { wait }
 import ./account { joined, signed_in }
-import ./drawing { seeded_cup }
+import ./drawing { seeded_cup, set_up }
 import ./entries { coverage_of, enter_team, new_cup }
 import ./main { play }
 import ./organizing { north, titles }
+import ./readiness { cup_of }
 
 with scenarios, test_tabs
 
@@ -29,6 +30,23 @@ test "an official fills the pots, and mends one that's too full" {
     tab.press("right")
     tab.press("enter")
     expect tab.texts(css(".pot .name")) == ["Ayr", "Cork", "Bath", "Deal"]
+    expect checklist(tab) == ["A complete draw is possible with these pots and limits."]
+  })
+}
+
+test "the last pot is counted without the groups that have a bye" {
+  play(() => {
+    id = set_up(cup_of(["nse", "se", "wn"], byes: "AC"))
+    tab = signed_in("admin").open_tab("/tournaments/{id}?tab=pots")
+    expect tab.texts(css(".size")) == ["3 of 3", "2 of 3", "2 of 1"]
+    expect tab.texts(css(".size.danger")) == ["2 of 1"]
+    expect tab.screen().contains("Pot 3 takes only 1, one for each group without a bye.")
+    expect checklist(tab) == ["Pot 3 has 2 teams and takes only 1, since 2 groups have byes."]
+
+    tab.click("Move W6")
+    tab.press("left")
+    tab.press("enter")
+    expect tab.texts(css(".size.success")) == ["3 of 3", "3 of 3", "1 of 1"]
     expect checklist(tab) == ["A complete draw is possible with these pots and limits."]
   })
 }

@@ -1,4 +1,5 @@
 // The groups, each with a slot for every pot.
+import icons { Icon }
 import ../../share/labels { group_name, pot_name }
 import ../../src/commentary { BallReport }
 import ../../src/following { Lineup }
@@ -16,6 +17,10 @@ pub view Groups(lineup: Lineup, balls: List<BallReport>, own_team_ids: List<Text
               team = lineup.teams[ball.team]
               <li class.latest={ball.number == balls.size}>
                 <TeamLabel lineup={lineup} team={team} is_own={own_team_ids.has(team.id)}/>
+              </li>
+            } else if lineup.details.has_bye(group, pot) {
+              <li class="bye">
+                <Icon name={icons.ban}/>"Bye: no team from {pot_name(pot)}"
               </li>
             } else {
               <li class="muted">{pot_name(pot)}</li>

@@ -57,7 +57,7 @@ view TournamentCard(summary: Summary) {
     <p class="muted">{@details.notice}</p>
     <progress aria-label="Teams {@verb}" max={@details.places()} value={@count}></progress>
     <small class="muted">
-      "{@details.group_count} groups of {@details.pot_count} · {@count} of {@details.places()} teams {@verb}"
+      "{@details.format()} · {@count} of {@details.places()} teams {@verb}"
     </small>
   </li>
 }

@@ -39,20 +39,21 @@ pub view PotsTab(lineup: Lineup) {
   }
 
   <p class="muted">
-    "Put {@details.group_count} teams of similar strength in each pot, with the strongest in Pot 1. To move a team, drag it, or tap its handle and then its new pot."
+    "Put {@details.group_count} teams of similar strength in each pot, with the strongest in Pot 1. "
+    if not @details.byes.is_empty() {
+      last = @details.pot_count - 1
+      "{pot_name(last)} takes only {@details.places_in(last)}, one for each group without a bye. "
+    }
+    "To move a team, drag it, or tap its handle and then its new pot."
   </p>
   <div class="tiles">
     for pot in 0..@details.pot_count {
-      size = @lists[pot].size
+      (size, places) = (@lists[pot].size, @details.places_in(pot))
       <div class="card pot">
         <div class="row">
           <h3>{pot_name(pot)}</h3>
-          <span
-            class="badge end size"
-            class.success={size == @details.group_count}
-            class.danger={size > @details.group_count}
-          >
-            "{size} of {@details.group_count}"
+          <span class="badge end size" class.success={size == places} class.danger={size > places}>
+            "{size} of {places}"
           </span>
         </div>
         <sortable.Column

@@ -41,7 +41,7 @@ view TournamentScreen(
     <hgroup>
       <h1>{@details.title}</h1>
       <p>
-        "{@details.group_count} groups of {@details.pot_count}"
+        {@details.format()}
         if not @details.notice.is_blank() { " · {@details.notice}" }
       </p>
     </hgroup>
