@@ -1,12 +1,13 @@
 // The tabs in which an official prepares a draw.
-import test_tabs { BrowserTab, css }
+import test_tabs { BrowserTab, css, role }
 import server/scenarios { wait }
 import ./account { joined, signed_in }
 import ./drawing { seeded_cup, set_up }
 import ./entries { coverage_of, enter_team, new_cup }
 import ./main { play }
-import ./organizing { north, titles }
-import ./readiness { cup_of }
+import ./organizing { cup_details, giving_byes, lettered, north, titles }
+import ./people { invited }
+import ./readiness { autumn_cup, cup_of }
 
 with scenarios, test_tabs
 
@@ -48,6 +49,81 @@ test "the last pot is counted without the groups that have a bye" {
     tab.press("enter")
     expect tab.texts(css(".size.success")) == ["3 of 3", "3 of 3", "1 of 1"]
     expect checklist(tab) == ["A complete draw is possible with these pots and limits."]
+  })
+}
+
+test "an official creates a tournament with byes" {
+  play(() => {
+    tab = signed_in("admin").open_tab("/new")
+    tab.type("Tournament name", "Shield")
+    tab.type("Region 1", "Coast")
+    tab.type("Groups", "5")
+    for letter in ["E", "B", "C"] { tab.click("Bye in Group {letter}") }
+    tab.click("Create and open entries")
+    expect tab.is_visible("5 groups of 3 or 4 make 17 teams, and a draw takes at most 16.")
+
+    tab.click("Bye in Group D")
+    expect tab.is_visible(
+      "Each group takes one team from each pot unless it has a bye there, which makes 16 places."
+    )
+    tab.click("Create and open entries")
+    expect tab.is_visible("5 groups of 3 or 4") and tab.is_visible("0 of 16 places taken")
+    tab.click("Draw")
+    expect tab.texts(css(".group:has(.bye) h2")) == ["Group B", "Group C", "Group D", "Group E"]
+  })
+}
+
+test "a bye goes with its group, and follows the last pot" {
+  play(() => {
+    id = new_cup(4, 3, byes: lettered("BD"))
+    tab = signed_in("admin").open_tab("/tournaments/{id}?tab=conditions")
+    tab.type("Groups", "3")
+    expect not tab.is_visible("Bye in Group D")
+    tab.type("Groups", "4")
+    expect tab.is_checked("Bye in Group B") and not tab.is_checked("Bye in Group D")
+    tab.type(role(:field, "Pots"), "2")
+    tab.click("Save")
+    expect tab.is_visible("Byes need 3 pots or more, so that every team has an opponent.")
+
+    tab.type(role(:field, "Pots"), "4")
+    tab.click("Save")
+    tab.click("Draw")
+    expect tab.texts(css("[aria-label='Group B'] li"))
+      == ["Pot 1", "Pot 2", "Pot 3", "Bye: no team from Pot 4"]
+    expect tab.count(css(".bye")) == 1
+  })
+}
+
+test "an official moves a bye while another is being asked to start the draw" {
+  play(() => {
+    id = set_up(autumn_cup("A"))
+    starter = invited("olga", :official).0.open_tab("/tournaments/{id}")
+    starter.click("Draw ball 1")
+
+    tab = signed_in("admin").open_tab("/tournaments/{id}?tab=conditions")
+    for letter in ["A", "B"] { tab.click("Bye in Group {letter}") }
+    tab.click("Save")
+    wait(5s)
+    expect checklist(tab) == ["A complete draw is possible with these pots and limits."]
+    expect coverage_of(id).lineup.details.byes == lettered("B")
+
+    starter.click("Freeze and draw")
+    expect starter.screen().contains("this has changed since you opened it")
+    expect coverage_of(id).balls.is_empty()
+  })
+}
+
+test "a form that was open while another official gave a bye doesn't take it away" {
+  play(() => {
+    (id, admin) = (new_cup(3, 3), signed_in("admin"))
+    tab = admin.open_tab("/tournaments/{id}?tab=conditions")
+    tab.type("Groups", "4")
+    _ = admin.send(giving_byes(id, "C"))
+    wait(5s)
+    tab.click("Save")  // This one only shows the other's change.
+    wait(1s)
+    tab.click("Save")
+    expect coverage_of(id).lineup.details == cup_details(4, 3, byes: "C")
   })
 }
 

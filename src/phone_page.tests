@@ -6,7 +6,7 @@ import ./account { signed_in }
 import ./drawing { press_for }
 import ./entries { enter_team, new_cup }
 import ./main { play }
-import ./organizing { cup_details, north }
+import ./organizing { cup_details, lettered, north }
 import ./people { invited }
 
 with scenarios, test_tabs
@@ -58,6 +58,19 @@ test "the longest names fit on every screen, before the draw and after it" {
 
     for number in 1..=4 { admin.send(press_for(id, number)) }
     expect too_wide(tab, screens[..3]) == []
+  })
+}
+
+test "byes can be chosen and seen on a phone" {
+  set_time_limit(3m)
+  play(() => {
+    id = new_cup(7, 3, byes: lettered("CDEFG"))
+    tab = signed_in("admin").open_tab("/tournaments/{id}?tab=conditions")
+    tab.resize(320, 800)
+    expect tab.is_visible("Bye in Group G") and not tab.overflows_horizontally(css("html"))
+    tab.click("Draw")
+    expect tab.texts(css(".bye")) == List.filled(5, Text("Bye: no team from Pot 3"))
+    expect not tab.overflows_horizontally(css("html, .bye"))
   })
 }
 

@@ -1,7 +1,8 @@
 // Each form is filled in, left in each way, and only then saved.
-import test_tabs { BrowserTab }
+import test_tabs { BrowserTab, role }
 import server/scenarios { anonymous, wait }
 import ../share/choices { Details, Entry }
+import ../share/labels { group_letter }
 import ./account { joined, signed_in }
 import ./entries { coverage_of, new_cup }
 import ./following
@@ -32,6 +33,8 @@ fn go_and_return(tab: BrowserTab, detour: Detour, tab_label: Str = "") {
 fn fill_details(tab: BrowserTab, new_row: Int) {
   tab.type("Tournament name", "Shield")
   tab.type("Groups", "3")
+  tab.type(role(:field, "Pots"), "3")
+  tab.click("Bye in Group C")
   tab.type("Region 1", "Coast")
   tab.click("Add a region")
   tab.type("Region {new_row}", "Isles")
@@ -40,7 +43,7 @@ fn fill_details(tab: BrowserTab, new_row: Int) {
 
 fn in_words(details: Details) -> Text {
   regions = details.regions.map(region => "{region.name} {region.limit}")
-  "{details.title}, {details.group_count} groups: {regions.join(", ")}"
+  "{details.title}, {details.group_count} groups, byes in {details.byes.map(group => group_letter(group)).join("")}: {regions.join(", ")}"
 }
 
 test "a new tournament's form keeps all that's in it until it's saved" {
@@ -50,7 +53,7 @@ test "a new tournament's form keeps all that's in it until it's saved" {
     go_and_return(tab, each(:reload, :home_screen))
     tab.click("Create and open entries")
     expect anonymous().send(Server.following.list()).map(it => in_words(it.details))
-      == ["Shield, 3 groups: Coast 1, Isles 2"]
+      == ["Shield, 3 groups, byes in C: Coast 1, Isles 2"]
     tab.visit("/new")
     expect tab.value("Tournament name") == ""
   })
@@ -75,7 +78,7 @@ test "the conditions' form keeps all that's in it until it's saved" {
     go_and_return(tab, each(:reload, :home_screen, :draw_tab), tab_label: "Conditions")
     tab.click("Save")
     expect in_words(coverage_of(id).lineup.details)
-      == "Shield, 3 groups: Coast 1, South 1, West 1, Isles 2"
+      == "Shield, 3 groups, byes in C: Coast 1, South 1, West 1, Isles 2"
   })
 }
 

@@ -1,10 +1,11 @@
-// The fields for a tournament's name, format and regions, and the screen that creates one.
+// The fields for a tournament's name, format, byes and regions, and the screen that creates one.
 import drafts
 import editing { Draft }
 import icons { Icon }
 import router
 import ../../src/organizing
 import ../../share/choices { Details }
+import ../../share/labels { group_letter, group_name }
 import ./layout { Field, NarrowLayout }
 import ../../src/account
 
@@ -50,14 +51,17 @@ view NewTournamentForm() {
 }
 
 pub view DetailsFields(edit details: Draft<Details>) {
-  live places = (@details.group_count.value() else 0) * (@details.pot_count.value() else 0)
+  live group_count = @details.group_count.value() else 0
+  live byes = (@details.byes.value() else []).filter(group => group < @group_count)
+  live places = @group_count * (@details.pot_count.value() else 0) - @byes.size
 
   <Field label="Tournament name" value={edit @details.title} required/>
   <Field label="When and where the draw is held (optional)" value={edit @details.notice}/>
   <div class="format">
     <label>
       "Groups"
-      <select value={edit @details.group_count}>
+      // A group that's removed takes its bye with it.
+      <select value={edit @details.group_count} on.change={@details.byes.set(@byes)}>
         for count in 2..=8 { <option value={count}>"{count}"</option> }
       </select>
     </label>
@@ -67,8 +71,25 @@ pub view DetailsFields(edit details: Draft<Details>) {
         for count in 2..=8 { <option value={count}>"{count}"</option> }
       </select>
     </label>
+    <fieldset>
+      <legend>"Groups with a bye in the last pot"</legend>
+      <div class="row">
+        for group in 0..@group_count {
+          <label>
+            <input
+              type="checkbox"
+              aria-label="Bye in {group_name(group)}"
+              value={group}
+              checked={edit @details.byes}
+            />
+            {group_letter(group)}
+          </label>
+        }
+      </div>
+    </fieldset>
     <small class="muted">
-      "Each group takes one team from each pot, which makes {@places} places."
+      exception = if @byes.is_empty() { "" } else { " unless it has a bye there" }
+      "Each group takes one team from each pot{exception}, which makes {@places} places."
     </small>
   </div>
   <RegionFields details={edit @details}/>
