@@ -6,21 +6,33 @@ import server/rules
 import server/saved_state
 import server/scenarios { run_command, start }
 import server/store
-import ../share/choices { Details }
+import ../share/choices { Count, Details, Notice, Region, Title }
 import ./account { signed_in }
 import ./draw { after_rolls }
 import ./drawing { press_for }
 import ./entries { coverage_of, edit_team, obstacles_to }
 import ./main { server_settings }
 import ./organizing { creating_titled, retitling, titles }
+import ./placement { Placement }
 import ./readiness { cup_of }
 import ./state
-import ./tournament { Tournament }
+import ./tournament { Ball, Team, Tournament }
 
 with scenarios
 
+// These are the rows as they were before there were byes.
+data OldDetails {
+  title: Title,
+  notice: Notice = "",
+  group_count: Count = 4,
+  pot_count: Count = 4,
+  regions: List<Region>,
+}
+
+data OldTournament { details: OldDetails, teams: List<Team> = [], balls: List<Ball> = [] }
+
 // It has none of State's rules.
-type OldState { tournaments: store.Table<Text, Tournament> = store.Table() }
+type OldState { tournaments: store.Table<Text, OldTournament> = store.Table() }
 
 OldState is store.Tables
 
@@ -39,7 +51,9 @@ fn old_release(cups: [Tournament]) -> u8 {
     old_database.change(rules.no_caller(), (db, tx) => {
       ann = members.add_account(edit tx, "ann@example.com", password, old_database)
       for at, cup in cups {
-        var saved = copy cup
+        Details { title, notice, group_count, pot_count, regions, .. } = cup.details
+        details = OldDetails { title, notice, group_count, pot_count, regions }
+        var saved = OldTournament { details, teams: cup.teams, balls: cup.balls }
         for edit team in saved.teams { team.secretary_id = ann.id }
         db.tournaments.insert("cup-{at}", saved)
       }
@@ -132,5 +146,30 @@ test "a draw that began with alike names carries on to its end" {
     expect obstacles_to("cup-0").is_empty()
     for number in 2..=4 { signed_in("admin").send(press_for("cup-0", number)) }
     expect coverage_of("cup-0").balls.size == 4
+  })
+}
+
+test "a draw that began before there were byes has none, keeps its reasons and can be finished" {
+  var cup = cup_of(["ns", "ew", "ne"])
+  skips: List<List<placement.Skip>> = [[], [:pot_taken], [:dead_end([4, 5])]]
+  cup.balls = List.filled_by(3, team => Ball {
+    team,
+    placement: Placement { group: skips[team].size, skips: skips[team] },
+    official_id: "olga",
+    drawn_at: Moment.epoch(),
+  })
+
+  play_on([cup], () => {
+    before = coverage_of("cup-0")
+    expect before.lineup.details.byes.is_empty() and before.lineup.details == cup.details
+    expect before.balls.map(ball => (ball.team, ball.group)) == [(0, 0), (1, 1), (2, 1)]
+    expect before.balls.flat_map(ball => ball.skipped.map(skip => skip.reason)) == [
+      "Group A already has N1 from Pot 1.",
+      "Group A has room, but that would leave only Group B for N5 (North, Pot 3) and E6 (East, Pot 3). They couldn't both fit.",
+    ]
+
+    for number in 4..=6 { signed_in("admin").send(press_for("cup-0", number)) }
+    after = coverage_of("cup-0")
+    expect after.balls.size == 6 and after.balls[..3] == before.balls
   })
 }

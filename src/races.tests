@@ -6,13 +6,14 @@ import sim
 import tasks
 import server/scenarios { Reply, TestClient, set_disk_fault, wait }
 import ../share/choices { Details, Entry }
-import ./account { signed_in }
-import ./drawing { press_for, seeded_cup }
-import ./entries { coverage_of, new_cup }
+import ./account { joined, signed_in }
+import ./drawing { press_for, seeded_cup, set_up }
+import ./entries { coverage_of, enter_team, new_cup }
 import ./following { Lineup }
 import ./main { play }
-import ./organizing { creating_titled, retitling, titles, west }
+import ./organizing { creating_titled, giving_byes, retitling, titles, west }
 import ./people { invited }
+import ./readiness { autumn_cup }
 
 with scenarios
 
@@ -123,6 +124,43 @@ test "of the first ball and a change that race, exactly one succeeds" (timing: T
       expect is_accepted(replies[1]) and replies[0].contains("have just changed")
       expect shown.balls.is_empty() and shown.lineup != seen
       expect shown.lineup.teams.size == if change is :withdraw { 3 } else { 4 }
+    }
+  })
+}
+
+test "of the first ball and a bye's move that race, exactly one succeeds" (timing: Timing) {
+  play(() => {
+    (id, admin) = (set_up(autumn_cup("A")), signed_in("admin"))
+    (pressing, moving) = (press_for(id, 1), giving_byes(id, "B"))
+    replies =
+      race(2, timing, i => if i == 0 { admin.post_call(pressing) } else { admin.post_call(moving) })
+    shown = coverage_of(id)
+    if is_accepted(replies[0]) {
+      expect replies[1].contains("The first ball has been drawn")
+      expect shown.balls.size == 1 and shown.lineup.details.byes == [0]
+    } else {
+      expect is_accepted(replies[1]) and replies[0].contains("have just changed")
+      expect shown.balls.is_empty() and shown.lineup.details.byes == [1]
+    }
+  })
+}
+
+test "of a bye and a team that race for the last place, exactly one gets it" (timing: Timing) {
+  set_time_limit(5m)
+  play(() => {
+    (id, admin, ann) = (new_cup(4, 4), signed_in("admin"), joined("ann"))
+    for number in 1..=15 { _ = enter_team(admin, id, "Team {number}", west) }
+    giving = giving_byes(id, "B")
+    entering = Server.entries.enter(id, Entry { name: "Late", region_id: west })
+    replies =
+      race(2, timing, i => if i == 0 { admin.post_call(giving) } else { ann.post_call(entering) })
+    lineup = copy coverage_of(id).lineup
+    if is_accepted(replies[0]) {
+      expect replies[1].contains("All 15 places have been taken.")
+      expect lineup.teams.size == 15 and lineup.details.byes == [1]
+    } else {
+      expect is_accepted(replies[1]) and replies[0].contains("15 places, but 16 teams have entered")
+      expect lineup.teams.size == 16 and lineup.details.byes.is_empty()
     }
   })
 }
