@@ -140,14 +140,22 @@ pub proof fn step_toward(start: Board, team: Int, group: Int, ending: Board) {
   room_keeps_it_legal(start, team, group)
 }
 
-// If a pot has a team for each group and no two of them meet, no group is left without one.
+// If a pot has a team for each group that takes one, and no two of them meet, none goes without.
 pub proof fn every_group_is_filled(ending: Board, pot: Int, group: Int) {
   require ending.is_legal() and ending.is_finished() and 0 <= group < ending.group_count
-  require ending.teams.count(team => team.pot == pot) == ending.group_count
-  claim ending.from_pot(group, pot) == 1
+  require every bye in ending.byes { ending.byes.count(other => other == bye) == 1 }
+  require ending.teams.count(team => team.pot == pot)
+    == shares_before(ending, pot, ending.group_count)
+  claim ending.from_pot(group, pot) == ending.share(group, pot)
 
   at_most_one_each(ending, pot, group, ending.group_count)
-  prove placed_before(ending.teams, pot, ending.group_count) == ending.group_count
+  prove placed_before(ending.teams, pot, ending.group_count)
+    == ending.teams.count(team => team.pot == pot)
+}
+
+// How many of a pot's teams the groups before `end` take.
+pub spec fn shares_before(board: Board, pot: Int, end: Int) -> Int {
+  if pot == board.last_pot { end - board.byes.count(bye => 0 <= bye < end) } else { end }
 }
 
 // How many of a pot's teams are in the groups before `end`.
@@ -157,14 +165,18 @@ spec fn placed_before(teams: [Entrant], pot: Int, end: Int) -> Int {
 
 proof fn at_most_one_each(board: Board, pot: Int, group: Int, end: Int) {
   require board.is_legal() and 0 <= end <= board.group_count
-  claim placed_before(board.teams, pot, end) <= end
+  require every bye in board.byes { board.byes.count(other => other == bye) == 1 }
+  claim placed_before(board.teams, pot, end) <= shares_before(board, pot, end)
   claim if 0 <= group < end {
-    placed_before(board.teams, pot, end) <= end - 1 + board.from_pot(group, pot)
+    placed_before(board.teams, pot, end)
+      <= shares_before(board, pot, end) - board.share(group, pot) + board.from_pot(group, pot)
   }
 
   if end > 0 {
     at_most_one_each(board, pot, group, end - 1)
     prove placed_before(board.teams, pot, end)
       == placed_before(board.teams, pot, end - 1) + board.from_pot(end - 1, pot)
+    prove board.byes.count(bye => 0 <= bye < end)
+      == board.byes.count(bye => 0 <= bye < end - 1) + board.byes.count(bye => bye == end - 1)
   }
 }

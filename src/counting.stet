@@ -20,7 +20,12 @@ spec fn in_pots_before(cup: Tournament, end: Int) -> Int {
 
 proof fn first_pots_are_full(cup: Tournament, end: Int) {
   require draw.has_full_pots(cup) and 0 <= end <= cup.details.pot_count
-  claim in_pots_before(cup, end) == end * cup.details.group_count
+  claim in_pots_before(cup, end)
+    == if end == cup.details.pot_count {
+      cup.details.places()
+    } else {
+      end * cup.details.group_count
+    }
 
   if end > 0 {
     first_pots_are_full(cup, end - 1)

@@ -1,5 +1,6 @@
 // Finds out whether a draw can still be finished, by trying the ways to finish it.
 import ./board { Board }
+import ./swapping { can_go_to, could_go_earlier }
 
 // `ending` goes on from `start` within the rules, and gives each of these teams a group.
 pub spec fn places_all(start: Board, teams: [Int], ending: Board) -> Bool {
@@ -23,8 +24,24 @@ pub fn can_place(start: Board, teams: [Int]) -> Bool {
   if start.teams[team].group is not none { return can_place(start, teams[1..]) }
 
   for group in 0..start.group_count {
-    if not start.has_room(team, group) or is_like_an_earlier_group(start, teams, group) { continue }
-    if can_place(start.placing(team, group), teams[1..]) { return true }
+    invariant if start.is_legal() {
+      every earlier in 0..group { not can_go_to(start, teams, earlier) }
+    }
+
+    if start.has_room(team, group)
+        and not is_like_an_earlier_group(start, teams, group)
+        and can_place(start.placing(team, group), teams[1..]) {
+      return true
+    }
+
+    prove every ending: Board {
+      not (start.is_legal()
+        and places_all(start, teams, ending)
+        and ending.teams[team].group == group)
+    } by {
+      goes_through_a_group(start, teams, ending)
+      if is_like_an_earlier_group(start, teams, group) { could_go_earlier(start, teams, group) }
+    }
   }
 
   prove every ending: Board { not (start.is_legal() and places_all(start, teams, ending)) } by {
@@ -35,7 +52,12 @@ pub fn can_place(start: Board, teams: [Int]) -> Bool {
 }
 
 // If these teams can't tell two groups apart, whatever fails in the first fails in the second.
-fn is_like_an_earlier_group(start: Board, teams: [Int], group: Int) -> Bool {
+pub fn is_like_an_earlier_group(start: Board, teams: [Int], group: Int) -> Bool {
+  require teams.all(team => 0 <= team < start.teams.size)
+  claim result == any earlier in 0..group {
+    every team in teams { start.are_alike_for(team, earlier, group) }
+  }
+
   for earlier in 0..group {
     if teams.all(team => start.are_alike_for(team, earlier, group)) { return true }
   }
