@@ -1,6 +1,6 @@
 # Group Draw
 
-An amateur soccer draw for up to sixteen teams, revealed one ball at a time. Club secretaries enter their teams, and officials sort them into pots and set each region's limit. Each press draws a team and puts it in the first group that still allows a complete draw. Anyone can watch live, read why groups were skipped, and replay the draw. NOTES.md has the rules.
+An amateur soccer draw for up to sixteen teams, revealed one ball at a time. Club secretaries enter their teams, and officials sort them into pots and set each region's limit. If the teams don't fill the groups, some groups get a bye. Each press draws a team and puts it in the first group that still allows a complete draw. Anyone can watch live, read why groups were skipped, and replay the draw. NOTES.md has the rules.
 
     ADMIN_EMAIL=you@example.com ADMIN_PASSWORD=… stet run --watch
 
@@ -11,6 +11,15 @@ Open http://127.0.0.1:8081, sign in as that admin, and choose New tournament. An
 
 Start reading at src/tournament.stet, which has the data, and src/state.stet, which has the rules. The draw is built up in board, lookahead, placement and draw.stet. The page is in site/.
 
+## After a late withdrawal
+Before the first ball, an official can make up for a missing team with a bye:
+1. See that the team is withdrawn on the Teams tab.
+2. On the Conditions tab, tick the group that will be one team smaller, and save. Its bye is in the last pot.
+3. If the team wasn't in the last pot, that pot now has one too many. On the Pots tab, move one of its teams to the pot that's short.
+4. Check that the page says that a complete draw is possible.
+
+Byes need three pots or more, a group has one at most, and at least one group has none. If that leaves no way, change the number of groups or pots too. To let another team in after all, untick the bye. From the first ball on, no team can withdraw and no bye can change.
+
 ## What it can't detect
 - A draw can't be repeated under the same title, but a repeat under a different title can't be detected.
 - Names that look the same in two alphabets count as different. So "Ayr" with a Cyrillic A can be entered beside "Ayr", and an official has to notice.
@@ -19,18 +28,20 @@ Start reading at src/tournament.stet, which has the data, and src/state.stet, wh
 These hold for every mutation, and the store also checks them at each save (src/state.stet):
 - A draw that has begun can always be completed, so an impossible one never starts.
 - No draw begins while two of its teams, or two of its regions, have names that count as the same.
-- No group is ever over a region's limit, and when every team has been drawn, each group has exactly one from each pot.
+- No group is ever over a region's limit, and a group with a bye never gets a team from the last pot. When every team has been drawn, each group has exactly one from each pot in which it has no bye.
 - A save adds at most one ball. Its team hasn't been drawn before, comes from the first pot that has any left, and goes to the first group that allows a complete draw.
-- Each group that the ball skipped has a saved reason, and that reason is true.
+- Each group that the ball skipped has a saved reason, and that reason is true. If a bye kept the team out, that's the reason.
 - The ball records who really pressed, and when the server saved it. It isn't within three seconds of the ball before, unless the same official drew both.
-- From the first ball on, the teams and conditions don't change, no ball is changed or removed, and the tournament isn't deleted.
+- From the first ball on, the teams, byes and other conditions don't change, no ball is changed or removed, and the tournament isn't deleted.
 - A secretary changes only their own entries and gives no team a pot. A team whose name or region they change doesn't keep its pot.
 - Nobody enters a team in another's name.
 - No tournament is created with, or changed to, a title that another has.
-- A tournament never comes to have more teams than places, more than sixteen places, or a team outside its regions or pots.
+- A tournament never comes to have more teams than places, more than sixteen places, or a team outside its regions or pots. Byes don't count as places.
+- Nor does it come to have two byes in one group, a bye in every group, or a bye with fewer than three pots.
 
 These are proved of the code that does each job:
 - The look-ahead finds a way to finish whenever there is one, and a draw that hasn't begun is called ready exactly when it can be completed and has no two names alike.
+- Changing the byes or other conditions costs no team its pot, unless that pot is removed.
 - Editing a team costs no team its pot, unless its own secretary has changed its name or region. An edit that sends the entry back as it was saved changes nothing.
 - A press for a ball that's already out draws nothing. One that's accepted draws just the ball that it names, and a fresh random number picks the team from all those left in the pot.
 - An official's press for the next ball of a possible draw isn't refused, if their screen is up to date and the last ball is their own or three seconds old. Alike names can stop only the first ball.
@@ -50,23 +61,24 @@ Where the proofs stop:
 - Only an official sets someone else's name.
 
 ## What's only tested
-- The sentences about skipped groups, and those against a draw. Both are compared with a plain model (src/model.tests): the first on generated draws of every format, and the second on possible and impossible conditions with up to nine places.
-- Calls at the same time: presses by two or three officials, the last place, a title, and the first ball against a change of limit, pot, region or format, a withdrawal or a deletion. Each runs with some two hundred timings or more, which isn't every order.
+- The sentences about skipped groups, and those against a draw, with any offer of byes. Both are compared with a plain model (src/model.tests): the first on generated draws of every format, and the second on possible and impossible conditions with up to nine places. Each is tried with byes and without.
+- Calls at the same time: presses by two or three officials, the last place, a bye against the last entry, a title, and the first ball against a change of limit, pot, region, bye or format, a withdrawal or a deletion. Each runs with some two hundred timings or more, which isn't every order.
 - That two officials who are watching the draw and click within three seconds draw one team, even if their requests are late, lost or repeated. The page sees to that, since the proved rule goes by when each press reaches the server. Someone who opens the Draw tab within those three seconds has only the server's rule.
 - That a press draws one team through lost replies, crashes and restarts.
-- That valid entries, edits and titles are accepted, and that each of the store's rules refuses a bad change.
+- That valid entries, edits, titles and byes are accepted, that a removed group takes its bye with it, and that each of the store's rules refuses a bad change.
 - Which names count as the same, or as blank. That's tried with each of Unicode's spaces, controls and ignorable characters.
-- That the server starts on old data that has alike names or titles, and that the names can be mended.
+- That the server starts on old data that has alike names or titles, and that the names can be mended. Also that a draw from before there were byes opens with none, and can be finished.
 - That each team in a pot is as likely, given fair random numbers.
 - That no mutation's reply gives away a name, and that no reply gives an email address, or who entered a team, to anyone but that person or an official.
 - That officials see the right address beside each team.
-- The accounts, the list of tournaments, how long a ball takes, and everything on the page.
+- That a ball, or a check of whether the draw can start, takes less than a second. test/largest_draw.py times some of the slowest layouts that a search found, which isn't every layout.
+- The accounts, the list of tournaments, and everything on the page.
 
 ## Stet's parts
-The page uses the starter's look, data_table, sortable, drafts, tabs, dialog, menus, toasts, avatar and icons. It leaves out combobox, since a region is one of a few and has a limit beside its name; shortcuts, since a stray key shouldn't draw a ball; and tooltips, since the reasons have to be readable on a phone or a projector. The groups and the log of balls are lists and not data tables, because their order is the draw's.
+The page uses the starter's look, data_table, sortable, drafts, tabs, dialog, menus, toasts, avatar and icons. It leaves out combobox, since a region is one of a few and has a limit beside its name, and the byes are at most eight letters to tick; shortcuts, since a stray key shouldn't draw a ball; and tooltips, since the reasons have to be readable on a phone or a projector. The groups and the log of balls are lists and not data tables, because their order is the draw's.
 
 ## Putting it online
-Stet's pages are experimental, and `stet doc KNOWN.pages` lists their known bugs.
+Stet's pages are experimental, and `stet doc KNOWN.pages` lists their known bugs. Once a bye has been saved, a release from before byes won't start on the data.
 
 For a hosting service, run `stet release --verify --target x86_64-linux-gnu` and then `stet deploy docker`, which adds a Dockerfile and out/backup. Ship everything in out/, and give it these settings. `stet doc DEPLOY BACKUPS` has the rest.
 - HOST=0.0.0.0 serves other machines, and PORT is 8080 by default. HOSTS lists the names that people call it by, separated by commas, such as notes.example.com or a router's nas.lan or nas.fritz.box. The server refuses any other, apart from an address or a local name such as localhost.
