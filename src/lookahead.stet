@@ -45,7 +45,9 @@ pub fn can_place(start: Board, teams: [Int]) -> Bool {
   }
 
   prove every ending: Board { not (start.is_legal() and places_all(start, teams, ending)) } by {
-    goes_through_a_group(start, teams, ending)
+    if places_all(start, teams, ending) and ending.teams[team].group is some(chosen) {
+      prove 0 <= chosen < start.group_count and can_go_to(start, teams, chosen)
+    }
   }
 
   false
