@@ -1,7 +1,8 @@
 # Notes
 
 ## Open questions
-None.
+- **Who should get Contact and Email in the downloaded groups?** The ticket puts the button on the Draw tab, which is public, and all of its cases are an official's. Names and addresses reach only that person and officials, so that rule is kept. Everyone can download, but a visitor's file has those two cells empty, and a secretary's has them only for their own teams. Letting clubs see each other's would mean changing that rule.
+- **Is an apostrophe before `=1+1` acceptable?** A CSV file has no other way to say that a cell is text, short of making it a formula. Google Sheets hides the apostrophe, but Excel, LibreOffice and Numbers show `'=1+1`. An .xlsx file wouldn't need it.
 
 ## Rules that always hold
 Who may see and do what:
@@ -9,7 +10,7 @@ Who may see and do what:
 - Anyone who joins is a **secretary**. A secretary also enters teams, as many as there are places for, and edits or withdraws their own. They never touch another's team, choose a pot or give a bye.
 - An **official** also creates tournaments, sets their format, byes, regions, limits and pots, edits or withdraws any team, and draws the balls.
 - An **admin** is an official who also gives out roles.
-- A person's name and email address, and which teams they entered, reach only that person and officials.
+- A person's name and email address, and which teams they entered, reach only that person and officials, on the screen or in a file.
 - Nobody enters a team in someone else's name.
 
 The entries:
@@ -34,6 +35,11 @@ The draw:
 - A team that has been drawn is never drawn again, moved or put back, and a draw that has begun can't be called off.
 - In every format, a ball or a check of whether the draw can start takes less than a second.
 
+The download:
+- The file has every team exactly once, in the group that it was drawn into.
+- Downloading changes nothing that's saved.
+- No name in the file is run as a formula.
+
 ## Other rules
 - A tournament has 2 to 8 groups, 2 to 8 pots, and 1 to 16 regions. Each region has its own limit, which starts at 1.
 - Names lose their extra spaces of any kind, and any character that changes the direction of text. One with nothing to see is refused, and two that differ only in case or in hidden characters count as the same. Names that look the same in two alphabets count as different.
@@ -52,3 +58,7 @@ The draw:
 - An unsaved tournament, change of conditions or new entry is kept on that device, for that account, until it's saved or discarded.
 - The Teams tab shows officials the name and email address of whoever entered each team, also after the first ball. An official's own name there is "You". The Draw tab shows neither.
 - A secretary's teams are starred in the draw. An official's aren't, since their screen may be on a projector.
+- From the last ball on, everyone's Draw tab has "Download the groups", also during a replay. It saves the finished draw as a CSV file that's named for the tournament.
+- The file's columns are Group, Pot, Team, Region, Contact and Email, and its rows go by group and then by pot. A bye's row has only its group and pot, and every row has six cells.
+- Contact and Email are those of whoever entered the team, and are empty if the person who downloads may not see them.
+- A name that a spreadsheet would run, or turn into a number, such as `=1+1` or `007`, has an apostrophe put before it.
