@@ -4,13 +4,14 @@ import server/scenarios { TestClient, anonymous, as_user, checkpoint }
 import server/two_worlds
 import ../share/choices { Entry }
 import ./account { joined, mailed_code, signed_in }
-import ./drawing { press_for, seeded_cup }
+import ./drawing { press_for, seeded_cup, spring_cup }
 import ./entries { enter_team, new_cup }
 import ./main { play }
 import ./organizing { north }
 import ./people { invited }
 import ./reset
 import ./following
+import ./spreadsheet
 
 // This fails if a user can see or change what's another's, or use what's only for staff. It finds
 // each export by itself. What the app is meant to share is listed here.
@@ -21,6 +22,8 @@ test "each route keeps users apart" with scenarios {
     :shared("/_calls/reset/*"),
     :shared("/_calls/following/*"),
     :shared_input("/_calls/entries/enter", "id"),
+    :shared_input("/_calls/spreadsheet/download", "id"),
+    :outlives_removal("/_calls/spreadsheet/download"),  // They can still download as a visitor.
     :shared_input("/_calls/entries/changeable", "id"),
   ])
 }
@@ -111,6 +114,9 @@ fn set_up_users(name: Str) -> Customer {
     (invited("clerk-{name}", :official), invited("left-{name}", :official))
   admin.send(press_for(seeded_cup(["ns", "es"]), 1))
   manage_teams(user, name)
+  finished = spring_cup(user)
+  for number in 1..=4 { admin.send(press_for(finished, number)) }
+  _ = user.send(Server.spreadsheet.download(finished))
   Customer {
     people: [user],
     staff: [copy admin, copy clerk],  // They may see every user's data.

@@ -1,0 +1,44 @@
+// A finished draw as a CSV file.
+import calls
+import csv
+import ../share/labels { group_letter }
+import ./access
+import ./state { database, State }
+import ./tournament { Tournament }
+
+pub data Sheet { file_name: Text, text: Text }
+
+export query download(db: State, id: Text) -> Sheet by anyone {
+  cup = access.to_follow(db, id)
+  var writer = csv.Writer.for_people(',', [:general, :general, :words, :words, :words, :words])
+  writer.write_row(["Group", "Pot", "Team", "Region", "Contact", "Email"])
+  for slot in slots(cup) { writer.write_row(cells(cup, slot)) }
+
+  // Without a byte-order mark, Excel garbles accents.
+  Sheet { file_name: "{cup.details.title}.csv", text: "\u{feff}{writer.take_text()}" }
+}
+
+// `team` is a position among the teams, or none for a bye.
+data Slot { group: Int, pot: Int, team: Int? }
+
+fn slots(cup: Tournament) -> List<Slot> {
+  if not cup.has_begun() or not cup.board().is_finished() {
+    fail calls.invalid("The groups can be downloaded once the draw is complete.")
+  }
+
+  teams = List.filled_by(cup.teams.size, team => Slot {
+    group: cup.group_of(team) else panic("every team has been drawn"),
+    pot: cup.teams[team].pot else panic("a team that has been drawn has a pot"),
+    team,
+  })
+
+  byes = cup.details.byes.map(group => Slot { group, pot: cup.details.pot_count - 1, team: none })
+  (teams + byes).sorted_by(slot => (slot.group, slot.pot))
+}
+
+fn cells(cup: Tournament, slot: Slot) -> List<Text> {
+  (group, pot) = (group_letter(slot.group), "{slot.pot + 1}")
+  at = slot.team else return [group, pot, "", "", "", ""]
+  team = cup.teams[at]
+  [group, pot, team.entry.name, cup.region_of(team).name, "", ""]
+}

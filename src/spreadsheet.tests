@@ -1,0 +1,102 @@
+import calls { Seen }
+import server/scenarios { TestClient, anonymous }
+import ./account { joined }
+import ./draw { Roll, after_rolls }
+import ./drawing { press_for }
+import ./entries { coverage_of, edit_team, enter_team, new_cup }
+import ./main { play }
+import ./organizing { giving_byes, lettered, north, retitling, south, west }
+import ./people { invited }
+import ./readiness { tight_cup, tight_cup_with_byes }
+
+// The Autumn Cup, with a bye in Group A, and those who entered its teams.
+pub data Autumn { id: Text, olga: TestClient, ann: TestClient, bo: TestClient }
+
+pub fn autumn() -> Autumn {
+  (id, olga) = (new_cup(2, 3, byes: lettered("A")), invited("olga", :official, full_name: "Olga").0)
+  (ann, bo) = (invited("ann", full_name: "Ann").0, invited("bo", full_name: "Bo").0)
+  _ = olga.send(retitling(id, "Autumn Cup"))
+  entered = [
+    (enter_team(olga, id, "Elgin", north), 2),
+    (enter_team(bo, id, "Derby", west), 1),
+    (enter_team(bo, id, "Crewe", south), 1),
+    (enter_team(ann, id, "Bath", south), 0),
+    (enter_team(ann, id, "Ayr", north), 0),
+  ]
+  for (team, pot) in entered { olga.send(Server.organizing.set_pot(id, Seen.of(team), pot)) }
+  Autumn { id, olga, ann, bo }
+}
+
+pub fn Autumn.draw_balls(self, count: Int) {
+  for number in 1..=count { @olga.send(press_for(@id, number)) }
+}
+
+// Each row's cells, as a spreadsheet would read them.
+pub fn rows_in(text: Str) -> List<List<Text>> { csv.rows(text, ',') }
+
+fn rows_for(reader: TestClient, id: Str) -> List<List<Text>> {
+  rows_in(reader.send(Server.spreadsheet.download(id)).text)
+}
+
+const without_contacts = """
+  Group,Pot,Team,Region,Contact,Email
+  A,1,Ayr,North,,
+  A,2,Crewe,South,,
+  A,3,,,,
+  B,1,Bath,South,,
+  B,2,Derby,West,,
+  B,3,Elgin,North,,
+  """
+
+test "a visitor's file has the groups in order, and a row for the bye" with scenarios {
+  play(() => {
+    cup = autumn()
+    cup.draw_balls(5)
+    sheet = anonymous().send(Server.spreadsheet.download(cup.id))
+    expect sheet.file_name == "Autumn Cup.csv"
+    expect sheet.text == "\u{feff}{without_contacts}\n".replace("\n", "\r\n")
+  })
+}
+
+test "there's no file until the last ball" with scenarios {
+  play(() => {
+    (cup, refusal) = (autumn(), "The groups can be downloaded once the draw is complete.")
+    expect rows_for(cup.olga, new_cup(2, 2)) fails calls.CallError(e) and e.message == refusal
+    expect rows_for(cup.olga, "no-such-cup") fails calls.CallError(e) and e.kind is :not_found
+    for number in 1..=5 {
+      expect rows_for(cup.olga, cup.id) fails calls.CallError(e) and e.message == refusal
+      cup.olga.send(press_for(cup.id, number))
+    }
+
+    expect rows_for(cup.olga, cup.id).size == 7
+  })
+}
+
+test "every format's rows go by group and then pot, with each team where its ball put it" (
+  groups: u8,
+  pots: u8,
+  regions: [u8; 16],
+  bye_seed: u32?,
+  rolls: [Roll; 16],
+) {
+  set_time_limit(2m)
+  ready = if bye_seed is some(seed) {
+    tight_cup_with_byes(seed)
+  } else {
+    tight_cup(groups, pots, regions)
+  }
+
+  if not readiness.obstacles(ready).is_empty() { return }
+  cup = after_rolls(ready, rolls[..ready.teams.size])
+
+  var expected = List<Slot>()
+  for group in 0..cup.details.group_count {
+    for pot in 0..cup.details.pot_count {
+      ball =
+        cup.balls.first_where(it => it.placement.group == group and cup.teams[it.team].pot == pot)
+      expected.push(Slot { group, pot, team: ball?.team })
+    }
+  }
+
+  expect slots(cup) == expected
+}
