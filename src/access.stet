@@ -2,6 +2,7 @@
 // test the user themselves.
 import calls
 import server/backend { User }
+import server/members { Members }
 import server/private_rows
 import ./roles
 import ./state { State }
@@ -57,4 +58,14 @@ pub fn name_of(db: State, reader_id: Str, reader_rank: Int, person_id: Str) -> T
   stored = try db.names.get(person_id)
   owner: Str = if roles.is_official(reader_rank) { stored.owner } else { reader_id }
   Text(try stored.read(private_rows.read_as(owner)))
+}
+
+pub data Contact { name: Text = "", email: Text = "" }
+
+// It's blank unless the reader is that person or an official.
+pub fn contact_of(db: State, accounts: Members, reader: User?, person_id: Str) -> Contact {
+  user = reader else return Contact {}
+  if user.id != person_id and not roles.is_official(user.role) { return Contact {} }
+  account = accounts.get(person_id) else panic("only an unused account can be removed")
+  Contact { name: name_of(db, user.id, user.role, person_id) else "", email: account.name }
 }

@@ -1,11 +1,11 @@
 import calls { Edit, Seen }
 import server/access_test { Customer }
-import server/scenarios { TestClient, anonymous, as_user, checkpoint }
+import server/scenarios { Reply, TestClient, anonymous, as_user, checkpoint }
 import server/two_worlds
 import ../share/choices { Entry }
 import ./account { joined, mailed_code, signed_in }
 import ./drawing { press_for, seeded_cup, spring_cup }
-import ./entries { enter_team, new_cup }
+import ./entries { coverage_of, enter_team, new_cup }
 import ./main { play }
 import ./organizing { north }
 import ./people { invited }
@@ -47,11 +47,13 @@ test "only officials can tell what a secretary's email address is" with scenario
     // A scene's random ids depend on its client's name, so that's the same in both worlds.
     signing_in = Server.account.sign_in("{login}@example.com", "a-password")
     (id, secretary) = (new_cup(2, 2), as_user("ann").with_login(anonymous().post_call(signing_in)))
-    _ = enter_team(secretary, id, "Ayr", north)
+    to_draw = new_cup(2, 2)
+    for cup in [id, to_draw] { _ = enter_team(secretary, cup, "Ayr", north) }
 
     // The outsiders will repeat that sign-in, and they aren't meant to know the password.
     secretary.send(Server.account.change_password("a-password", "another-password"))
     for outsider in outsiders { pry_at_first_team(outsider, id) }
+    download_once_drawn(outsiders, to_draw)
   })
 }
 
@@ -66,9 +68,10 @@ test "only officials can tell what a secretary's name is" with scenarios {
       () => admin.post_call(Server.people.invite("Zoe Abernethy", "ann@example.com", :secretary)),
     )
     admin.send(Server.reset.set_password(mailed_code("ann", since), "a-password"))
-    id = new_cup(2, 2)
-    _ = enter_team(signed_in("ann"), id, "Ayr", north)
+    (id, to_draw, ann) = (new_cup(2, 2), new_cup(2, 2), signed_in("ann"))
+    for cup in [id, to_draw] { _ = enter_team(ann, cup, "Ayr", north) }
     for outsider in outsiders { pry_at_first_team(outsider, id) }
+    download_once_drawn(outsiders, to_draw)
   })
 }
 
@@ -83,20 +86,38 @@ fn pry_at_first_team(outsider: TestClient, id: Str) {
   _ = outsider.post_call(Server.reset.set_password("a-guess", "a-password"))
 }
 
+// The admin fills the other three places first.
+fn download_once_drawn(outsiders: [TestClient], id: Str) {
+  admin = signed_in("admin")
+  for at, name in ["Bath", "Crewe", "Derby"] { _ = enter_team(admin, id, name, north + 1 + at) }
+  for at, team in coverage_of(id).lineup.teams {
+    admin.send(Server.organizing.set_pot(id, Seen.of(team), at / 2))
+  }
+
+  for number in 1..=4 { admin.send(press_for(id, number)) }
+  for outsider in outsiders { _ = outsider.send(Server.spreadsheet.download(id)) }
+}
+
 test "only officials can tell who entered a team" with scenarios {
   set_time_limit(5m)
   two_worlds.run(play, worlds => {
-    (id, ann, amy) = (new_cup(2, 2), joined("ann"), joined("amy"))
-    entering = Server.entries.enter(id, Entry { name: "Ayr", region_id: north })
+    (id, to_draw, ann, amy) = (new_cup(2, 2), new_cup(2, 2), joined("ann"), joined("amy"))
     outsiders = [invited("bo").0, anonymous()]
     _ = worlds.secretly_either(
       owner: signed_in("admin"),
       outsiders: outsiders,
-      () => ann.post_call(entering),
-      () => amy.post_call(entering),
+      () => enter_ayr_in_both(ann, id, to_draw),
+      () => enter_ayr_in_both(amy, id, to_draw),
     )
     for outsider in outsiders { pry_at_first_team(outsider, id) }
+    download_once_drawn(outsiders, to_draw)
   })
+}
+
+fn enter_ayr_in_both(secretary: TestClient, id: Str, other_id: Str) -> Reply {
+  ayr = Entry { name: "Ayr", region_id: north }
+  secretary.send(Server.entries.enter(other_id, ayr))
+  secretary.post_call(Server.entries.enter(id, ayr))
 }
 
 // List what a lower role may use after `except`, so that a route that's added later is refused too.

@@ -1,6 +1,8 @@
 // A finished draw as a CSV file.
 import calls
 import csv
+import server/backend { User }
+import server/members { Members }
 import ../share/labels { group_letter }
 import ./access
 import ./state { database, State }
@@ -8,11 +10,16 @@ import ./tournament { Tournament }
 
 pub data Sheet { file_name: Text, text: Text }
 
-export query download(db: State, id: Text) -> Sheet by anyone {
+// A query that takes `db` can't read the accounts.
+export query download(user: User?, id: Text) -> Sheet by anyone {
+  sheet_for(database.state(), database.members(), user, id)
+}
+
+pub fn sheet_for(db: State, accounts: Members, reader: User?, id: Str) -> Sheet {
   cup = access.to_follow(db, id)
   var writer = csv.Writer.for_people(',', [:general, :general, :words, :words, :words, :words])
   writer.write_row(["Group", "Pot", "Team", "Region", "Contact", "Email"])
-  for slot in slots(cup) { writer.write_row(cells(cup, slot)) }
+  for slot in slots(cup) { writer.write_row(cells(db, accounts, reader, cup, slot)) }
 
   // Without a byte-order mark, Excel garbles accents.
   Sheet { file_name: "{cup.details.title}.csv", text: "\u{feff}{writer.take_text()}" }
@@ -36,9 +43,10 @@ fn slots(cup: Tournament) -> List<Slot> {
   (teams + byes).sorted_by(slot => (slot.group, slot.pot))
 }
 
-fn cells(cup: Tournament, slot: Slot) -> List<Text> {
+fn cells(db: State, accounts: Members, reader: User?, cup: Tournament, slot: Slot) -> List<Text> {
   (group, pot) = (group_letter(slot.group), "{slot.pot + 1}")
   at = slot.team else return [group, pot, "", "", "", ""]
   team = cup.teams[at]
-  [group, pot, team.entry.name, cup.region_of(team).name, "", ""]
+  contact = access.contact_of(db, accounts, reader, team.secretary_id)
+  [group, pot, team.entry.name, cup.region_of(team).name, contact.name, contact.email]
 }

@@ -1,11 +1,12 @@
 import calls { Seen }
-import server/scenarios { TestClient, anonymous }
-import ./account { joined }
+import server/scenarios { TestClient, anonymous, stored_rows }
+import ../share/choices { Name }
+import ./account { joined, signed_in }
 import ./draw { Roll, after_rolls }
 import ./drawing { press_for }
 import ./entries { coverage_of, edit_team, enter_team, new_cup }
 import ./main { play }
-import ./organizing { giving_byes, lettered, north, retitling, south, west }
+import ./organizing { cup_details, giving_byes, lettered, north, retitling, south, west }
 import ./people { invited }
 import ./readiness { tight_cup, tight_cup_with_byes }
 
@@ -38,7 +39,17 @@ fn rows_for(reader: TestClient, id: Str) -> List<List<Text>> {
   rows_in(reader.send(Server.spreadsheet.download(id)).text)
 }
 
-const without_contacts = """
+pub const with_contacts = """
+  Group,Pot,Team,Region,Contact,Email
+  A,1,Ayr,North,Ann,ann@example.com
+  A,2,Crewe,South,Bo,bo@example.com
+  A,3,,,,
+  B,1,Bath,South,Ann,ann@example.com
+  B,2,Derby,West,Bo,bo@example.com
+  B,3,Elgin,North,Olga,olga@example.com
+  """
+
+pub const without_contacts = """
   Group,Pot,Team,Region,Contact,Email
   A,1,Ayr,North,,
   A,2,Crewe,South,,
@@ -55,6 +66,99 @@ test "a visitor's file has the groups in order, and a row for the bye" with scen
     sheet = anonymous().send(Server.spreadsheet.download(cup.id))
     expect sheet.file_name == "Autumn Cup.csv"
     expect sheet.text == "\u{feff}{without_contacts}\n".replace("\n", "\r\n")
+  })
+}
+
+test "an official's file has every contact, and a secretary's has only their own" with scenarios {
+  play(() => {
+    cup = autumn()
+    cup.draw_balls(5)
+    expect rows_for(cup.olga, cup.id) == rows_in(with_contacts)
+    expect rows_for(signed_in("admin"), cup.id) == rows_in(with_contacts)
+    expect rows_for(joined("cy"), cup.id) == rows_in(without_contacts)
+    expect rows_for(cup.ann, cup.id) == rows_in("""
+      Group,Pot,Team,Region,Contact,Email
+      A,1,Ayr,North,Ann,ann@example.com
+      A,2,Crewe,South,,
+      A,3,,,,
+      B,1,Bath,South,Ann,ann@example.com
+      B,2,Derby,West,,
+      B,3,Elgin,North,,
+      """)
+  })
+}
+
+test "an official who is demoted or disabled stops getting the contacts" with scenarios {
+  play(() => {
+    (cup, admin, (pat, pat_id)) = (autumn(), signed_in("admin"), invited("pat", :official))
+    cup.draw_balls(5)
+    expect rows_for(pat, cup.id) == rows_in(with_contacts)
+    if each(true, false) {
+      admin.send(Server.people.set_role(pat_id, :secretary))
+    } else {
+      admin.send(Server.people.set_disabled(pat_id, true))
+    }
+
+    expect rows_for(pat, cup.id) == rows_in(without_contacts)
+  })
+}
+
+test "a bye that was moved to Group B has the last row" with scenarios {
+  play(() => {
+    cup = autumn()
+    _ = cup.olga.send(giving_byes(cup.id, "B"))
+    cup.draw_balls(5)
+    expect rows_for(cup.olga, cup.id) == rows_in("""
+      Group,Pot,Team,Region,Contact,Email
+      A,1,Bath,South,Ann,ann@example.com
+      A,2,Derby,West,Bo,bo@example.com
+      A,3,Elgin,North,Olga,olga@example.com
+      B,1,Ayr,North,Ann,ann@example.com
+      B,2,Crewe,South,Bo,bo@example.com
+      B,3,,,,
+      """)
+  })
+}
+
+test "odd names come through as text, and keep their secretaries" with scenarios {
+  play(() => {
+    cup = autumn()
+    edit_team(cup.olga, cup.id, 4, ayr => { ayr.name = `Évry, "the Blues"` })
+    edit_team(cup.olga, cup.id, 2, crewe => { crewe.name = "=1+1" })
+    edit_team(cup.olga, cup.id, 1, derby => { derby.name = "Bye" })
+    cup.draw_balls(5)
+    rows = rows_for(cup.olga, cup.id)
+    expect rows[1] == ["A", "1", `Évry, "the Blues"`, "North", "Ann", "ann@example.com"]
+    expect rows[2] == ["A", "2", "'=1+1", "South", "Bo", "bo@example.com"]
+    expect rows[5] == ["B", "2", "Bye", "West", "Bo", "bo@example.com"]
+  })
+}
+
+test "nothing that someone typed is run or read as a number, in any column" with scenarios {
+  typed: Name = each("=1+1", "+1+1", "-1+1", "@SUM(1)", "007", "3-4")
+  play(() => {
+    (admin, secretary) = (signed_in("admin"), invited("-ann", full_name: typed).0)
+    var details = cup_details(2, 2)
+    details.regions[0].name = copy typed
+    id = admin.send(Server.organizing.create(details))
+    for at, name in [typed, "Bath", "Crewe", "Derby"] {
+      team = enter_team(secretary, id, name, north + at)
+      admin.send(Server.organizing.set_pot(id, Seen.of(team), at / 2))
+    }
+
+    for number in 1..=4 { admin.send(press_for(id, number)) }
+    marked = "'{typed}"
+    expect rows_for(admin, id).any(row => row[2..] == [marked, marked, marked, "'-ann@example.com"])
+  })
+}
+
+test "downloading changes nothing that's saved" with scenarios {
+  play(() => {
+    cup = autumn()
+    cup.draw_balls(5)
+    before = stored_rows()
+    for reader in [cup.olga, cup.ann, anonymous()] { _ = rows_for(reader, cup.id) }
+    expect stored_rows() == before and before.any(row => row.value.contains("Elgin"))
   })
 }
 
