@@ -17,12 +17,21 @@ export query download(user: User?, id: Text) -> Sheet by anyone {
 
 pub fn sheet_for(db: State, accounts: Members, reader: User?, id: Str) -> Sheet {
   cup = access.to_follow(db, id)
-  var writer = csv.Writer.for_people(',', [:general, :general, :words, :words, :words, :words])
+  var writer = csv.Writer.for_people(',')
   writer.write_row(["Group", "Pot", "Team", "Region", "Contact", "Email"])
-  for slot in slots(cup) { writer.write_row(cells(db, accounts, reader, cup, slot)) }
+  for slot in slots(cup) {
+    row = cells(db, accounts, reader, cup, slot)
+    writer.write_row_with_nulls(row, [], kinds: row.map(cell => format_for(cell)))
+  }
 
   // Without a byte-order mark, Excel garbles accents.
   Sheet { file_name: "{cup.details.title}.csv", text: "\u{feff}{writer.take_text()}" }
+}
+
+// Both put an apostrophe before a formula. `:words` also keeps 007 or 3-4 from being read as a
+// number or a date, but it would put one before a name such as E9, which needs none.
+fn format_for(cell: Str) -> csv.ColumnFormat {
+  if cell.bytes.first() is some('a'..='z' | 'A'..='Z') { :general } else { :words }
 }
 
 // `team` is a position among the teams, or none for a bye.

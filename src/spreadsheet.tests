@@ -134,22 +134,30 @@ test "odd names come through as text, and keep their secretaries" with scenarios
   })
 }
 
-test "nothing that someone typed is run or read as a number, in any column" with scenarios {
-  typed: Name = each("=1+1", "+1+1", "-1+1", "@SUM(1)", "007", "3-4")
-  play(() => {
-    (admin, secretary) = (signed_in("admin"), invited("-ann", full_name: typed).0)
-    var details = cup_details(2, 2)
-    details.regions[0].name = copy typed
-    id = admin.send(Server.organizing.create(details))
-    for at, name in [typed, "Bath", "Crewe", "Derby"] {
-      team = enter_team(secretary, id, name, north + at)
-      admin.send(Server.organizing.set_pot(id, Seen.of(team), at / 2))
-    }
+// Gives this name to a team, its region and its secretary, and returns those three cells.
+fn cells_for_name(typed: Name) -> List<Text> {
+  (admin, secretary) = (signed_in("admin"), invited("-ann", full_name: typed).0)
+  var details = cup_details(2, 2)
+  details.regions[0].name = copy typed
+  id = admin.send(Server.organizing.create(details))
+  for at, name in [typed, "Bath", "Crewe", "Derby"] {
+    team = enter_team(if at == 0 { secretary } else { admin }, id, name, north + at)
+    admin.send(Server.organizing.set_pot(id, Seen.of(team), at / 2))
+  }
 
-    for number in 1..=4 { admin.send(press_for(id, number)) }
-    marked = "'{typed}"
-    expect rows_for(admin, id).any(row => row[2..] == [marked, marked, marked, "'-ann@example.com"])
-  })
+  for number in 1..=4 { admin.send(press_for(id, number)) }
+  [row] = rows_for(admin, id).filter(it => it[5] == "'-ann@example.com") else panic("no such row")
+  row[2..5]
+}
+
+test "nothing that someone typed is run or read as a number, in any column" with scenarios {
+  typed: Name = each("=1+1", "+1+1", "-1+1", "+1", "@SUM(1)", "007", "3-4")
+  play(() => { expect cells_for_name(typed) == List.filled(3, "'{typed}") })
+}
+
+test "a harmless name gets no apostrophe" with scenarios {
+  typed: Name = each("E9", "1860", "1. FC Köln", "'s-Hertogenbosch", `"Ayr", North; 東京`)
+  play(() => { expect cells_for_name(typed) == List.filled(3, Text(typed)) })
 }
 
 test "downloading changes nothing that's saved" with scenarios {
