@@ -8,7 +8,8 @@ import server/scenarios { run_command, start }
 import server/store
 import ../share/choices { Count, Details, Notice, Region, Title }
 import ./account { signed_in }
-import ./draw { after_rolls }
+import ./download_page { download_rows }
+import ./draw { Roll, after_rolls }
 import ./drawing { press_for }
 import ./entries { coverage_of, edit_team, obstacles_to }
 import ./main { server_settings }
@@ -171,5 +172,23 @@ test "a draw that began before there were byes has none, keeps its reasons and c
     for number in 4..=6 { signed_in("admin").send(press_for("cup-0", number)) }
     after = coverage_of("cup-0")
     expect after.balls.size == 6 and after.balls[..3] == before.balls
+  })
+}
+
+test "a draw that an earlier release completed has a file that agrees with the screen"
+    with test_tabs {
+  rolls = List.filled_by(16, ball => Roll(ball * 5))
+  play_on([after_rolls(cup_of(["nsew", "sewn", "ewns", "wnse"]), rolls)], () => {
+    tab = signed_in("admin").open_tab("/tournaments/cup-0")
+    var expected: List<List<Text>> = [["Group", "Pot", "Team", "Region", "Contact", "Email"]]
+    for group in ["A", "B", "C", "D"] {
+      regions = tab.texts(css("[aria-label='Group {group}'] .region"))
+      for pot, team in tab.texts(css("[aria-label='Group {group}'] .name")) {
+        // OldState has no names.
+        expected.push([group, "{pot + 1}", team, regions[pot], "", "ann@example.com"])
+      }
+    }
+
+    expect expected.size == 17 and download_rows(tab) == expected
   })
 }

@@ -3,11 +3,13 @@ import calls { Seen }
 import test_tabs { BrowserTab, css, open_tab }
 import server/scenarios
 import ./account { signed_in }
+import ./download_page { download_rows }
 import ./drawing { press_for }
 import ./entries { enter_team, new_cup }
 import ./main { play }
 import ./organizing { cup_details, lettered, north }
 import ./people { invited }
+import ./spreadsheet { autumn, rows_in, with_contacts }
 
 with scenarios, test_tabs
 
@@ -86,6 +88,21 @@ test "an official can read all of a long email address, on a phone or a wider sc
       shown = tab.bounding_box(css(".email"))
       expect 0.0 <= shown.x and shown.x + shown.width <= F64(width)
       expect not tab.overflows_horizontally(css("html, td"))
+    }
+  })
+}
+
+test "the groups can be downloaded on a phone, also during a replay" {
+  set_time_limit(3m)
+  play(() => {
+    cup = autumn()
+    cup.draw_balls(5)
+    tab = cup.olga.open_tab("/")
+    tab.resize(320, 800)
+    for query in ["", "?ball=2"] {
+      tab.visit("/tournaments/{cup.id}{query}")
+      expect not tab.overflows_horizontally(css("html, .stage"))
+      expect download_rows(tab) == rows_in(with_contacts)
     }
   })
 }

@@ -1,6 +1,8 @@
 // The draw as everyone watches it, either as it stands or as it stood after an earlier ball.
+import browser { File }
 import icons { Icon }
 import ../../src/following { Coverage }
+import ../../src/spreadsheet
 import ./ball_log { BallLog }
 import ./checklist { Checklist }
 import ./draw_button { DrawButton }
@@ -16,6 +18,7 @@ pub view DrawTab(
 ) {
   live lineup = coverage.lineup
   live drawn_count = coverage.balls.size
+  live is_complete = @drawn_count == @lineup.details.places()
   live is_ready = coverage.obstacles.is_empty()
 
   // The number comes from the address, so it may be anything.
@@ -23,9 +26,13 @@ pub view DrawTab(
   live balls = coverage.balls.filter(ball => not @is_replay or ball.number <= (@replayed else 0))
 
   <Stage lineup={@lineup} ball={@balls.last()} is_ready={@is_ready} is_replay={@is_replay}>
+    if @is_complete { <DownloadButton id={@lineup.id}/> }
     if @is_replay {
-      <ReplayButtons number={@balls.size} last={@drawn_count} on.choose={@replayed = value}/>
-    } else if @drawn_count == @lineup.details.places() {
+      // On a phone, these wrap to a new line together.
+      <div class="row replay">
+        <ReplayButtons number={@balls.size} last={@drawn_count} on.choose={@replayed = value}/>
+      </div>
+    } else if @is_complete {
       <button class="chalk" on.click={@replayed = 1}>
         <Icon name={icons.play}/>"Replay the draw"
       </button>
@@ -43,6 +50,17 @@ pub view DrawTab(
     <BallLog lineup={@lineup} balls={@balls}/>
     <Limits lineup={@lineup}/>
   </div>
+}
+
+view DownloadButton(id: Str) {
+  fn save_file() {
+    sheet = await Server.spreadsheet.download(id)
+    Files.download(File([sheet.text], sheet.file_name, type: "text/csv"))
+  }
+
+  <button class="chalk" on.click={await save_file()}>
+    <Icon name={icons.download}/>"Download the groups"
+  </button>
 }
 
 view ReplayButtons(number: Int, last: Int, on.choose: Int?) {

@@ -1,0 +1,80 @@
+// The button that downloads the groups.
+import test_tabs { BrowserTab, css, open_tab }
+import server/scenarios { becomes_true, kill, start, wait }
+import ./drawing { press_for }
+import ./main { play }
+import ./spreadsheet { autumn, rows_in, with_contacts, without_contacts }
+
+with scenarios, test_tabs
+
+// Clicks the button, and returns the rows of the one file that it saves.
+pub fn download_rows(tab: BrowserTab) -> List<List<Text>> {
+  count = tab.downloads().size
+  tab.click("Download the groups")
+  wait(2s)
+  expect tab.downloads().size == count + 1
+  rows_in(tab.downloads()[count].text())
+}
+
+test "the button appears at the last ball, for an official and a visitor" {
+  play(() => {
+    cup = autumn()
+    (olga, visitor) = (
+      cup.olga.open_tab("/tournaments/{cup.id}"),
+      open_tab("/tournaments/{cup.id}", browser: "phone"),
+    )
+    for number in 1..=5 {
+      wait(2s)
+      expect [olga, visitor].all(tab => not tab.is_visible("Download the groups"))
+      olga.click("Draw ball {number}")
+      if number == 1 { olga.click("Freeze and draw") }
+    }
+
+    expect becomes_true(2s, () => [olga, visitor].all(tab => tab.is_visible("Download the groups")))
+    wait(1s)
+    expect download_rows(olga) == rows_in(with_contacts)
+    expect download_rows(visitor) == rows_in(without_contacts)
+    file = copy olga.downloads()[0]
+    expect file.name == "Autumn Cup.csv" and file.body.starts_with("\u{feff}Group,")
+    expect not olga.screen().contains("@example.com")
+  })
+}
+
+test "the file has the finished draw during a replay, and after a restart" {
+  play(() => {
+    cup = autumn()
+    cup.draw_balls(5)
+    tab = cup.olga.open_tab("/tournaments/{cup.id}")
+    tab.click("Replay ball 2")
+    (screen, address) = (tab.screen(), tab.address())
+    expect download_rows(tab) == rows_in(with_contacts)
+    expect tab.is_visible("Replay: ball 2 of 5")
+    expect tab.screen() == screen and tab.address() == address
+
+    kill()
+    start([])
+    tab.reload()
+    expect download_rows(tab) == rows_in(with_contacts)
+  })
+}
+
+test "a replay of an unfinished draw has no button" {
+  play(() => {
+    cup = autumn()
+    cup.draw_balls(4)
+    tab = cup.olga.open_tab("/tournaments/{cup.id}?ball=4")
+    expect tab.is_visible("Replay: ball 4 of 5") and not tab.is_visible("Download the groups")
+  })
+}
+
+test "a click saves one file, even if the request or its reply is lost" {
+  play(() => {
+    cup = autumn()
+    cup.draw_balls(5)
+    tab = cup.olga.open_tab("/tournaments/{cup.id}")
+    tab.set_network(each(:lost_request(1), :lost_reply(1)), only: "download")
+    tab.click("Download the groups")
+    wait(45s)
+    expect tab.downloads().map(file => rows_in(file.text())) == [rows_in(with_contacts)]
+  })
+}
