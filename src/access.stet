@@ -4,7 +4,7 @@ import calls
 import server/backend { User }
 import server/members { Members }
 import server/private_rows
-import ./roles
+import ./roles { Role }
 import ./state { State }
 import ./tournament { Team, Tournament }
 
@@ -64,6 +64,12 @@ pub data Contact { name: Text = "", email: Text = "" }
 
 // It's blank unless the reader is that person or an official.
 pub fn contact_of(db: State, accounts: Members, reader: User?, person_id: Str) -> Contact {
+  claim if reader is some(user) and (user.id == person_id or user.role >= Role.official.rank()) {
+    accounts.get(person_id)?.name == result.email
+  } else {
+    result.name == "" and result.email == ""
+  }
+
   user = reader else return Contact {}
   if user.id != person_id and not roles.is_official(user.role) { return Contact {} }
   account = accounts.get(person_id) else panic("only an unused account can be removed")

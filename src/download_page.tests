@@ -1,7 +1,6 @@
 // The button that downloads the groups.
 import test_tabs { BrowserTab, css, open_tab }
 import server/scenarios { becomes_true, kill, start, wait }
-import ./drawing { press_for }
 import ./main { play }
 import ./spreadsheet { autumn, rows_in, with_contacts, without_contacts }
 

@@ -10,7 +10,13 @@ import ./spreadsheet { Sheet }
 import ./state { State, UserName }
 
 // Every query that reads the State and doesn't take `Staff`. Add a case for each new one.
-pub type Query = list | coverage(id: Text) | changeable(id: Text) | download(id: Text) | viewer | my_name
+pub type Query =
+  | list
+  | coverage(id: Text)
+  | changeable(id: Text)
+  | download(id: Text)
+  | viewer
+  | my_name
 
 type Reply =
   | summaries(List<Summary>)
