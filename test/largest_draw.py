@@ -2,8 +2,10 @@
 """Draws the largest formats on the built server, in layouts that make the look-ahead search a lot.
 
 Four presses race for each ball, and only one of them may draw a team. Each ball, and each check of
-whether the draw can start, has to take less than a second.
+whether the draw can start, has to take less than a second. The downloaded file has to agree with the
+balls.
 """
+import csv
 import json
 import math
 import os
@@ -114,6 +116,18 @@ def check_groups(cup):
             assert sum(team["entry"]["region_id"] == region["id"] for team in members) <= region["limit"]
 
 
+def check_download(cup):
+    coverage = call("following/coverage", id=cup)
+    details, teams = coverage["lineup"]["details"], coverage["lineup"]["teams"]
+    expected = [["ABCDEFGH"[bye], str(details["pot_count"]), "", "", "", ""] for bye in details["byes"]]
+    for ball in coverage["balls"]:
+        team = teams[ball["team"]]
+        name, region = team["entry"]["name"], chr(team["entry"]["region_id"])
+        expected.append(["ABCDEFGH"[ball["group"]], str(team["pot"] + 1), name, region, "Admin", ADMIN["email"]])
+    sheet, _ = timed(lambda: call("spreadsheet/download", id=cup))
+    assert list(csv.reader(sheet["text"].splitlines()))[1:] == sorted(expected)
+
+
 settings = {**os.environ, "ADMIN_EMAIL": ADMIN["email"], "ADMIN_PASSWORD": ADMIN["password"]}
 server = subprocess.Popen([os.environ["PROGRAM"]], env=settings)
 try:
@@ -123,6 +137,7 @@ try:
         cup = set_up(f"Cup {number}", pots.split(), byes)
         print(f"{pots} with byes in {byes or 'no group'}: {draw(cup):.3f} s at most")
         check_groups(cup)
+        check_download(cup)
 finally:
     server.terminate()
     server.wait()
