@@ -61,4 +61,4 @@ The download:
 - From the last ball on, everyone's Draw tab has "Download the groups", also during a replay. It saves the finished draw as a CSV file that's named for the tournament.
 - The file's columns are Group, Pot, Team, Region, Contact and Email, and its rows go by group and then by pot. A bye's row has only its group and pot, and every row has six cells.
 - Contact and Email are those of whoever entered the team, and are empty if the person who downloads may not see them.
-- A name that a spreadsheet would run, or turn into a number, such as `=1+1` or `007`, has an apostrophe put before it.
+- A name that a spreadsheet would run, or turn into a number, such as `=1+1` or `007`, has an apostrophe put before it. So does a formula that directly follows a comma, a semicolon or a quotation mark in a name, in case the spreadsheet splits cells there.

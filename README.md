@@ -2,6 +2,8 @@
 
 An amateur soccer draw for up to sixteen teams, revealed one ball at a time. Club secretaries enter their teams, and officials sort them into pots and set each region's limit. If the teams don't fill the groups, some groups get a bye. Each press draws a team and puts it in the first group that still allows a complete draw. Anyone can watch live, read why groups were skipped, and replay the draw. NOTES.md has the rules.
 
+Once a draw is complete, "Download the groups" on its Draw tab saves them as a CSV file for a spreadsheet. An official's file has the name and email address of whoever entered each team, a secretary's has only their own, and a visitor's has none.
+
     ADMIN_EMAIL=you@example.com ADMIN_PASSWORD=… stet run --watch
 
 Open http://127.0.0.1:8081, sign in as that admin, and choose New tournament. Anyone else joins as a secretary, with a code that's mailed to them, and `stet run` prints that mail. The admin makes officials under People. Admins can demote or disable each other. This needs Node 22.15 or later.
@@ -46,6 +48,8 @@ These are proved of the code that does each job:
 - A press for a ball that's already out draws nothing. One that's accepted draws just the ball that it names, and a fresh random number picks the team from all those left in the pot.
 - An official's press for the next ball of a possible draw isn't refused, if their screen is up to date and the last ball is their own or three seconds old. Alike names can stop only the first ball.
 - Visitors are sent the saved teams and conditions, and every saved ball in order, with its team, its group, its time and the groups that it skipped.
+- The list that the download is written from is made exactly when every team has been drawn. It has each team once, in its own pot and the group that it was drawn into, and goes by group and then by pot. Writing it out as cells is only tested.
+- Looking up a contact for the download gives a blank to anyone but that person or an official, and gives them that account's address. Putting it beside the right team is only tested.
 - A person's name makes no difference to what the queries in src/privacy.stet send a visitor or another secretary. Today those are all that read saved data and are open to them.
 
 Where the proofs stop:
@@ -71,6 +75,7 @@ Where the proofs stop:
 - That each team in a pot is as likely, given fair random numbers.
 - That no mutation's reply gives away a name, and that no reply gives an email address, or who entered a team, to anyone but that person or an official.
 - That officials see the right address beside each team.
+- The downloaded file's name and cells, its rows for byes, and that downloading changes nothing that's saved. Also that a name that looks like a formula has an apostrophe before it. The tests read the file with CSV readers, and not with a spreadsheet.
 - That a ball, or a check of whether the draw can start, takes less than a second. test/largest_draw.py times some of the slowest layouts that a search found, which isn't every layout.
 - The accounts, the list of tournaments, and everything on the page.
 
