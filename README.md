@@ -27,38 +27,39 @@ Byes need three pots or more, a group has one at most, and at least one group ha
 - Names that look the same in two alphabets count as different. So "Ayr" with a Cyrillic A can be entered beside "Ayr", and an official has to notice.
 
 ## What's proved
-These hold for every mutation, and the store also checks them at each save (src/state.stet):
+These hold for every change that the server can make, and are also checked at each save (src/state.stet):
 - A draw that has begun can always be completed, so an impossible one never starts.
 - No draw begins while two of its teams, or two of its regions, have names that count as the same.
-- No group is ever over a region's limit, and a group with a bye never gets a team from the last pot. When every team has been drawn, each group has exactly one from each pot in which it has no bye.
-- A save adds at most one ball. Its team hasn't been drawn before, comes from the first pot that has any left, and goes to the first group that allows a complete draw.
-- Each group that the ball skipped has a saved reason, and that reason is true. If a bye kept the team out, that's the reason.
-- The ball records who really pressed, and when the server saved it. It isn't within three seconds of the ball before, unless the same official drew both.
+- No group is ever over a region's limit, and a group with a bye never gets a team from the last pot. In a finished draw, each group has exactly one team from each pot, but for its bye.
+- Balls are drawn one at a time. Each is a team that hasn't been drawn before, from the first pot that has any left, and it goes to the first group that allows a complete draw.
+- Each group that a ball skipped has a saved reason, and that reason is true. If a bye kept the team out, that's the reason. The sentence that visitors read is only tested.
+- Each ball records which account pressed for it, and when the server saved it.
+- If two balls in a row are from different accounts, they're saved at least three seconds apart. The clicks may have been closer than that, if the second was slow to arrive.
 - From the first ball on, the teams, byes and other conditions don't change, no ball is changed or removed, and the tournament isn't deleted.
-- A secretary changes only their own entries and gives no team a pot. A team whose name or region they change doesn't keep its pot.
-- Nobody enters a team in another's name.
-- No tournament is created with, or changed to, a title that another has.
-- A tournament never comes to have more teams than places, more than sixteen places, or a team outside its regions or pots. Byes don't count as places.
-- Nor does it come to have two byes in one group, a bye in every group, or a bye with fewer than three pots.
+- A secretary changes only their own entries, and gives no team a pot. If they change a team's name or region, it loses its pot.
+- Nobody enters a team under someone else's account.
+- No tournament is given a title that counts as the same as another's.
+- A tournament never has more teams than places, more than sixteen places, or a team outside its regions or pots. Byes don't count as places.
+- A group has one bye at most, at least one group has none, and there are no byes with fewer than three pots.
 
 These are proved of the code that does each job:
-- The look-ahead finds a way to finish whenever there is one, and a draw that hasn't begun is called ready exactly when it can be completed and has no two names alike.
+- The look-ahead finds a way to finish whenever there is one. A draw that hasn't begun is called ready exactly when it can be completed and has no two names alike.
 - Changing the byes or other conditions costs no team its pot, unless that pot is removed.
-- Editing a team costs no team its pot, unless its own secretary has changed its name or region. An edit that sends the entry back as it was saved changes nothing.
-- A press for a ball that's already out draws nothing. One that's accepted draws just the ball that it names, and a fresh random number picks the team from all those left in the pot.
-- An official's press for the next ball of a possible draw isn't refused, if their screen is up to date and the last ball is their own or three seconds old. Alike names can stop only the first ball.
+- Editing a team costs no team its pot, unless a secretary has changed its name or region. Saving an entry unchanged changes nothing.
+- Each press is for one numbered ball, and draws nothing if that ball is already out. A press that's accepted draws just that ball, and a fresh random number picks its team from all those left in the pot.
+- The draw never gets stuck: the server accepts an official's press for the next ball of a ready or begun draw. Their screen has to be up to date, and the last ball has to be their own or three seconds old.
 - Visitors are sent the saved teams and conditions, and every saved ball in order, with its team, its group, its time and the groups that it skipped.
-- The list that the download is written from is made exactly when every team has been drawn. It has each team once, in its own pot and the group that it was drawn into, and goes by group and then by pot. Writing it out as cells is only tested.
-- Looking up a contact for the download gives a blank to anyone but that person or an official, and gives them that account's address. Putting it beside the right team is only tested.
-- A person's name makes no difference to what the queries in src/privacy.stet send a visitor or another secretary. Today those are all that read saved data and are open to them.
+- The download is made from a list that has each team once, in its own pot and the group that it was drawn into, ordered by group and then by pot. There's such a list exactly when every team has been drawn. Writing it out as a file is only tested.
+- Looking up a contact for the download gives that person's email address to them or an official, and a blank to anyone else. That the file has the right contact beside each team, and shows no others, is only tested.
+- Nothing that a visitor or a secretary can look at or download gives away another person's name. This covers the queries that are listed in src/privacy.stet, so a new one has to be added there. Keeping email addresses private, and who entered each team, is only tested.
 
 Where the proofs stop:
+- Which names and titles count as the same is only tested. Nothing can tell that two different names stand for one club.
+- They end at what the server sends, and say nothing of the page.
 - They trust Stet's store and sign-in, and the server's clock and random numbers. Visitors have to trust the server for those too.
-- They end at what a query returns, and say nothing of the page.
-- They're about calls that return. Choosing and placing a team is proved not to panic, short of running out of stack, but the rest of a call isn't, and nothing is proved about how long one takes.
-- Which names and titles count as the same is only tested.
-- They tell teams and regions apart by their ids, which are only checked, and can't know which club a name stands for.
-- Tournaments that an earlier release saved are checked at a start, for their format and for a draw that can be completed. Their old balls aren't judged again, nor their titles, nor the names in a draw that has begun.
+- They don't say how long a request takes, or rule out its ending in an internal error. Only choosing and placing a team is proved free of such errors, short of running out of stack.
+- They tell teams and regions apart by their ids. That no two share an id is checked at each save, and not proved.
+- When the server starts, it checks that each tournament from an earlier release fits its format, and that a draw that has begun can be completed. It doesn't check old balls or titles again, nor the names in a draw that has begun.
 
 ## What's checked at each save, and not proved
 - No two of a tournament's teams or regions share an id, and none takes another's name.
