@@ -264,3 +264,48 @@ test "an official goes on three seconds after another's ball, and needn't wait a
     expect drawn_names(id).size == 3
   })
 }
+
+// How a screen comes back to the Draw tab, unless it has stayed there.
+type Arrival = watching | from_teams_tab | by_reload | from_list
+
+fn step_away(tab: BrowserTab, arrival: Arrival) {
+  if arrival is :from_teams_tab { tab.click("Teams") }
+  if arrival is :from_list { tab.click("Group Draw") }
+}
+
+fn arrive(tab: BrowserTab, arrival: Arrival) {
+  match arrival {
+    :watching => {}
+    :from_teams_tab => tab.click("Draw")
+    :by_reload => tab.reload()
+    :from_list => tab.click("Spring Cup")
+  }
+}
+
+test "a click from a screen that has just opened the draw doesn't draw a second team" {
+  (name, network): (Str, NetworkMode) = each(("pat", :late_request(2s)), ("olga", :ok))
+  arrival: Arrival = each(:from_teams_tab, :by_reload, :from_list)
+  play(() => {
+    (id, olga, _) =
+      (seeded_cup(["ns", "es"]), invited("olga", :official).0, invited("pat", :official))
+    olga.send(press_for(id, 1))
+    (first, second) =
+      (olga.open_tab("/tournaments/{id}"), signed_in(name).open_tab("/tournaments/{id}"))
+    step_away(second, arrival)
+    wait(10s)
+
+    first.click("Draw ball 2")
+    wait(1s)
+    arrive(second, arrival)
+    second.set_network(network, optional: true)
+    second.click("Draw ball 3")
+    wait(30s)
+    expect drawn_names(id).size == 2
+
+    second.set_network(:ok)
+    second.click("Draw ball 3")
+    wait(1s)
+    second.click("Draw ball 4")
+    expect drawn_names(id).size == 4
+  })
+}
