@@ -224,27 +224,38 @@ const networks: List<NetworkMode> = [
 
 type Network = Int where 0 <= it < networks.size
 
-test "clicks within three seconds draw one team, whatever each official's network does" (
+fn wait_until(time: Moment) { wait(max(0s, time - Clock.now())) }
+
+test "clicks on two screens within three seconds draw one team, however they got there" (
   gap_ms: GapMs,
+  arrival: Arrival,
+  arrival_ms: GapMs,
   first_network: Network,
   second_network: Network,
+  is_one_account: Bool,
   did_second_start: Bool,
 ) {
   set_time_limit(5m)
   play(() => {
     id = seeded_cup(["ns", "es"])
-    officials = [signed_in("admin"), invited("olga", :official).0]
+    officials = [
+      signed_in("admin"),
+      if is_one_account { signed_in("admin") } else { invited("olga", :official).0 },
+    ]
     tabs = officials.map(official => official.open_tab("/tournaments/{id}"))
     starter = tabs[if did_second_start { 1 } else { 0 }]
     starter.click("Draw ball 1")
     starter.click("Freeze and draw")
     wait(10s)
+    step_away(tabs[1], arrival)
 
     tabs[0].set_network(networks[first_network], optional: true)
-    tabs[1].set_network(networks[second_network], optional: true)
-    second_at = Clock.now() + Duration.from_ms(gap_ms)
+    first_at = Clock.now()
     tabs[0].click(css("button.gold"))
-    wait(max(0s, second_at - Clock.now()))
+    wait_until(first_at + Duration.from_ms(min(arrival_ms, gap_ms)))
+    arrive(tabs[1], arrival)
+    tabs[1].set_network(networks[second_network], optional: true)
+    wait_until(first_at + Duration.from_ms(gap_ms))
     tabs[1].click(css("button.gold"))
     wait(45s)
     expect drawn_names(id).size == 2
