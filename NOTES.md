@@ -31,6 +31,7 @@ The draw:
 - No group ever has two teams from one pot, or more from a region than its limit.
 - No team is ever left without a group, and every group ends with one team from each pot, but for its bye.
 - Two officials who press together draw only one team, and each ball records who pressed for it and when.
+- Clicks on two screens within three seconds draw only one team, even on one account, and however recently either opened the Draw tab.
 - Visitors see the balls as they were drawn, and every reason that they read is true.
 - A team that has been drawn is never drawn again, moved or put back, and a draw that has begun can't be called off.
 - In every format, a ball or a check of whether the draw can start takes less than a second.
@@ -54,6 +55,7 @@ The download:
 - A team from the last pot that passes a group with a bye is given the bye as the reason, even if a regional limit would also keep it out.
 - Everyone sees each bye in its group, before the draw, during it and in the replay. The heading and the list give the true sizes, as in "4 groups of 3 or 4".
 - Two presses count as together if they're for the same ball, or are by different officials within three seconds. A page also refuses a press for three seconds after a ball from any other screen has appeared on it, so that a slow network can't draw the two apart.
+- A screen that opens a begun draw, or is reloaded, refuses a press for three seconds, and says that it has just opened. It doesn't wait after a ball of its own, even if it has shown another tab since.
 - The first ball is refused if the teams or conditions have changed since the official saw them.
 - An unsaved tournament, change of conditions or new entry is kept on that device, for that account, until it's saved or discarded.
 - The Teams tab shows officials the name and email address of whoever entered each team, also after the first ball. An official's own name there is "You". The Draw tab shows neither.

@@ -68,7 +68,7 @@ Where the proofs stop:
 ## What's only tested
 - The sentences about skipped groups, and those against a draw, with any offer of byes. Both are compared with a plain model (src/model.tests): the first on generated draws of every format, and the second on possible and impossible conditions with up to nine places. Each is tried with byes and without.
 - Calls at the same time: presses by two or three officials, the last place, a bye against the last entry, a title, and the first ball against a change of limit, pot, region, bye or format, a withdrawal or a deletion. Each runs with some two hundred timings or more, which isn't every order.
-- That two officials who are watching the draw and click within three seconds draw one team, even if their requests are late, lost or repeated. The page sees to that, since the proved rule goes by when each press reaches the server. Someone who opens the Draw tab within those three seconds has only the server's rule.
+- That clicks on two screens within three seconds draw one team, on one account or two, even if a screen has just opened the draw or its requests are late, lost or repeated. The page sees to that, since the proved rule goes by accounts and by when each press reaches the server. So a screen that opens a begun draw waits three seconds.
 - That a press draws one team through lost replies, crashes and restarts.
 - That valid entries, edits, titles and byes are accepted, that a removed group takes its bye with it, and that each of the store's rules refuses a bad change.
 - Which names count as the same, or as blank. That's tried with each of Unicode's spaces, controls and ignorable characters.

@@ -51,6 +51,7 @@ test "a visitor reads why a group was skipped, and sees the next ball arrive" {
     expect official.is_disabled("Draw ball 4") and official.count(css(".route .look-ahead")) == 0
     official.click("Stop replay")
     expect official.count(css(".route .look-ahead")) == 1
+    wait(3s)
     official.click("Draw ball 4")
     expect becomes_true(2s, () => tab.is_visible("The draw is complete"))
     expect slots(tab, "A") == ["N1", "S4"]
@@ -190,6 +191,7 @@ test "a press draws one ball, whatever the network or the finger does" {
     (id, admin) = (seeded_cup(["ns", "es"]), signed_in("admin"))
     admin.send(press_for(id, 1))
     tab = admin.open_tab("/tournaments/{id}")
+    wait(3s)
     tab.set_network(each(:ok, :lost_request(1), :lost_reply(1), :repeat(5s)))
     tab.double_click(css("button.gold"))
     wait(45s)
@@ -318,5 +320,52 @@ test "a click from a screen that has just opened the draw doesn't draw a second 
     wait(1s)
     second.click("Draw ball 4")
     expect drawn_names(id).size == 4
+  })
+}
+
+test "a screen that opens a begun draw says why it waits, and waits only three seconds" {
+  play(() => {
+    (id, admin) = (seeded_cup(["ns", "es"]), signed_in("admin"))
+    admin.send(press_for(id, 1))
+    wait(1m)
+    tab = admin.open_tab("/tournaments/{id}")
+    wait(2s)
+    tab.click("Draw ball 2")
+    expect tab.screen()
+      .contains("This screen has just opened the draw, so your press drew nothing.")
+    expect not tab.screen().contains("Another press") and drawn_names(id).size == 1
+    wait(1s)
+    tab.click("Draw ball 2")
+    expect drawn_names(id).size == 2 and not tab.screen().contains("drew nothing")
+  })
+}
+
+test "nobody waits after their own screen's ball, even if they've looked elsewhere since" {
+  play(() => {
+    id = seeded_cup(["ns", "es"])
+    (tab, arrival) =
+      (signed_in("admin").open_tab("/tournaments/{id}"), each(Arrival.from_teams_tab, :from_list))
+    tab.click("Draw ball 1")
+    tab.click("Freeze and draw")
+    wait(1s)
+    step_away(tab, arrival)
+    arrive(tab, arrival)
+    tab.click("Draw ball 2")
+    expect drawn_names(id).size == 2
+  })
+}
+
+test "a screen's own ball in one tournament doesn't spare it the wait in another" {
+  play(() => {
+    (first, second, admin) =
+      (seeded_cup(["ns", "es"]), seeded_cup(["ns", "es"]), signed_in("admin"))
+    tab = admin.open_tab("/tournaments/{second}")
+    tab.click("Draw ball 1")
+    tab.click("Freeze and draw")
+    admin.send(press_for(first, 1))
+    tab.click("Group Draw")
+    tab.click("Spring Cup")
+    tab.click("Draw ball 2")
+    expect drawn_names(first).size == 1 and tab.screen().contains("your press drew nothing")
   })
 }

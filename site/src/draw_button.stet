@@ -5,24 +5,38 @@ import ../../share/pressing { together_within, too_late }
 import ../../src/drawing
 import ../../src/following { Lineup }
 
+// The server only knows when a press arrives, which may be long after it was made. So this screen
+// only sends one if it drew the last ball itself, or has shown that ball for three seconds. This
+// has the latest ball that it may press for in each tournament, and outlasts a look at another tab.
+var may_draw_up_to = Map<Text, Int>()
+
+fn may_draw(id: Str, ball: Int) -> Bool { ball <= (@may_draw_up_to.get(id) else 1) }
+
+fn allow(id: Str, ball: Int) {
+  if not may_draw(id, ball) { @may_draw_up_to[id] = ball }
+}
+
+const just_opened =
+  "This screen has just opened the draw, so your press drew nothing. Press again in three seconds."
+
 pub view DrawButton(lineup: Lineup, number: Int, is_disabled: Bool) {
   live decision = calls.deciding_on(lineup)
-
-  // The server only knows when a press arrives, which may be long after it was made. So a press
-  // that closely follows a ball from another screen is never sent.
-  var may_draw_up_to = number
+  var number_at_opening = number
 
   task wait_out_the_last_ball {
     restart on number
 
     await sleep(together_within)
-    @may_draw_up_to = number
+    allow(lineup.id, number)
   }
 
   fn press(seen: Seen<Lineup>, ball: Int) {
-    if ball > @may_draw_up_to { fail calls.invalid(too_late) }
+    if not may_draw(lineup.id, ball) {
+      fail calls.invalid(if ball == @number_at_opening { just_opened } else { too_late })
+    }
+
     await Server.drawing.press(seen, ball)
-    @may_draw_up_to = max(@may_draw_up_to, ball + 1)
+    allow(lineup.id, ball + 1)
   }
 
   // This asks for ball 1 even if another official has drawn it while the question was open.
