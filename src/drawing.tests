@@ -36,6 +36,13 @@ pub fn spring_cup(secretary: TestClient) -> Text {
   id
 }
 
+// The same teams, but with Derby from South, so that South's limit decides where it goes.
+pub fn southern_cup() -> Tournament {
+  var cup = cup_of(["ns", "es"])
+  for at, name in ["Ayr", "Bath", "Crewe", "Derby"] { cup.teams[at].entry.name = name }
+  cup
+}
+
 pub fn press_for(id: Str, number: Int) -> ExportCall<()> {
   Server.drawing.press(Seen.of(coverage_of(id).lineup), number)
 }

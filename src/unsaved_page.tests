@@ -1,13 +1,15 @@
-// Each form is filled in, left in each way, and only then saved.
-import test_tabs { BrowserTab, role }
+// What's typed and not saved is kept, and unsaved conditions hold up the first ball.
+import test_tabs { BrowserTab, css, role }
 import server/scenarios { anonymous, wait }
 import ../share/choices { Details, Entry }
 import ../share/labels { group_letter }
 import ./account { joined, signed_in }
+import ./drawing { set_up, southern_cup }
 import ./entries { coverage_of, new_cup }
 import ./following
 import ./main { play }
 import ./organizing { east }
+import ./people { invited }
 
 with scenarios, test_tabs
 
@@ -92,5 +94,47 @@ test "an entry's form keeps all that's in it until it's saved" {
     tab.click("Enter team")
     expect coverage_of(id).lineup.teams.map(team => team.entry)
       == [Entry { name: "Ayr", region_id: east }]
+  })
+}
+
+// Does all that the Draw tab allows toward the first ball.
+fn try_to_start(tab: BrowserTab) {
+  if tab.is_enabled("Draw ball 1") { tab.click("Draw ball 1") }
+  if tab.is_visible("Freeze and draw") { tab.click("Freeze and draw") }
+  wait(1s)
+}
+
+const reason = "You have unsaved changes to the conditions."
+const caveat = "This check is of the saved conditions"
+
+test "a limit that wasn't saved holds up the first ball until it is" {
+  play(() => {
+    id = set_up(southern_cup())
+    tab = invited("olga", :official).0.open_tab("/tournaments/{id}?tab=conditions")
+    tab.type("Limit for region 2", "2 teams")
+    tab.click("Save")
+    wait(1s)
+    tab.type("Limit for region 2", "1 team")
+    tab.click("Draw")
+    if each(false, true) { tab.reload() }
+    try_to_start(tab)
+    expect coverage_of(id).balls.is_empty()
+    expect tab.has_text(css(".stage"), reason)
+
+    tab.click("Review and save")
+    expect tab.has_text(css(".checklist"), caveat)
+    tab.click("Save")
+    expect not tab.screen().contains(caveat)
+    tab.click("Draw")
+    try_to_start(tab)
+    for number in 2..=4 {
+      tab.click("Draw ball {number}")
+      wait(1s)
+    }
+
+    coverage = coverage_of(id)
+    southern = coverage.balls.filter(ball => ball.team is 1 | 3)
+    expect coverage.lineup.details.regions[1].limit == 1
+    expect southern.map(ball => ball.group).sorted() == [0, 1]
   })
 }
