@@ -1,6 +1,6 @@
 // What's typed and not saved is kept, and unsaved conditions hold up the first ball.
 import test_tabs { BrowserTab, css, role }
-import server/scenarios { anonymous, wait }
+import server/scenarios { TestClient, anonymous, as_user, wait }
 import ../share/choices { Details, Entry }
 import ../share/labels { group_letter }
 import ./account { joined, signed_in }
@@ -10,6 +10,7 @@ import ./following
 import ./main { play }
 import ./organizing { east }
 import ./people { invited }
+import ./readiness { cup_of }
 
 with scenarios, test_tabs
 
@@ -136,5 +137,77 @@ test "a limit that wasn't saved holds up the first ball until it is" {
     southern = coverage.balls.filter(ball => ball.team is 1 | 3)
     expect coverage.lineup.details.regions[1].limit == 1
     expect southern.map(ball => ball.group).sorted() == [0, 1]
+  })
+}
+
+type Part = title | limit | byes | regions
+type Step = change(Part) | save | leave(Detour)
+type Steps = List<Step> where it.size <= 8
+type Starter = same_tab | another_tab | another_device
+
+// A second change of the same part puts it back by hand.
+fn change(tab: BrowserTab, part: Part, is_second: Bool) {
+  match part {
+    :title => tab.type(
+      "Tournament name",
+      if tab.value("Tournament name") == "Shield" { "Spring Cup" } else { "Shield" },
+    )
+    :limit => tab.type(
+      "Limit for region 1",
+      if tab.value("Limit for region 1") == "2" { "1 team" } else { "2 teams" },
+    )
+    :byes => for letter in ["A", "C"] { tab.click("Bye in Group {letter}") }
+    :regions => {
+      count = tab.count(css(".region-row input"))
+      if is_second { return tab.click("Remove region {count}") }
+      tab.click("Add a region")
+      tab.type("Region {count + 1}", "Isle {count}")
+    }
+  }
+}
+
+fn admin_on_another_device() -> TestClient {
+  signing_in = Server.account.sign_in("admin@example.com", "a-password")
+  as_user("laptop").with_login(anonymous().post_call(signing_in))
+}
+
+test "a device starts the draw exactly when it holds no unsaved change to the conditions" (
+  steps: Steps,
+  starter: Starter,
+) {
+  set_time_limit(5m)
+  play(() => {
+    (id, admin) = (set_up(cup_of(["nse", "sew", "w"], byes: "AB")), signed_in("admin"))
+    tab = admin.open_tab("/tournaments/{id}?tab=conditions")
+    var unsaved = Set<Part>()
+    for step in steps {
+      match step {
+        :change(part) => {
+          change(tab, part, unsaved.has(part))
+          if unsaved.has(part) { unsaved.swap_remove(part) } else { unsaved.add(part) }
+        }
+        :save => {
+          tab.click("Save")
+          unsaved.clear()
+        }
+        :leave(detour) => go_and_return(tab, detour, tab_label: "Conditions")
+      }
+
+      wait(1s)
+    }
+
+    has_caveat = tab.screen().contains(caveat)
+    screen = match starter {
+      :same_tab => copy tab
+      :another_tab => admin.open_tab("/tournaments/{id}")
+      :another_device => admin_on_another_device().open_tab("/tournaments/{id}")
+    }
+
+    screen.click("Draw")
+    is_held_up = unsaved.size > 0 and starter is not :another_device
+    try_to_start(screen)
+    expect coverage_of(id).balls.is_empty() == is_held_up
+    expect screen.has_text(css(".stage"), reason) == is_held_up
+    expect has_caveat == (unsaved.size > 0)
   })
 }
