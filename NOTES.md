@@ -26,6 +26,7 @@ The draw:
 - The teams have to fill every place. A bye fills its group's slot in the last pot, and that group never gets a team from that pot.
 - A bye isn't a ball, has no region and counts toward no limit.
 - A draw that can't be completed never starts, and everyone can read why beforehand. One that can be completed, and has no two names alike, is allowed to start.
+- No draw starts from a device that holds that official's unsaved changes to its conditions.
 - Each press draws one team at random, from the first pot that still has any.
 - That team goes to the first group that still allows a complete draw.
 - No group ever has two teams from one pot, or more from a region than its limit.
@@ -58,6 +59,7 @@ The download:
 - A screen that opens a begun draw, or is reloaded, refuses a press for three seconds, and says that it has just opened. It doesn't wait after a ball of its own, even if it has shown another tab since.
 - The first ball is refused if the teams or conditions have changed since the official saw them.
 - An unsaved tournament, change of conditions or new entry is kept on that device, for that account, until it's saved or discarded.
+- While a tournament's conditions have unsaved changes in any of the browser's tabs, its first ball's button is disabled, with the reason beside it and a way to save or discard them. The Conditions tab then says that its check is of the saved conditions. A change that's put back by hand doesn't count, and later balls aren't held up.
 - The Teams tab shows officials the name and email address of whoever entered each team, also after the first ball. An official's own name there is "You". The Draw tab shows neither.
 - A secretary's teams are starred in the draw. An official's aren't, since their screen may be on a projector.
 - From the last ball on, everyone's Draw tab has "Download the groups", also during a replay. It saves the finished draw as a CSV file that's named for the tournament.

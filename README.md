@@ -23,6 +23,7 @@ Before the first ball, an official can make up for a missing team with a bye:
 Byes need three pots or more, a group has one at most, and at least one group has none. If that leaves no way, change the number of groups or pots too. To let another team in after all, untick the bye. From the first ball on, no team can withdraw and no bye can change.
 
 ## What it can't detect
+- Unsaved changes to the conditions stop the first ball only for the official who made them, in the browser that holds them. Changes on another device hold nothing up, so the draw starts with the saved conditions.
 - A draw can't be repeated under the same title, but a repeat under a different title can't be detected.
 - Names that look the same in two alphabets count as different. So "Ayr" with a Cyrillic A can be entered beside "Ayr", and an official has to notice.
 
@@ -69,6 +70,7 @@ Where the proofs stop:
 - The sentences about skipped groups, and those against a draw, with any offer of byes. Both are compared with a plain model (src/model.tests): the first on generated draws of every format, and the second on possible and impossible conditions with up to nine places. Each is tried with byes and without.
 - Calls at the same time: presses by two or three officials, the last place, a bye against the last entry, a title, and the first ball against a change of limit, pot, region, bye or format, a withdrawal or a deletion. Each runs with some two hundred timings or more, which isn't every order.
 - That clicks on two screens within three seconds draw one team, on one account or two, even if a screen has just opened the draw or its requests are late, lost or repeated. The page sees to that, since the proved rule goes by accounts and by when each press reaches the server. So a screen that opens a begun draw waits three seconds.
+- That no draw starts from a device that holds that official's unsaved changes to its conditions. The page sees to that too, since the server never hears of them.
 - That a press draws one team through lost replies, crashes and restarts.
 - That valid entries, edits, titles and byes are accepted, that a removed group takes its bye with it, and that each of the store's rules refuses a bad change.
 - Which names count as the same, or as blank. That's tried with each of Unicode's spaces, controls and ignorable characters.

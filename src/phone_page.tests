@@ -4,7 +4,7 @@ import test_tabs { BrowserTab, css, open_tab }
 import server/scenarios
 import ./account { signed_in }
 import ./download_page { download_rows }
-import ./drawing { press_for }
+import ./drawing { press_for, seeded_cup }
 import ./entries { enter_team, new_cup }
 import ./main { play }
 import ./organizing { cup_details, lettered, north }
@@ -103,6 +103,23 @@ test "the groups can be downloaded on a phone, also during a replay" {
       tab.visit("/tournaments/{cup.id}{query}")
       expect not tab.overflows_horizontally(css("html, .stage"))
       expect download_rows(tab) == rows_in(with_contacts)
+    }
+  })
+}
+
+test "the reason that unsaved conditions hold up the draw is in view without scrolling" {
+  set_time_limit(3m)
+  play(() => {
+    tab = signed_in("admin").open_tab("/tournaments/{seeded_cup(["ns", "es"])}?tab=conditions")
+    tab.resize(320, 568)
+    tab.type("Limit for region 2", "2 teams")
+    tab.click("Draw")
+    for (width, height) in [(320, 568), (390, 664), (1280, 600)] {
+      tab.resize(width, height)
+      notice = tab.bounding_box(css(".unsaved"))
+      expect 0.0 <= notice.y and notice.y + notice.height <= F64(height)
+      expect not tab.overflows_horizontally(css("html, .stage"))
+      tab.reload()
     }
   })
 }

@@ -1,11 +1,12 @@
 // What's typed and not saved is kept, and unsaved conditions hold up the first ball.
+import calls { Seen }
 import test_tabs { BrowserTab, css, role }
 import server/scenarios { TestClient, anonymous, as_user, wait }
 import ../share/choices { Details, Entry }
 import ../share/labels { group_letter }
 import ./account { joined, signed_in }
 import ./drawing { set_up, southern_cup }
-import ./entries { coverage_of, new_cup }
+import ./entries { coverage_of, enter_team, new_cup }
 import ./following
 import ./main { play }
 import ./organizing { east }
@@ -209,5 +210,90 @@ test "a device starts the draw exactly when it holds no unsaved change to the co
     expect coverage_of(id).balls.is_empty() == is_held_up
     expect screen.has_text(css(".stage"), reason) == is_held_up
     expect has_caveat == (unsaved.size > 0)
+  })
+}
+
+fn with_unsaved_limit(official: TestClient, id: Str) -> BrowserTab {
+  tab = official.open_tab("/tournaments/{id}?tab=conditions")
+  tab.type("Limit for region 1", "2 teams")
+  tab
+}
+
+test "a change that's discarded or put back holds nothing up, and isn't saved" {
+  play(() => {
+    id = set_up(southern_cup())
+    tab = with_unsaved_limit(signed_in("admin"), id)
+    if each(false, true) { tab.reload() }
+    is_by_hand = each(false, true)
+    if is_by_hand { tab.type("Limit for region 1", "1 team") }
+    tab.click("Draw")
+    if not is_by_hand { tab.click("Discard the changes") }
+    try_to_start(tab)
+    expect coverage_of(id).balls.size == 1 and coverage_of(id).lineup.details.regions[0].limit == 1
+  })
+}
+
+test "an unsaved change holds up no other official, other tournament or later ball" {
+  play(() => {
+    (id, other) = (set_up(southern_cup()), set_up(southern_cup()))
+    tab = with_unsaved_limit(invited("olga", :official).0, id)
+    tab.visit("/tournaments/{other}")
+    try_to_start(tab)
+    expect coverage_of(other).balls.size == 1
+
+    tab.visit("/tournaments/{id}")
+    expect tab.is_disabled("Draw ball 1")
+    try_to_start(invited("pat", :official).0.open_tab("/tournaments/{id}"))
+    expect coverage_of(id).balls.size == 1 and coverage_of(id).lineup.details.regions[0].limit == 1
+    wait(3s)
+    tab.click("Draw ball 2")
+    expect coverage_of(id).balls.size == 2 and not tab.screen().contains(reason)
+  })
+}
+
+test "an unsaved entry doesn't hold up the draw, and isn't discarded with the conditions" {
+  play(() => {
+    (id, admin) = (set_up(southern_cup()), signed_in("admin"))
+    derby = copy coverage_of(id).lineup.teams[3]
+    admin.send(Server.entries.withdraw(id, Seen.of(derby)))
+    tab = with_unsaved_limit(admin, id)
+    tab.click("Teams")
+    tab.type("Team name", "Elgin")
+    tab.click("Draw")
+    admin.send(Server.organizing.set_pot(id, Seen.of(enter_team(admin, id, "Derby", east)), 1))
+    wait(2s)
+    tab.click("Discard the changes")
+    expect tab.screen().contains("Elgin") and tab.is_enabled("Draw ball 1")
+  })
+}
+
+test "a change in another tab stops a start that's being confirmed, and can be discarded here" {
+  play(() => {
+    (id, admin) = (set_up(southern_cup()), signed_in("admin"))
+    starter = admin.open_tab("/tournaments/{id}{each("", "/")}")
+    starter.click("Draw ball 1")
+    editor = with_unsaved_limit(admin, id)
+    starter.click("Freeze and draw")
+    wait(1s)
+    expect coverage_of(id).balls.is_empty() and starter.has_text(css(".stage"), reason)
+
+    starter.click("Discard the changes")
+    expect editor.value("Limit for region 1") == "1"
+    try_to_start(starter)
+    expect coverage_of(id).balls.size == 1
+  })
+}
+
+test "a save that's on its way, or has been refused, still holds up the draw" {
+  play(() => {
+    (id, is_refused) = (set_up(southern_cup()), each(false, true))
+    tab = with_unsaved_limit(signed_in("admin"), id)
+    if is_refused { tab.type("Region 1", "South") }
+    tab.set_network(:late_request(5s))
+    tab.click("Save")
+    tab.click("Draw")
+    expect tab.is_disabled("Draw ball 1")
+    wait(10s)
+    expect tab.is_disabled("Draw ball 1") == is_refused
   })
 }

@@ -9,6 +9,7 @@ import ../../src/following { Coverage, Lineup }
 import ../../src/organizing
 import ./checklist { Checklist }
 import ./details_form { DetailsFields }
+import ./unsaved_conditions
 
 pub view ConditionsTab(coverage: Coverage) {
   live id = coverage.lineup.id
@@ -25,12 +26,12 @@ pub view ConditionsTab(coverage: Coverage) {
       }
     >
       <DetailsFields details={edit @draft}/>
-      <drafts.Autosave name="conditions"/>
+      <drafts.Autosave name={unsaved_conditions.draft_name(@id)}/>
       <footer><button class="primary">"Save"</button></footer>
     </form>
     <div class="stack">
       <h2>"Can the draw start?"</h2>
-      <Checklist obstacles={coverage.obstacles}/>
+      <Checklist obstacles={coverage.obstacles} has_unsaved={unsaved_conditions.exist(@id)}/>
       <p><DeleteButton lineup={coverage.lineup}/></p>
     </div>
   </div>

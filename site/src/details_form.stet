@@ -81,6 +81,8 @@ pub view DetailsFields(edit details: Draft<Details>) {
               aria-label="Bye in {group_name(group)}"
               value={group}
               checked={edit @details.byes}
+              // They're saved in order, so a bye that's ticked again isn't an unsaved change.
+              on.change={@details.byes.set(@byes.sorted())}
             />
             {group_letter(group)}
           </label>

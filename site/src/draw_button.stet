@@ -4,6 +4,7 @@ import widgets/dialog
 import ../../share/pressing { together_within, too_late }
 import ../../src/drawing
 import ../../src/following { Lineup }
+import ./unsaved_conditions
 
 // The server only knows when a press arrives, which may be long after it was made. So this screen
 // only sends one if it drew the last ball itself, or has shown that ball for three seconds. This
@@ -46,7 +47,9 @@ pub view DrawButton(lineup: Lineup, number: Int, is_disabled: Bool) {
       detail: "The first ball freezes the entries, pots and limits. No ball can be redrawn.",
       accept: "Freeze and draw",
     )
-    if is_sure { await press(@decision.seen, 1) }
+
+    // Another tab may have changed the conditions meanwhile. The Draw tab then says so.
+    if is_sure and not unsaved_conditions.exist(lineup.id) { await press(@decision.seen, 1) }
   }
 
   <button

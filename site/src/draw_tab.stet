@@ -9,6 +9,7 @@ import ./draw_button { DrawButton }
 import ./groups { Groups }
 import ./pots_and_limits { Limits, WaitingTeams }
 import ./stage { Stage }
+import ./unsaved_conditions
 
 pub view DrawTab(
   coverage: Coverage,
@@ -20,6 +21,7 @@ pub view DrawTab(
   live drawn_count = coverage.balls.size
   live is_complete = @drawn_count == @lineup.details.places()
   live is_ready = coverage.obstacles.is_empty()
+  live is_held_up = @drawn_count == 0 and unsaved_conditions.exist(@lineup.id)
 
   // The number comes from the address, so it may be anything.
   live is_replay = @replayed is some(number) and 1 <= number <= @drawn_count
@@ -40,7 +42,8 @@ pub view DrawTab(
 
     // It keeps its place during a replay, so that a second click on Stop can't land on it.
     if may_draw and @is_ready and @drawn_count < @lineup.teams.size {
-      <DrawButton lineup={@lineup} number={@drawn_count + 1} is_disabled={@is_replay}/>
+      <DrawButton lineup={@lineup} number={@drawn_count + 1} is_disabled={@is_replay or @is_held_up}/>
+      if @is_held_up { <unsaved_conditions.Notice id={@lineup.id}/> }
     }
   </Stage>
   if @balls.is_empty() { <Checklist obstacles={coverage.obstacles}/> }
