@@ -2,7 +2,7 @@
 import test_tabs { BrowserTab, css, role }
 import server/scenarios { wait }
 import ./account { joined, signed_in }
-import ./drawing { seeded_cup, set_up }
+import ./drawing { seeded_cup, set_up, southern_cup }
 import ./entries { coverage_of, enter_team, new_cup }
 import ./main { play }
 import ./organizing { cup_details, giving_byes, lettered, north, titles }
@@ -194,5 +194,20 @@ test "a new tournament whose reply is lost isn't told that its own title is take
     tab.click("Create and open entries")
     wait(45s)
     expect tab.texts(css("h1")) == ["Shield"] and titles() == ["Shield"]
+  })
+}
+
+test "retyping the regions in another order is refused, and moves no team" {
+  play(() => {
+    id = set_up(southern_cup())
+    (before, tab) =
+      (coverage_of(id), signed_in("admin").open_tab("/tournaments/{id}?tab=conditions"))
+    tab.type("Region 1", "South")
+    tab.type("Region 2", "North")
+    tab.click("Save")
+    expect coverage_of(id) == before
+    expect tab.is_visible(
+      "North can't be renamed South, since that name was another region's and one of them has teams."
+    )
   })
 }
