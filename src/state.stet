@@ -82,6 +82,14 @@ pub State is saved_state.Stored {
     )
     tx.guard_rule("no team or region takes another's name", no_repeat)
 
+    none_moved = tournaments.all_changes(before.tournaments, (_, was, now) => {
+      (some(old_cup), some(new_cup)) = (was, now) else return true
+      changes.moves_no_team(old_cup, new_cup.details)
+    })
+
+    kept_regions = tx.keeps_rule("renaming the regions moves no team to another", none_moved)
+    proved require kept_regions
+
     begins_distinct = tournaments.all_changes(
       before.tournaments,
       (_, was, now) => changes.begins_with_distinct_names(was, now),

@@ -156,6 +156,21 @@ test "those names don't stop other changes, but can't be added to" {
   expect not may_edit("olga", cup, it => { it.details.regions[2].name = "north" })
 }
 
+test "renaming the regions moves no team to another" {
+  // Only North has a team.
+  for (first, second, third, is_kept) in [
+    ("South", "North", "East", false),
+    ("SOUTH", "Isles", "East", false),
+    ("Isles", "north", "East", false),
+    ("Isles", "South", "East", true),
+    ("NORTH", "East", "South", true),
+  ] {
+    expect may_edit("olga", open_cup(), cup => {
+      for at, name in [first, second, third] { cup.details.regions[at].name = name }
+    }) == is_kept
+  }
+}
+
 fn titled(title: Title) -> Tournament {
   Tournament { details: Details { ..cup_details(2, 2), title } }
 }
