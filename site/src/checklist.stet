@@ -9,12 +9,14 @@ pub view Checklist(obstacles: List<Obstacle>, has_unsaved: Bool = false) {
   <div class="stack checklist" role="status">
     if has_unsaved {
       <p class="alert warning">
-        <Icon name={icons.triangle_alert}/>"This check is of the saved conditions. Save your changes to check them."
+        <Icon name={icons.triangle_alert}/>
+        "This check is of the saved conditions. Save your changes to check them."
       </p>
     }
     if obstacles.is_empty() {
       <p class="alert success">
-        <Icon name={icons.circle_check}/>"A complete draw is possible with {@which} pots and limits."
+        <Icon name={icons.circle_check}/>
+        "A complete draw is possible with {@which} pots and limits."
       </p>
     }
     for obstacle in obstacles key obstacle.text {

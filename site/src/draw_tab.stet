@@ -42,7 +42,11 @@ pub view DrawTab(
 
     // It keeps its place during a replay, so that a second click on Stop can't land on it.
     if may_draw and @is_ready and @drawn_count < @lineup.teams.size {
-      <DrawButton lineup={@lineup} number={@drawn_count + 1} is_disabled={@is_replay or @is_held_up}/>
+      <DrawButton
+        lineup={@lineup}
+        number={@drawn_count + 1}
+        is_disabled={@is_replay or @is_held_up}
+      />
       if @is_held_up { <unsaved_conditions.Notice id={@lineup.id}/> }
     }
   </Stage>
