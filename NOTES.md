@@ -19,6 +19,7 @@ The entries:
 - A group has one bye at most, at least one group has none, and byes need three pots or more.
 - Giving, moving or removing a bye changes no team's pot.
 - Each team is from one of its tournament's regions. No team or region takes another's name, and no draw begins while two of its teams or regions share one.
+- No save gives a region, new or renamed, the name that another had before that save, if either has teams.
 - A team never keeps its pot through a change of its name or region, unless an official made the change.
 - From the first ball on, nothing about a tournament changes but its draw, and it can't be deleted.
 
@@ -50,6 +51,7 @@ The download:
 - Places go to whoever enters first.
 - A team whose secretary changes its name or region has no pot until an official chooses again, even if they change it back. The edit form says so beforehand. An official's edit keeps the pot, and so does a save that changes nothing.
 - A format can't have fewer places than there are entries, and a region with teams can't be removed. If a pot is removed, its teams need another.
+- A region's teams follow it when it's renamed, and keep their pots, and a later save may use its old name. A refusal to pass a name on gives that name. A region whose name still counts as the same hasn't been renamed.
 - An official gives byes by the group's letter, as one of the conditions. They're always in the last pot, however many pots there are. Removing a group removes its bye, and so a save drops a bye for any group that the format doesn't have.
 - The last pot takes one team for each group without a bye. If it has too many, everyone reads how many it has and how many it takes.
 - The report of missing teams says that byes could fill their places only if all of those byes would be allowed.

@@ -39,6 +39,7 @@ These hold for every change that the server can make, and are also checked at ea
 - From the first ball on, the teams, byes and other conditions don't change, no ball is changed or removed, and the tournament isn't deleted.
 - A secretary changes only their own entries, and gives no team a pot. If they change a team's name or region, it loses its pot.
 - Nobody enters a team under someone else's account.
+- No save gives a region, new or renamed, a name that counts as the same as one that only other regions had before it, if it or one of those has teams. So retyping the regions in another order moves no team.
 - No tournament is given a title that counts as the same as another's.
 - A tournament never has more teams than places, more than sixteen places, or a team outside its regions or pots. Byes don't count as places.
 - A group has one bye at most, at least one group has none, and there are no byes with fewer than three pots.

@@ -1,6 +1,6 @@
 // How a tournament may change. `State.rules` asks these after every mutation. `was` is none for a
 // tournament that's being created, and `now` is none for one that's being deleted.
-import ../share/choices { Details }
+import ../share/choices { Region }
 import ./draw
 import ./names
 import ./tournament { Team, Tournament }
@@ -50,12 +50,13 @@ fn adds_no_repeat(before: [Text], after: [Text]) -> Bool {
 
 // People know a team's region by its name. So a team never comes to be under a name that was
 // another region's, and the name that it was under never passes to another region.
-pub fn moves_no_team(before: Tournament, after: Details) -> Bool {
-  before.teams.all(team => before.details.regions.all(was => after.regions.all(now => {
+pub fn moves_no_team(before: Tournament, now: Region) -> Bool {
+  regions = before.details.regions
+  if regions.any(was => was.id == now.id and names.are_alike(was.name, now.name)) { return true }
+  before.teams.all(team => regions.all(was => {
     is_involved = team.entry.region_id == was.id or team.entry.region_id == now.id
-    had_it_too = before.details.regions.any(own => own.id == now.id and names.are_alike(own.name, now.name))
-    not is_involved or not names.are_alike(was.name, now.name) or had_it_too
-  })))
+    not is_involved or not names.are_alike(was.name, now.name)
+  }))
 }
 
 // Later balls aren't held to this, since nobody can mend a name once it's frozen.

@@ -1,9 +1,10 @@
 // What officials do to a tournament before its draw.
 import calls { Edit, Seen }
 import server/backend { Staff, Tx }
-import ../share/choices { Details, Group, Name, Title, max_teams, min_pots_for_byes }
+import ../share/choices { Details, Group, Name, Region, Title, max_teams, min_pots_for_byes }
 import ../share/labels { group_name }
 import ./access
+import ./changes
 import ./following { Lineup, PublicTeam }
 import ./names
 import ./state { State }
@@ -36,6 +37,7 @@ export mutation update(_: Staff, edit db: State, id: Text, change: Edit<Details>
   }
 
   check_keeps_teams(details, saved)
+  check_region_names(details, saved)
   spec before = saved
   saved.details = details
   for edit team in saved.teams {
@@ -90,6 +92,31 @@ fn check_keeps_teams(details: Details, saved: Tournament) {
       )
     }
   }
+}
+
+fn check_region_names(details: Details, saved: Tournament) {
+  claim if succeeds {
+    every region in details.regions { changes.moves_no_team(saved, region) }
+  }
+
+  for region in details.regions { check_region_name(region, saved) }
+}
+
+fn check_region_name(region: Region, saved: Tournament) {
+  claim succeeds == changes.moves_no_team(saved, region)
+
+  holders = saved.details.regions.filter(was => names.are_alike(was.name, region.name))
+
+  // It may keep its name, even one that an earlier release let another region share.
+  if holders.any(holder => holder.id == region.id) { return }
+  holder = holders.first_where(it => saved.has_teams_from(it.id) or saved.has_teams_from(region.id))
+    else return
+  refusal = match saved.details.region(region.id) {
+    some(was) => "{was.name} can't be renamed {holder.name}"
+    none => "A new region can't be called {holder.name}"
+  }
+
+  fail calls.invalid("{refusal}, since that name was another region's and one of them has teams.")
 }
 
 // Tidies what was typed, or says what's wrong with it.

@@ -1,9 +1,9 @@
 import calls { ExportCall }
 import test_tabs
 import server/scenarios { anonymous }
-import ../share/choices { Count, Region }
+import ../share/choices { Count }
 import ./account { joined, signed_in }
-import ./drawing { press_for, spring_cup }
+import ./drawing { press_for, set_up, southern_cup, spring_cup }
 import ./entries { coverage_of, enter_team, new_cup }
 import ./main { play }
 import ./following
@@ -45,6 +45,17 @@ pub fn retitling(id: Str, title: Title) -> ExportCall<Details> {
 pub fn giving_byes(id: Str, groups: Str) -> ExportCall<Details> {
   was = copy coverage_of(id).lineup.details
   Server.organizing.update(id, Edit.of(was, Details { ..was, byes: lettered(groups) }))
+}
+
+// Types these over the regions' names, in order, and adds a region for each that's left over.
+pub fn naming_regions(id: Str, typed: [Str]) -> ExportCall<Details> {
+  was = copy coverage_of(id).lineup.details
+  regions = List.filled_by(typed.size, at => Region {
+    id: was.regions.get(at)?.id else (100 + at),
+    name: typed[at],
+  })
+
+  Server.organizing.update(id, Edit.of(was, Details { ..was, regions }))
 }
 
 // Newest first.
@@ -124,6 +135,44 @@ test "a new format keeps every team, and empties only the pots that have gone" {
     _ = admin.send(shrinking)
     expect coverage_of(id).lineup.teams.map(team => team.pot)
       == [some(0), some(1), some(2), none, none]
+  })
+}
+
+test "a region can't take the name that another had, if either has teams" {
+  cases: List<(List<Str>, Str)> = [
+    (["South", "North", "East", "West"], "North can't be renamed South"),
+    (["Islands", "South", "East", "West", "north"], "A new region can't be called North"),
+    (["Islands", "South", "East", "North"], "West can't be renamed North"),
+    (["WEST", "South", "East", "Islands"], "North can't be renamed West"),
+    (["West", "South", "East"], "North can't be renamed West"),
+  ]
+  play(() => {
+    (id, admin) = (set_up(southern_cup()), signed_in("admin"))
+    before = coverage_of(id)
+    for (typed, refusal) in cases {
+      expect admin.send(naming_regions(id, typed)) fails e
+        and e.message
+          == "{refusal}, since that name was another region's and one of them has teams."
+      expect coverage_of(id) == before
+    }
+  })
+}
+
+test "teams follow any other renaming, and a later save may use the old name" {
+  play(() => {
+    (id, admin) = (set_up(southern_cup()), signed_in("admin"))
+    teams = copy coverage_of(id).lineup.teams
+    _ = admin.send(naming_regions(id, ["Islands", "South", "East", "West"]))
+    _ = admin.send(naming_regions(id, ["Islands", "SOUTH", "East", "West", "North"]))
+
+    // Neither of the last two has teams.
+    saved = admin.send(naming_regions(id, ["Islands", "SOUTH", "East", "North", "West"]))
+    expect coverage_of(id).lineup.teams == teams and teams[0].pot == 0
+    expect teams.map(team => Text(saved.region(team.entry.region_id)?.name else ""))
+      == ["Islands", "SOUTH", "East", "SOUTH"]
+
+    swapped = admin.send(naming_regions(new_cup(2, 2), ["South", "North", "East", "West"]))
+    expect swapped.region(north)?.name == "South"
   })
 }
 

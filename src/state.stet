@@ -84,7 +84,7 @@ pub State is saved_state.Stored {
 
     none_moved = tournaments.all_changes(before.tournaments, (_, was, now) => {
       (some(old_cup), some(new_cup)) = (was, now) else return true
-      changes.moves_no_team(old_cup, new_cup.details)
+      new_cup.details.regions.all(region => changes.moves_no_team(old_cup, region))
     })
 
     kept_regions = tx.keeps_rule("renaming the regions moves no team to another", none_moved)

@@ -31,6 +31,10 @@ pub fn Tournament.has_distinct_names(self) -> Bool {
 
 pub fn Tournament.pot_size(self, pot: Int) -> Int { @teams.count(team => team.pot == pot) }
 
+pub fn Tournament.has_teams_from(self, region_id: Int) -> Bool {
+  @teams.any(team => team.entry.region_id == region_id)
+}
+
 pub fn Tournament.group_of(self, team: Int) -> Int? {
   @balls.first_where(ball => ball.team == team)?.placement.group
 }
