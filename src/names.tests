@@ -5,7 +5,7 @@ import ../share/joining { anyone_may_join }
 import ./account { mailed_code, signed_in }
 import ./entries { coverage_of, enter_team, new_cup }
 import ./main { play }
-import ./organizing { cup_details, north }
+import ./organizing { creating_titled, cup_details, naming_regions, north }
 import ./people
 
 test "a name is refused, or is still valid once it has been tidied" (name: Name) {
@@ -92,4 +92,37 @@ test "every field for a name tidies it, and refuses one that can't be seen" with
       expect submit(field, "\u{ad} \u{2800}\u{200e}").0.status() == 400
     }
   })
+}
+
+// Whether the second name is accepted beside the first as a team, as a region and as a title.
+fn acceptances(first: Name, second: Name) -> List<Bool> {
+  (id, admin) = (new_cup(2, 2), signed_in("admin"))
+  _ = enter_team(admin, id, first, north)
+  _ = admin.send(naming_regions(id, [first]))
+  _ = admin.send(creating_titled(first))
+  [
+    admin.post_call(Server.entries.enter(id, Entry { name: second, region_id: north })),
+    admin.post_call(naming_regions(id, [first, second])),
+    admin.post_call(creating_titled(second)),
+  ].map(reply => {
+    expect reply.status() is 200 | 400
+    reply.status() == 200
+  })
+}
+
+test "a Turkish name in capitals is the same team, region or title" with scenarios {
+  (first, second): (Name, Name) = each(
+    ("Beşiktaş", "BEŞİKTAŞ"),
+    ("Kasımpaşa", "KASIMPAŞA"),
+    ("Şehir Kupası", "ŞEHİR KUPASI"),
+    ("Sarıyer", "Sariyer"),
+    ("Inter", "INTER"),
+  )
+  play(() => { expect acceptances(first, second) == [false, false, false] })
+}
+
+test "other accents and punctuation still tell names apart" with scenarios {
+  (first, second): (Name, Name) =
+    each(("Évry", "Evry"), ("St Marys", "St Mary's"), ("Άρης", "ΑΡΗΣ"))
+  play(() => { expect acceptances(first, second) == [true, true, true] })
 }
