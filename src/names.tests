@@ -53,6 +53,41 @@ test "a name keeps the hidden characters that its script or its emoji need" {
   expect tidy(name) == name
 }
 
+test "every letter counts as the same as its capital and its small form" {
+  for c in chars_with(each("Lu", "Ll", "Lt")) {
+    name = "a{c}a"
+    expect are_alike(name, unicode.upper(name)) and are_alike(name, unicode.lower(name))
+    expect are_alike(name, "a{unicode.lower_char(c)}a")
+  }
+}
+
+// Each row has the ways to type one letter or mark.
+const spellings: List<List<Str>> = [
+  ["i", "I", "İ", "ı", "I\u{307}", "i\u{307}"],
+  ["í", "Í", "ı\u{301}", "İ\u{301}"],
+  ["ị", "Ị", "ı\u{323}", "İ\u{323}"],
+  ["ï", "Ï"],
+  ["l", "L"],
+  ["z", "Z"],
+  ["ż", "Ż", "z\u{307}"],
+  ["s", "S"],
+  ["ş", "Ş"],
+  ["α", "Α"],
+  ["ά", "Ά"],
+  [""],
+]
+
+test "two names are alike exactly when they have the same letters, however those are typed" {
+  typed = List
+    .filled_by(spellings.size, row => spellings[row].map(text => (row, text)))
+    .flat_map(row => row)
+  for (first_row, first) in typed {
+    for (second_row, second) in typed {
+      expect are_alike("Ki{first}r{first}", "Ki{second}r{second}") == (first_row == second_row)
+    }
+  }
+}
+
 type NameField = new_team | edited_team | title | region | invitation | joining
 
 // Returns the reply, and every name that's then on show.
