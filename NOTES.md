@@ -45,7 +45,7 @@ The download:
 
 ## Other rules
 - A tournament has 2 to 8 groups, 2 to 8 pots, and 1 to 16 regions. Each region has its own limit, which starts at 1.
-- Names lose their extra spaces of any kind, and any character that changes the direction of text. One with nothing to see is refused, and two that differ only in case or in hidden characters count as the same. Names that look the same in two alphabets count as different.
+- Names lose their extra spaces of any kind, and any character that changes the direction of text. One with nothing to see is refused, and two that differ only in case or in hidden characters count as the same. So do i, I, İ and ı. Other accents and punctuation still count. Names that look the same in two alphabets count as different.
 - Alike teams or regions that an earlier release saved are reported to everyone, by name, with the other things that stop the draw. A draw that had already begun with them carries on to its end.
 - Titles are compared as names are, and the refusal gives the title. A tournament may keep its own or change its case, and deleting or retitling it frees the title. Two that an earlier release saved with one title can still be edited and drawn.
 - Places go to whoever enters first.

@@ -26,6 +26,7 @@ Byes need three pots or more, a group has one at most, and at least one group ha
 - Unsaved changes to the conditions stop the first ball only for the official who made them, in the browser that holds them. Changes on another device hold nothing up, so the draw starts with the saved conditions.
 - A draw can't be repeated under the same title, but a repeat under a different title can't be detected.
 - Names that look the same in two alphabets count as different. So "Ayr" with a Cyrillic A can be entered beside "Ayr", and an official has to notice.
+- Case is ignored in teams, regions and titles, and i, I, İ and ı count as one letter. Other accents and punctuation still count, even where capitals drop an accent, so `ΑΡΗΣ` can be entered beside `Άρης`.
 
 ## What's proved
 These hold for every change that the server can make, and are also checked at each save (src/state.stet):
@@ -74,7 +75,7 @@ Where the proofs stop:
 - That no draw starts from a device that holds that official's unsaved changes to its conditions. The page sees to that too, since the server never hears of them.
 - That a press draws one team through lost replies, crashes and restarts.
 - That valid entries, edits, titles and byes are accepted, that a removed group takes its bye with it, and that each of the store's rules refuses a bad change.
-- Which names count as the same, or as blank. That's tried with each of Unicode's spaces, controls and ignorable characters.
+- Which names count as the same, or as blank. That's tried with each of Unicode's spaces, controls and ignorable characters, and each letter that has a case.
 - That the server starts on old data that has alike names or titles, and that the names can be mended. Also that a draw from before there were byes opens with none, and can be finished.
 - That each team in a pot is as likely, given fair random numbers.
 - That no mutation's reply gives away a name, and that no reply gives an email address, or who entered a team, to anyone but that person or an official.

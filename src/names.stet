@@ -9,7 +9,21 @@ pub fn checked(typed: Str) -> Text {
 }
 
 // Names that count as the same have the same key.
-pub fn key_of(name: Str) -> Text { unicode.name_key(visible_part(name)) }
+pub fn key_of(name: Str) -> Text {
+  var key = "", is_on_i = false
+  for c in unicode.nfd(unicode.name_key(visible_part(name))).chars {
+    if unicode.mark_category(c) is none { is_on_i = c is 'i' | 'ı' }
+    match c {
+      // Turkish pairs ı with I and i with İ, which is by now an i and a dot. A name doesn't say
+      // what language it's in, so all four are one letter.
+      'ı' => key.push('i')
+      '\u{307}' if is_on_i => {}
+      else => key.push_char(c)
+    }
+  }
+
+  key
+}
 
 pub fn are_alike(a: Str, b: Str) -> Bool { key_of(a) == key_of(b) }
 
