@@ -156,6 +156,12 @@ test "a Turkish name in capitals is the same team, region or title" with scenari
   play(() => { expect acceptances(first, second) == [false, false, false] })
 }
 
+test "a phone's apostrophe or quotation mark makes no other team, region or title" with scenarios {
+  (first, second): (Name, Name) =
+    each(("St Mary's", "St Mary’s"), ("'t Zand", "‘t Zand"), (`Ayr "B"`, "Ayr “B”"))
+  play(() => { expect acceptances(first, second) == [false, false, false] })
+}
+
 test "other accents and punctuation still tell names apart" with scenarios {
   (first, second): (Name, Name) =
     each(("Évry", "Evry"), ("St Marys", "St Mary's"), ("Άρης", "ΑΡΗΣ"))
