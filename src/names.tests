@@ -74,10 +74,18 @@ const spellings: List<List<Str>> = [
   ["ş", "Ş"],
   ["α", "Α"],
   ["ά", "Ά"],
+  ["'", "‘", "’"],
+  [`"`, "“", "”"],
+  ["''"],
+  ["„"],
+  ["«"],
+  ["´"],
+  [","],
+  ["-"],
   [""],
 ]
 
-test "two names are alike exactly when they have the same letters, however those are typed" {
+test "two names are alike exactly when they have the same letters and marks, however they're typed" {
   typed = List
     .filled_by(spellings.size, row => spellings[row].map(text => (row, text)))
     .flat_map(row => row)
