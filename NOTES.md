@@ -20,6 +20,7 @@ The entries:
 - Giving, moving or removing a bye changes no team's pot.
 - Each team is from one of its tournament's regions. No team or region takes another's name, and no draw begins while two of its teams or regions share one.
 - No save gives a region, new or renamed, the name that another had before that save, if either has teams.
+- A team's name is never taken twice in a tournament, whatever its case or the shape of its apostrophes.
 - A team never keeps its pot through a change of its name or region, unless an official made the change.
 - From the first ball on, nothing about a tournament changes but its draw, and it can't be deleted.
 
@@ -45,7 +46,7 @@ The download:
 
 ## Other rules
 - A tournament has 2 to 8 groups, 2 to 8 pots, and 1 to 16 regions. Each region has its own limit, which starts at 1.
-- Names lose their extra spaces of any kind, and any character that changes the direction of text. One with nothing to see is refused, and two that differ only in case or in hidden characters count as the same. So do i, I, İ and ı. Other accents and punctuation still count. Names that look the same in two alphabets count as different.
+- Names lose their extra spaces of any kind, and any character that changes the direction of text. One with nothing to see is refused, and two that differ only in case or in hidden characters count as the same. The letters i, I, İ and ı count as one, and so do the marks ' ‘ ’, and the marks " “ ”. Other accents and punctuation still count, and a name is shown as it was typed. Names that look the same in two alphabets count as different.
 - Alike teams or regions that an earlier release saved are reported to everyone, by name, with the other things that stop the draw. A draw that had already begun with them carries on to its end.
 - Titles are compared as names are, and the refusal gives the title. A tournament may keep its own or change its case, and deleting or retitling it frees the title. Two that an earlier release saved with one title can still be edited and drawn.
 - Places go to whoever enters first.

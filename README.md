@@ -26,7 +26,7 @@ Byes need three pots or more, a group has one at most, and at least one group ha
 - Unsaved changes to the conditions stop the first ball only for the official who made them, in the browser that holds them. Changes on another device hold nothing up, so the draw starts with the saved conditions.
 - A draw can't be repeated under the same title, but a repeat under a different title can't be detected.
 - Names that look the same in two alphabets count as different. So "Ayr" with a Cyrillic A can be entered beside "Ayr", and an official has to notice.
-- Case is ignored in teams, regions and titles, and i, I, İ and ı count as one letter. Other accents and punctuation still count, even where capitals drop an accent, so `ΑΡΗΣ` can be entered beside `Άρης`.
+- Case is ignored in teams, regions and titles, and i, I, İ and ı count as one letter, ' ‘ ’ as one mark, and " “ ” as another. Other accents and punctuation still count, even where capitals drop an accent, so `ΑΡΗΣ` can be entered beside `Άρης`.
 
 ## What's proved
 These hold for every change that the server can make, and are also checked at each save (src/state.stet):

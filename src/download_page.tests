@@ -1,6 +1,8 @@
 // The button that downloads the groups.
 import test_tabs { BrowserTab, css, open_tab }
 import server/scenarios { becomes_true, kill, start, wait }
+import ./account { signed_in }
+import ./drawing { press_for, set_up, southern_cup }
 import ./main { play }
 import ./spreadsheet { autumn, rows_in, with_contacts, without_contacts }
 
@@ -75,5 +77,18 @@ test "a click saves one file, even if the request or its reply is lost" {
     tab.click("Download the groups")
     wait(45s)
     expect tab.downloads().map(file => rows_in(file.text())) == [rows_in(with_contacts)]
+  })
+}
+
+test "names keep their own apostrophes and letters, on the screen and in the file" {
+  var cup = southern_cup()
+  typed: List<Text> = ["St Mary’s", "KASIMPAŞA", "Ayr “B”", "Sarıyer"]
+  for at, name in typed { cup.teams[at].entry.name = name }
+  play(() => {
+    (id, admin) = (set_up(cup), signed_in("admin"))
+    for number in 1..=4 { admin.send(press_for(id, number)) }
+    tab = open_tab("/tournaments/{id}")
+    expect tab.texts(css(".group .name")).sorted() == typed.sorted()
+    expect download_rows(tab)[1..].map(row => row[2]).sorted() == typed.sorted()
   })
 }

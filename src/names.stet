@@ -18,6 +18,10 @@ pub fn key_of(name: Str) -> Text {
       // what language it's in, so all four are one letter.
       'ı' => key.push('i')
       '\u{307}' if is_on_i => {}
+
+      // Phones curl these as they're typed.
+      '‘' | '’' => key.add("'")
+      '“' | '”' => key.add(`"`)
       else => key.push_char(c)
     }
   }

@@ -10,10 +10,10 @@ import ../share/choices { Count, Details, Notice, Region, Title }
 import ./account { signed_in }
 import ./download_page { download_rows }
 import ./draw { Roll, after_rolls }
-import ./drawing { press_for }
+import ./drawing { press_for, southern_cup }
 import ./entries { coverage_of, edit_team, obstacles_to }
 import ./main { server_settings }
-import ./organizing { creating_titled, retitling, titles }
+import ./organizing { creating_titled, naming_regions, retitling, titles }
 import ./placement { Placement }
 import ./readiness { cup_of }
 import ./state
@@ -147,6 +147,50 @@ test "a draw that began with alike names carries on to its end" {
     expect obstacles_to("cup-0").is_empty()
     for number in 2..=4 { signed_in("admin").send(press_for("cup-0", number)) }
     expect coverage_of("cup-0").balls.size == 4
+  })
+}
+
+fn cup_with_two_marys(title: Title) -> Tournament {
+  var cup = southern_cup()
+  cup.details.title = title
+  cup.teams[0].entry.name = "St Mary's"
+  cup.teams[1].entry.name = "St Mary’s"
+  cup
+}
+
+test "names and titles that have only now become alike come under the same rules" with test_tabs {
+  begun = after_rolls(cup_with_two_marys("Şehir Kupası"), [0])
+  play_on([begun, cup_with_two_marys("ŞEHİR KUPASI")], () => {
+    admin = signed_in("admin")
+    for number in 2..=4 { admin.send(press_for("cup-0", number)) }
+    rows = download_rows(admin.open_tab("/tournaments/cup-0"))
+    expect rows[1..].map(row => row[2]) == ["St Mary's", "Derby", "St Mary’s", "Crewe"]
+
+    expect obstacles_to("cup-1") == ["2 teams are called St Mary's."]
+    expect admin.send(press_for("cup-1", 1)) fails e and e.kind is :invalid
+    edit_team(admin, "cup-1", 1, second => { second.name = "Bath" })
+    for number in 1..=4 { admin.send(press_for("cup-1", number)) }
+
+    expect admin.send(creating_titled("şehir kupasi")) fails e
+      and e.message == "There's already a tournament called şehir kupasi."
+    expect titles() == ["ŞEHİR KUPASI", "Şehir Kupası"]
+  })
+}
+
+test "either of two alike regions with teams can be renamed, while the other keeps the name" {
+  var cup = southern_cup()
+  cup.details.regions[0].name = "King's"
+  cup.details.regions[1].name = "King’s"
+  typed: List<Str> = if each(true, false) {
+    ["North", "KING'S", "East"]
+  } else {
+    ["King's", "South", "East"]
+  }
+
+  play_on([cup], () => {
+    expect obstacles_to("cup-0") == ["2 regions are called King's."]
+    _ = signed_in("admin").send(naming_regions("cup-0", typed))
+    expect obstacles_to("cup-0").is_empty()
   })
 }
 
