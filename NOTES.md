@@ -1,8 +1,7 @@
 # Notes
 
 ## Open questions
-- **Who should get Contact and Email in the downloaded groups?** The ticket puts the button on the Draw tab, which is public, and all of its cases are an official's. Names and addresses reach only that person and officials, so that rule is kept. Everyone can download, but a visitor's file has those two cells empty, and a secretary's has them only for their own teams. Letting clubs see each other's would mean changing that rule.
-- **Is an apostrophe before `=1+1` acceptable?** A CSV file has no other way to say that a cell is text, short of making it a formula. Google Sheets hides the apostrophe, but Excel, LibreOffice and Numbers show `'=1+1`. An .xlsx file wouldn't need it.
+None.
 
 ## Rules that always hold
 Who may see and do what:
@@ -68,4 +67,4 @@ The download:
 - From the last ball on, everyone's Draw tab has "Download the groups", also during a replay. It saves the finished draw as a CSV file that's named for the tournament.
 - The file's columns are Group, Pot, Team, Region, Contact and Email, and its rows go by group and then by pot. A bye's row has only its group and pot, and every row has six cells.
 - Contact and Email are those of whoever entered the team, and are empty if the person who downloads may not see them.
-- A name that a spreadsheet would run, or turn into a number, such as `=1+1` or `007`, has an apostrophe put before it. So does a formula that directly follows a comma, a semicolon or a quotation mark in a name, in case the spreadsheet splits cells there.
+- A name that a spreadsheet would run, such as `=1+1`, has an apostrophe put before it. So does a formula that directly follows a comma, a semicolon or a quotation mark in a name, in case the spreadsheet splits cells there. Some names in figures get one too, such as `007`, but a name such as `April 25` is written as typed.

@@ -2,7 +2,7 @@
 
 An amateur soccer draw for up to sixteen teams, revealed one ball at a time. Club secretaries enter their teams, and officials sort them into pots and set each region's limit. If the teams don't fill the groups, some groups get a bye. Each press draws a team and puts it in the first group that still allows a complete draw. Anyone can watch live, read why groups were skipped, and replay the draw. NOTES.md has the rules.
 
-Once a draw is complete, "Download the groups" on its Draw tab saves them as a CSV file for a spreadsheet. An official's file has the name and email address of whoever entered each team, a secretary's has only their own, and a visitor's has none.
+Once a draw is complete, "Download the groups" on its Draw tab saves them as a CSV file for a spreadsheet. An official's file has the name and email address of whoever entered each team, a secretary's has only their own, and a visitor's has none. A name that looks like a formula has an apostrophe before it. A name such as `April 25` is written as typed, so a spreadsheet may take it for a date.
 
     ADMIN_EMAIL=you@example.com ADMIN_PASSWORD=… stet run --watch
 

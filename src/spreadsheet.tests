@@ -156,7 +156,8 @@ test "nothing that someone typed is run or read as a number, in any column" with
 }
 
 test "a harmless name gets no apostrophe" with scenarios {
-  typed: Name = each("E9", "1860", "1. FC Köln", "'s-Hertogenbosch", `"Ayr", North; 東京`)
+  typed: Name =
+    each("E9", "1860", "1. FC Köln", "April 25", "'s-Hertogenbosch", `"Ayr", North; 東京`)
   play(() => { expect cells_for_name(typed) == List.filled(3, Text(typed)) })
 }
 
