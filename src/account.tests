@@ -28,10 +28,11 @@ pub fn mailed_code(name: Str, since: Checkpoint) -> Text {
   Text(line.cut('#').1 else line)
 }
 
-// The settings in `play` add an admin, who is `signed_in("admin")`.
-pub fn signed_in(name: Str) -> TestClient {
+// The settings in `play` add an admin, who is `signed_in("admin")`. A person's tabs share one
+// browser, unless another device is named.
+pub fn signed_in(name: Str, device: Str? = none) -> TestClient {
   signing_in = Server.account.sign_in("{name}@example.com", "a-password")
-  as_user(name).with_login(anonymous().post_call(signing_in))
+  as_user(device else name).with_login(anonymous().post_call(signing_in))
 }
 
 pub fn join_by_form(tab: BrowserTab, name: Str) {

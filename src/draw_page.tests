@@ -242,7 +242,11 @@ test "clicks on two screens within three seconds draw one team, however they got
     id = seeded_cup(["ns", "es"])
     officials = [
       signed_in("admin"),
-      if is_one_account { signed_in("admin") } else { invited("olga", :official).0 },
+      if is_one_account {
+        signed_in("admin", device: "laptop")
+      } else {
+        invited("olga", :official).0
+      },
     ]
     tabs = officials.map(official => official.open_tab("/tournaments/{id}"))
     starter = tabs[if did_second_start { 1 } else { 0 }]

@@ -1,7 +1,7 @@
 // What's typed and not saved is kept, and unsaved conditions hold up the first ball.
 import calls { Seen }
 import test_tabs { BrowserTab, css, role }
-import server/scenarios { TestClient, anonymous, as_user, wait }
+import server/scenarios { TestClient, anonymous, wait }
 import ../share/choices { Details, Entry }
 import ../share/labels { group_letter }
 import ./account { joined, signed_in }
@@ -167,11 +167,6 @@ fn change(tab: BrowserTab, part: Part, is_second: Bool) {
   }
 }
 
-fn admin_on_another_device() -> TestClient {
-  signing_in = Server.account.sign_in("admin@example.com", "a-password")
-  as_user("laptop").with_login(anonymous().post_call(signing_in))
-}
-
 test "a device starts the draw exactly when it holds no unsaved change to the conditions" (
   steps: Steps,
   starter: Starter,
@@ -201,7 +196,7 @@ test "a device starts the draw exactly when it holds no unsaved change to the co
     screen = match starter {
       :same_tab => copy tab
       :another_tab => admin.open_tab("/tournaments/{id}")
-      :another_device => admin_on_another_device().open_tab("/tournaments/{id}")
+      :another_device => signed_in("admin", device: "laptop").open_tab("/tournaments/{id}")
     }
 
     screen.click("Draw")
