@@ -74,7 +74,7 @@ Where the proofs stop:
 - That clicks on two screens within three seconds draw one team, on one account or two, even if a screen has just opened the draw or its requests are late, lost or repeated. The page sees to that, since the proved rule goes by accounts and by when each press reaches the server. So a screen that opens a begun draw waits three seconds.
 - That no draw starts from a device that holds that official's unsaved changes to its conditions. The page sees to that too, since the server never hears of them.
 - That a press draws one team through lost replies, crashes and restarts.
-- That valid entries, edits, titles and byes are accepted, that a removed group takes its bye with it, and that each of the store's rules refuses a bad change.
+- That valid entries, edits, titles, renamed regions and byes are accepted, that a removed group takes its bye with it, and that each of the store's rules refuses a bad change.
 - Which names count as the same, or as blank. That's tried with each of Unicode's spaces, controls and ignorable characters, and each letter that has a case.
 - That the server starts on old data that has alike names or titles, and that the names can be mended. Also that a draw from before there were byes opens with none, and can be finished.
 - That each team in a pot is as likely, given fair random numbers.
