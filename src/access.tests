@@ -4,13 +4,14 @@ import server/scenarios { Reply, TestClient, anonymous, as_user, checkpoint }
 import server/two_worlds
 import ../share/choices { Entry }
 import ./account { joined, mailed_code, signed_in }
-import ./drawing { press_for, seeded_cup, spring_cup }
+import ./drawing { press_for, save_spring_cup, seeded_cup }
 import ./entries { coverage_of, enter_team, new_cup }
+import ./following
+import ./helpers/cups { north }
 import ./main { play }
-import ./organizing { north }
+import ./organizing
 import ./people { invited }
 import ./reset
-import ./following
 import ./spreadsheet
 
 // This fails if a user can see or change what's another's, or use what's only for staff. It finds
@@ -135,7 +136,7 @@ fn set_up_users(name: Str) -> Customer {
     (invited("clerk-{name}", :official), invited("left-{name}", :official))
   admin.send(press_for(seeded_cup(["ns", "es"]), 1))
   manage_teams(user, name)
-  finished = spring_cup(user)
+  finished = save_spring_cup(user)
   for number in 1..=4 { admin.send(press_for(finished, number)) }
   _ = user.send(Server.spreadsheet.download(finished))
   Customer {

@@ -1,7 +1,7 @@
 import random
-import ./draw { Roll, after_rolls }
+import ./draw { Roll }
+import ./helpers/cups { after_rolls, autumn_cup, cup_of, tight_cup, tight_cup_with_byes }
 import ./model { Seating }
-import ./readiness { autumn_cup, cup_of, tight_cup, tight_cup_with_byes }
 
 // The reasons that are given for this ball, when the teams come out in order.
 fn reasons(cup: Tournament, number: Int) -> List<Text> {

@@ -2,7 +2,8 @@
 import test_tabs { BrowserTab, css, open_tab }
 import server/scenarios { becomes_true, kill, start, wait }
 import ./account { signed_in }
-import ./drawing { press_for, set_up, southern_cup }
+import ./drawing { press_for, set_up }
+import ./helpers/cups { spring_cup }
 import ./main { play }
 import ./spreadsheet { autumn, rows_in, with_contacts, without_contacts }
 
@@ -81,7 +82,7 @@ test "a click saves one file, even if the request or its reply is lost" {
 }
 
 test "names keep their own apostrophes and letters, on the screen and in the file" {
-  var cup = southern_cup()
+  var cup = spring_cup()
   typed: List<Text> = ["St Mary’s", "KASIMPAŞA", "Ayr “B”", "Sarıyer"]
   for at, name in typed { cup.teams[at].entry.name = name }
   play(() => {

@@ -1,13 +1,4 @@
-import ./readiness { autumn_cup, cup_of, tight_cup, tight_cup_with_byes }
-
-pub fn after_rolls(cup: Tournament, rolls: [Roll]) -> Tournament {
-  var current = copy cup
-  for roll in rolls {
-    current = with_next_ball(current, roll, "olga", Moment.epoch())
-  }
-
-  current
-}
+import ./helpers/cups { after_rolls, autumn_cup, cup_of, tight_cup, tight_cup_with_byes }
 
 test "each team that's left in the first pot is as likely as the others" {
   drawn_count = each(0..8)

@@ -6,10 +6,10 @@ import server/scenarios { becomes_true, wait }
 import ./account { joined, signed_in }
 import ./drawing { press_for, seeded_cup, set_up }
 import ./entries { coverage_of, enter_team, new_cup }
+import ./helpers/cups { autumn_cup, north }
 import ./main { play }
-import ./organizing { north }
+import ./organizing
 import ./people { invited }
-import ./readiness { autumn_cup }
 
 with scenarios, test_tabs
 

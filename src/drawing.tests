@@ -2,10 +2,10 @@ import calls { Edit, ExportCall }
 import server/scenarios { TestClient, anonymous, kill, start, wait }
 import ./account { joined, signed_in }
 import ./entries { coverage_of, edit_team, enter_team, new_cup, obstacles_to }
+import ./helpers/cups { autumn_cup, cup_of, north }
 import ./main { play }
-import ./organizing { giving_byes, north }
+import ./organizing { giving_byes }
 import ./people { invited }
-import ./readiness { autumn_cup, cup_of }
 
 with scenarios
 
@@ -26,7 +26,7 @@ pub fn set_up(cup: Tournament) -> Text {
 
 // Pot 1 has Ayr (North) and Bath (South), and Pot 2 has Crewe (East) and Derby (West). This
 // secretary enters Crewe, and the admin enters the rest.
-pub fn spring_cup(secretary: TestClient) -> Text {
+pub fn save_spring_cup(secretary: TestClient) -> Text {
   (id, admin) = (new_cup(2, 2), signed_in("admin"))
   for at, name in ["Ayr", "Bath", "Crewe", "Derby"] {
     team = enter_team(if name == "Crewe" { secretary } else { admin }, id, name, north + at)
@@ -34,13 +34,6 @@ pub fn spring_cup(secretary: TestClient) -> Text {
   }
 
   id
-}
-
-// The same teams, but with Derby from South, so that South's limit decides where it goes.
-pub fn southern_cup() -> Tournament {
-  var cup = cup_of(["ns", "es"])
-  for at, name in ["Ayr", "Bath", "Crewe", "Derby"] { cup.teams[at].entry.name = name }
-  cup
 }
 
 pub fn press_for(id: Str, number: Int) -> ExportCall<()> {

@@ -1,10 +1,11 @@
 import server/scenarios { TestClient, anonymous, kill, start }
 import ../share/choices { Count, Details, Group }
 import ./account { joined, signed_in }
-import ./drawing { press_for, spring_cup }
+import ./drawing { press_for, save_spring_cup }
 import ./following { Coverage }
+import ./helpers/cups { cup_details, east, north, south }
 import ./main { play }
-import ./organizing { cup_details, east, north, south }
+import ./organizing
 import ./races { Timing, race }
 
 with scenarios
@@ -117,7 +118,7 @@ test "a secretary can't swap two teams' pots by swapping their names" {
 test "a team whose secretary changes its region has no pot until an official chooses again" {
   play(() => {
     (ann, admin) = (joined("ann"), signed_in("admin"))
-    id = spring_cup(ann)
+    id = save_spring_cup(ann)
     for region_id in [north, east] {
       edit_team(ann, id, 2, crewe => { crewe.region_id = region_id })
       expect coverage_of(id).lineup.teams.map(team => team.pot) == [some(0), some(0), none, some(1)]
@@ -134,7 +135,7 @@ test "a team whose secretary changes its region has no pot until an official cho
 test "a team keeps its pot through a save that changes nothing, and an official's edit" {
   play(() => {
     (ann, admin) = (joined("ann"), signed_in("admin"))
-    id = spring_cup(ann)
+    id = save_spring_cup(ann)
     edit_team(ann, id, 2, _ => {})
     expect coverage_of(id).lineup.teams[2].pot == 1
     edit_team(admin, id, 2, crewe => { crewe.region_id = north })

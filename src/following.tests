@@ -3,8 +3,8 @@ import server/scenarios
 import ./account { join_by_form, signed_in }
 import ./drawing { press_for, seeded_cup }
 import ./entries { enter_team, new_cup }
+import ./helpers/cups { north }
 import ./main { play }
-import ./organizing { north }
 
 test "a visitor sees the empty list, joins, and signs out again" with scenarios, test_tabs {
   play(() => {

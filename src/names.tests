@@ -4,8 +4,9 @@ import ../share/choices { Entry, Name }
 import ../share/joining { anyone_may_join }
 import ./account { mailed_code, signed_in }
 import ./entries { coverage_of, enter_team, new_cup }
+import ./helpers/cups { cup_details, north }
 import ./main { play }
-import ./organizing { creating_titled, cup_details, naming_regions, north }
+import ./organizing { creating_titled, naming_regions }
 import ./people
 
 test "a name is refused, or is still valid once it has been tidied" (name: Name) {

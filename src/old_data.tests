@@ -9,13 +9,13 @@ import server/store
 import ../share/choices { Count, Details, Notice, Region, Title }
 import ./account { signed_in }
 import ./download_page { download_rows }
-import ./draw { Roll, after_rolls }
-import ./drawing { press_for, southern_cup }
+import ./draw { Roll }
+import ./drawing { press_for }
 import ./entries { coverage_of, edit_team, obstacles_to }
+import ./helpers/cups { after_rolls, cup_of, spring_cup }
 import ./main { server_settings }
 import ./organizing { creating_titled, naming_regions, retitling, titles }
 import ./placement { Placement }
-import ./readiness { cup_of }
 import ./state
 import ./tournament { Ball, Team, Tournament }
 
@@ -151,7 +151,7 @@ test "a draw that began with alike names carries on to its end" {
 }
 
 fn cup_with_two_marys(title: Title) -> Tournament {
-  var cup = southern_cup()
+  var cup = spring_cup()
   cup.details.title = title
   cup.teams[0].entry.name = "St Mary's"
   cup.teams[1].entry.name = "St Mary’s"
@@ -178,7 +178,7 @@ test "names and titles that have only now become alike come under the same rules
 }
 
 test "either of two alike regions with teams can be renamed, while the other keeps the name" {
-  var cup = southern_cup()
+  var cup = spring_cup()
   cup.details.regions[0].name = "King's"
   cup.details.regions[1].name = "King’s"
   typed: List<Str> = if each(true, false) {

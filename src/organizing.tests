@@ -3,35 +3,13 @@ import test_tabs
 import server/scenarios { anonymous }
 import ../share/choices { Count }
 import ./account { joined, signed_in }
-import ./drawing { press_for, set_up, southern_cup, spring_cup }
+import ./drawing { press_for, save_spring_cup, set_up }
 import ./entries { coverage_of, enter_team, new_cup }
-import ./main { play }
 import ./following
+import ./helpers/cups { cup_details, lettered, north, spring_cup }
+import ./main { play }
 
 with scenarios
-
-pub const north = 1
-pub const south = 2
-pub const east = 3
-pub const west = 4
-
-// "AC" is Groups A and C.
-pub fn lettered(groups: Str) -> List<Group> { groups.bytes.map(letter => Group(letter - 'A')) }
-
-pub fn cup_details(group_count: Count, pot_count: Count, byes: Str = "") -> Details {
-  Details {
-    title: "Spring Cup",
-    group_count,
-    pot_count,
-    byes: lettered(byes),
-    regions: [
-      Region { id: north, name: "North" },
-      Region { id: south, name: "South" },
-      Region { id: east, name: "East" },
-      Region { id: west, name: "West" },
-    ],
-  }
-}
 
 pub fn creating_titled(title: Title) -> ExportCall<Text> {
   Server.organizing.create(Details { ..cup_details(2, 2), title })
@@ -147,7 +125,7 @@ test "a region can't take the name that another had, if either has teams" {
     (["West", "South", "East"], "North can't be renamed West"),
   ]
   play(() => {
-    (id, admin) = (set_up(southern_cup()), signed_in("admin"))
+    (id, admin) = (set_up(spring_cup()), signed_in("admin"))
     before = coverage_of(id)
     for (typed, refusal) in cases {
       expect admin.send(naming_regions(id, typed)) fails e
@@ -160,7 +138,7 @@ test "a region can't take the name that another had, if either has teams" {
 
 test "teams follow any other renaming, and a later save may use the old name" {
   play(() => {
-    (id, admin) = (set_up(southern_cup()), signed_in("admin"))
+    (id, admin) = (set_up(spring_cup()), signed_in("admin"))
     teams = copy coverage_of(id).lineup.teams
     _ = admin.send(naming_regions(id, ["Islands", "South", "East", "West"]))
     _ = admin.send(naming_regions(id, ["Islands", "SOUTH", "East", "West", "North"]))
@@ -263,7 +241,7 @@ test "an official deletes a tournament, unless a team has entered since they loo
 test "a draw can't be repeated under the same title" {
   play(() => {
     admin = signed_in("admin")
-    id = spring_cup(admin)
+    id = save_spring_cup(admin)
     for number in 1..=4 { admin.send(press_for(id, number)) }
     expect admin.send(creating_titled("Spring Cup")) fails e
       and e.message == "There's already a tournament called Spring Cup."

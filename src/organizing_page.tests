@@ -2,12 +2,12 @@
 import test_tabs { BrowserTab, css, role }
 import server/scenarios { wait }
 import ./account { joined, signed_in }
-import ./drawing { seeded_cup, set_up, southern_cup }
+import ./drawing { seeded_cup, set_up }
 import ./entries { coverage_of, enter_team, new_cup }
+import ./helpers/cups { autumn_cup, cup_details, cup_of, lettered, north, spring_cup }
 import ./main { play }
-import ./organizing { cup_details, giving_byes, lettered, north, titles }
+import ./organizing { giving_byes, titles }
 import ./people { invited }
-import ./readiness { autumn_cup, cup_of }
 
 with scenarios, test_tabs
 
@@ -199,7 +199,7 @@ test "a new tournament whose reply is lost isn't told that its own title is take
 
 test "retyping the regions in another order is refused, and moves no team" {
   play(() => {
-    id = set_up(southern_cup())
+    id = set_up(spring_cup())
     (before, tab) =
       (coverage_of(id), signed_in("admin").open_tab("/tournaments/{id}?tab=conditions"))
     tab.type("Region 1", "South")

@@ -6,8 +6,9 @@ import ./account { signed_in }
 import ./download_page { download_rows }
 import ./drawing { press_for, seeded_cup }
 import ./entries { enter_team, new_cup }
+import ./helpers/cups { cup_details, lettered, north }
 import ./main { play }
-import ./organizing { cup_details, lettered, north }
+import ./organizing
 import ./people { invited }
 import ./spreadsheet { autumn, rows_in, with_contacts }
 

@@ -10,10 +10,10 @@ import ./account { joined, signed_in }
 import ./drawing { press_for, seeded_cup, set_up }
 import ./entries { coverage_of, enter_team, new_cup }
 import ./following { Lineup }
+import ./helpers/cups { autumn_cup, west }
 import ./main { play }
-import ./organizing { creating_titled, giving_byes, retitling, titles, west }
+import ./organizing { creating_titled, giving_byes, retitling, titles }
 import ./people { invited }
-import ./readiness { autumn_cup }
 
 with scenarios
 

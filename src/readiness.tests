@@ -1,70 +1,8 @@
 import random
 import ../share/choices { Entry, Group, Name }
+import ./helpers/cups { autumn_cup, cup_details, cup_of, north, tight_cup, tight_cup_with_byes }
 import ./model { Seating }
-import ./organizing { cup_details, north }
 import ./tournament { Team }
-
-// Each text is a pot, and each letter in it is a team from the north, south, east or west. A team
-// is named for its region and its position, so "ns" makes N1 and S2.
-pub fn cup_of(pots: [Str], byes: Str = "") -> Tournament {
-  var cup = Tournament { details: cup_details(pots[0].size, pots.size, byes: byes) }
-  for pot, regions in pots {
-    for letter in regions.upper_ascii().bytes {
-      name = "{Char(letter)}{cup.teams.size + 1}"
-      region_id = north + ("NSEW".find(letter) else panic("that isn't a region"))
-      cup.teams.push(Team { id: name, entry: Entry { name, region_id }, secretary_id: "ann", pot })
-    }
-  }
-
-  cup
-}
-
-// A full tournament of any format. Each limit is the tightest that could hold its region's teams.
-pub fn tight_cup(groups: u8, pots: u8, regions: [u8; 16]) -> Tournament {
-  group_count: Int = 2 + groups % 7
-  pot_count = 16 / group_count - pots % (16 / group_count - 1)
-  letters = regions.map(region => Text("nsew"[region % 4..region % 4 + 1])).join("")
-  var cup =
-    cup_of(List.filled_by(pot_count, pot => letters[pot * group_count..(pot + 1) * group_count]))
-  tighten_limits(edit cup)
-  cup
-}
-
-fn tighten_limits(edit cup: Tournament) {
-  for i in 0..4 {
-    count: Int = cup.teams.count(team => team.entry.region_id == north + i)
-    cup.details.regions[i].limit = max(1, count.ceil_div(cup.details.group_count))
-  }
-}
-
-// The same for any format that has byes, which are in any of its groups.
-pub fn tight_cup_with_byes(seed: u32) -> Tournament {
-  var rng = random.new(seed)
-  group_count = 2 + rng.below(6)
-  pot_count = 3 + rng.below(15 / group_count - 1)
-  last_pot_size = 1 + rng.below(min(group_count - 1, 16 - group_count * (pot_count - 1)))
-  region_count = 2 + rng.below(3)
-  var pots = List.filled(pot_count, Text(""))
-  for team in 0..group_count * (pot_count - 1) + last_pot_size {
-    pots[team / group_count].push("nsew"[rng.below(region_count)])
-  }
-
-  var groups = List.filled_by(group_count, group => "{Char(u8('A' + group))}")
-  rng.shuffle(edit groups)
-  var cup = cup_of(pots.map(pot => pot[..]), byes: groups[last_pot_size..].join(""))
-  tighten_limits(edit cup)
-  rng.shuffle(edit cup.teams)
-  cup
-}
-
-// Pot 1 has Ayr (North) and Bath (South), Pot 2 has Crewe (East) and Derby (West), and Pot 3 has
-// Elgin (North).
-pub fn autumn_cup(bye: Str) -> Tournament {
-  var cup = cup_of(["ns", "ew", "n"], byes: bye)
-  cup.details.title = "Autumn Cup"
-  for at, name in ["Ayr", "Bath", "Crewe", "Derby", "Elgin"] { cup.teams[at].entry.name = name }
-  cup
-}
 
 fn texts(cup: Tournament) -> List<Text> { obstacles(cup).map(obstacle => obstacle.text) }
 

@@ -2,10 +2,8 @@
 // would notice if a rule were weakened or removed.
 
 import ../share/choices { Details, Entry, Name, Title }
-import ./draw { after_rolls }
-import ./organizing { cup_details, north, south }
+import ./helpers/cups { after_rolls, autumn_cup, cup_details, cup_of, north, south }
 import ./placement { Placement }
-import ./readiness { autumn_cup, cup_of }
 import ./tournament { Ball, Team }
 
 fn team_of(secretary_id: Str, name: Name) -> Team {

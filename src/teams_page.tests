@@ -3,10 +3,11 @@ import calls { Seen }
 import test_tabs { BrowserTab, css, open_tab }
 import server/scenarios { becomes_true, wait }
 import ./account { join_by_form, joined, signed_in }
-import ./drawing { press_for, seeded_cup, spring_cup }
+import ./drawing { press_for, save_spring_cup, seeded_cup }
 import ./entries { coverage_of, enter_team, new_cup }
+import ./helpers/cups { north, south }
 import ./main { play }
-import ./organizing { north, south }
+import ./organizing
 import ./people { invited }
 
 with scenarios, test_tabs
@@ -104,7 +105,7 @@ test "an official finds each team's account, whoever entered it, and nobody else
 test "a secretary is warned that a new region costs the team its pot, and visitors read why" {
   play(() => {
     ann = joined("ann")
-    id = spring_cup(ann)
+    id = save_spring_cup(ann)
     tab = ann.open_tab("/tournaments/{id}?tab=teams")
     tab.click("Edit Crewe")
     expect tab.has_text(css("dialog .editor"), "changes its name or region, it loses its pot")

@@ -5,13 +5,13 @@ import server/scenarios { TestClient, anonymous, wait }
 import ../share/choices { Details, Entry }
 import ../share/labels { group_letter }
 import ./account { joined, signed_in }
-import ./drawing { set_up, southern_cup }
+import ./drawing { set_up }
 import ./entries { coverage_of, enter_team, new_cup }
 import ./following
+import ./helpers/cups { cup_of, east, spring_cup }
 import ./main { play }
-import ./organizing { east }
+import ./organizing
 import ./people { invited }
-import ./readiness { cup_of }
 
 with scenarios, test_tabs
 
@@ -111,7 +111,7 @@ const caveat = "This check is of the saved conditions"
 
 test "a limit that wasn't saved holds up the first ball until it is" {
   play(() => {
-    id = set_up(southern_cup())
+    id = set_up(spring_cup())
     tab = invited("olga", :official).0.open_tab("/tournaments/{id}?tab=conditions")
     tab.type("Limit for region 2", "2 teams")
     tab.click("Save")
@@ -216,7 +216,7 @@ fn with_unsaved_limit(official: TestClient, id: Str) -> BrowserTab {
 
 test "a change that's discarded or put back holds nothing up, and isn't saved" {
   play(() => {
-    id = set_up(southern_cup())
+    id = set_up(spring_cup())
     tab = with_unsaved_limit(signed_in("admin"), id)
     if each(false, true) { tab.reload() }
     is_by_hand = each(false, true)
@@ -230,7 +230,7 @@ test "a change that's discarded or put back holds nothing up, and isn't saved" {
 
 test "an unsaved change holds up no other official, other tournament or later ball" {
   play(() => {
-    (id, other) = (set_up(southern_cup()), set_up(southern_cup()))
+    (id, other) = (set_up(spring_cup()), set_up(spring_cup()))
     tab = with_unsaved_limit(invited("olga", :official).0, id)
     tab.visit("/tournaments/{other}")
     try_to_start(tab)
@@ -248,7 +248,7 @@ test "an unsaved change holds up no other official, other tournament or later ba
 
 test "an unsaved entry doesn't hold up the draw, and isn't discarded with the conditions" {
   play(() => {
-    (id, admin) = (set_up(southern_cup()), signed_in("admin"))
+    (id, admin) = (set_up(spring_cup()), signed_in("admin"))
     derby = copy coverage_of(id).lineup.teams[3]
     admin.send(Server.entries.withdraw(id, Seen.of(derby)))
     tab = with_unsaved_limit(admin, id)
@@ -264,7 +264,7 @@ test "an unsaved entry doesn't hold up the draw, and isn't discarded with the co
 
 test "a change in another tab stops a start that's being confirmed, and can be discarded here" {
   play(() => {
-    (id, admin) = (set_up(southern_cup()), signed_in("admin"))
+    (id, admin) = (set_up(spring_cup()), signed_in("admin"))
     starter = admin.open_tab("/tournaments/{id}{each("", "/")}")
     starter.click("Draw ball 1")
     editor = with_unsaved_limit(admin, id)
@@ -281,7 +281,7 @@ test "a change in another tab stops a start that's being confirmed, and can be d
 
 test "a save that's on its way, or has been refused, still holds up the draw" {
   play(() => {
-    (id, is_refused) = (set_up(southern_cup()), each(false, true))
+    (id, is_refused) = (set_up(spring_cup()), each(false, true))
     tab = with_unsaved_limit(signed_in("admin"), id)
     if is_refused { tab.type("Region 1", "South") }
     tab.set_network(:late_request(5s))
