@@ -3,16 +3,17 @@ import server/access_test { Customer }
 import server/scenarios { Reply, TestClient, anonymous, as_user, checkpoint }
 import server/two_worlds
 import ../share/choices { Entry }
-import ./account { joined, mailed_code, signed_in }
 import ./drawing { press_for, save_spring_cup, seeded_cup }
 import ./entries { coverage_of, enter_team, new_cup }
 import ./following
 import ./helpers/cups { north }
+import ./helpers/users { invited, joined, mailed_code, signed_in }
 import ./main { play }
 import ./organizing
-import ./people { invited }
 import ./reset
 import ./spreadsheet
+import ./people
+import ./account
 
 // This fails if a user can see or change what's another's, or use what's only for staff. It finds
 // each export by itself. What the app is meant to share is listed here.

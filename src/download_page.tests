@@ -1,9 +1,9 @@
 // The button that downloads the groups.
 import test_tabs { BrowserTab, css, open_tab }
 import server/scenarios { becomes_true, kill, start, wait }
-import ./account { signed_in }
 import ./drawing { press_for, set_up }
 import ./helpers/cups { spring_cup }
+import ./helpers/users { signed_in }
 import ./main { play }
 import ./spreadsheet { autumn, rows_in, with_contacts, without_contacts }
 

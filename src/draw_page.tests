@@ -3,13 +3,12 @@ import calls { Seen }
 import test_server { NetworkMode }
 import test_tabs { BrowserTab, css, open_tab }
 import server/scenarios { becomes_true, wait }
-import ./account { joined, signed_in }
 import ./drawing { press_for, seeded_cup, set_up }
 import ./entries { coverage_of, enter_team, new_cup }
 import ./helpers/cups { autumn_cup, north }
+import ./helpers/users { invited, joined, signed_in }
 import ./main { play }
 import ./organizing
-import ./people { invited }
 
 with scenarios, test_tabs
 

@@ -1,11 +1,10 @@
 import calls { Edit, ExportCall }
 import server/scenarios { TestClient, anonymous, kill, start, wait }
-import ./account { joined, signed_in }
 import ./entries { coverage_of, edit_team, enter_team, new_cup, obstacles_to }
 import ./helpers/cups { autumn_cup, cup_of, north }
+import ./helpers/users { invited, joined, signed_in }
 import ./main { play }
 import ./organizing { giving_byes }
-import ./people { invited }
 
 with scenarios
 

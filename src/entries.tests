@@ -1,9 +1,9 @@
 import server/scenarios { TestClient, anonymous, kill, start }
 import ../share/choices { Count, Details, Group }
-import ./account { joined, signed_in }
 import ./drawing { press_for, save_spring_cup }
 import ./following { Coverage }
 import ./helpers/cups { cup_details, east, north, south }
+import ./helpers/users { joined, signed_in }
 import ./main { play }
 import ./organizing
 import ./races { Timing, race }

@@ -1,9 +1,9 @@
 import test_tabs { css, open_tab }
 import server/scenarios
-import ./account { join_by_form, signed_in }
 import ./drawing { press_for, seeded_cup }
 import ./entries { enter_team, new_cup }
 import ./helpers/cups { north }
+import ./helpers/users { join_by_form, signed_in }
 import ./main { play }
 
 test "a visitor sees the empty list, joins, and signs out again" with scenarios, test_tabs {

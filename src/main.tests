@@ -1,6 +1,6 @@
 // Scenes run the real main on a simulated network, disk and clock.
 import server/scenarios
-import ./account { joined }  // so that stet eval has it
+import ./helpers/users { joined }  // so that stet eval has it
 
 pub fn server_settings() -> List<Text> {
   [

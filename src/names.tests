@@ -2,12 +2,13 @@ import calls { Edit }
 import server/scenarios { Reply, anonymous, checkpoint }
 import ../share/choices { Entry, Name }
 import ../share/joining { anyone_may_join }
-import ./account { mailed_code, signed_in }
 import ./entries { coverage_of, enter_team, new_cup }
 import ./helpers/cups { cup_details, north }
+import ./helpers/users { mailed_code, signed_in }
 import ./main { play }
 import ./organizing { creating_titled, naming_regions }
 import ./people
+import ./account
 
 test "a name is refused, or is still valid once it has been tidied" (name: Name) {
   tidied = checked(name) catch _ {

@@ -7,12 +7,12 @@ import server/saved_state
 import server/scenarios { run_command, start }
 import server/store
 import ../share/choices { Count, Details, Notice, Region, Title }
-import ./account { signed_in }
 import ./download_page { download_rows }
 import ./draw { Roll }
 import ./drawing { press_for }
 import ./entries { coverage_of, edit_team, obstacles_to }
 import ./helpers/cups { after_rolls, cup_of, spring_cup }
+import ./helpers/users { signed_in }
 import ./main { server_settings }
 import ./organizing { creating_titled, naming_regions, retitling, titles }
 import ./placement { Placement }

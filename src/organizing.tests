@@ -2,11 +2,11 @@ import calls { ExportCall }
 import test_tabs
 import server/scenarios { anonymous }
 import ../share/choices { Count }
-import ./account { joined, signed_in }
 import ./drawing { press_for, save_spring_cup, set_up }
 import ./entries { coverage_of, enter_team, new_cup }
 import ./following
 import ./helpers/cups { cup_details, lettered, north, spring_cup }
+import ./helpers/users { joined, signed_in }
 import ./main { play }
 
 with scenarios

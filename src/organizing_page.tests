@@ -1,13 +1,12 @@
 // The tabs in which an official prepares a draw.
 import test_tabs { BrowserTab, css, role }
 import server/scenarios { wait }
-import ./account { joined, signed_in }
 import ./drawing { seeded_cup, set_up }
 import ./entries { coverage_of, enter_team, new_cup }
 import ./helpers/cups { autumn_cup, cup_details, cup_of, lettered, north, spring_cup }
+import ./helpers/users { invited, joined, signed_in }
 import ./main { play }
 import ./organizing { giving_byes, titles }
-import ./people { invited }
 
 with scenarios, test_tabs
 

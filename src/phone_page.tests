@@ -2,14 +2,13 @@
 import calls { Seen }
 import test_tabs { BrowserTab, css, open_tab }
 import server/scenarios
-import ./account { signed_in }
 import ./download_page { download_rows }
 import ./drawing { press_for, seeded_cup }
 import ./entries { enter_team, new_cup }
 import ./helpers/cups { cup_details, lettered, north }
+import ./helpers/users { invited, signed_in }
 import ./main { play }
 import ./organizing
-import ./people { invited }
 import ./spreadsheet { autumn, rows_in, with_contacts }
 
 with scenarios, test_tabs

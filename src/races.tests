@@ -6,14 +6,13 @@ import sim
 import tasks
 import server/scenarios { Reply, TestClient, set_disk_fault, wait }
 import ../share/choices { Details, Entry }
-import ./account { joined, signed_in }
 import ./drawing { press_for, seeded_cup, set_up }
 import ./entries { coverage_of, enter_team, new_cup }
 import ./following { Lineup }
 import ./helpers/cups { autumn_cup, west }
+import ./helpers/users { invited, joined, signed_in }
 import ./main { play }
 import ./organizing { creating_titled, giving_byes, retitling, titles }
-import ./people { invited }
 
 with scenarios
 

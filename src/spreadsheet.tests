@@ -1,17 +1,17 @@
 import calls { Seen }
 import server/scenarios { TestClient, anonymous, stored_rows }
 import ../share/choices { Name }
-import ./account { joined, signed_in }
 import ./draw { Roll }
 import ./drawing { press_for }
 import ./entries { edit_team, enter_team, new_cup }
 import ./helpers/cups {
   after_rolls, cup_details, lettered, north, south, tight_cup, tight_cup_with_byes, west,
 }
+import ./helpers/users { invited, joined, signed_in }
 import ./main { play }
 import ./organizing { giving_byes, retitling }
-import ./people { invited }
 import ./readiness
+import ./people
 
 // The Autumn Cup, with a bye in Group A, and those who entered its teams.
 pub data Autumn { id: Text, olga: TestClient, ann: TestClient, bo: TestClient }

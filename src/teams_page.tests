@@ -2,13 +2,13 @@
 import calls { Seen }
 import test_tabs { BrowserTab, css, open_tab }
 import server/scenarios { becomes_true, wait }
-import ./account { join_by_form, joined, signed_in }
 import ./drawing { press_for, save_spring_cup, seeded_cup }
 import ./entries { coverage_of, enter_team, new_cup }
 import ./helpers/cups { north, south }
+import ./helpers/users { invited, join_by_form, joined, signed_in }
 import ./main { play }
 import ./organizing
-import ./people { invited }
+import ./people
 
 with scenarios, test_tabs
 

@@ -4,14 +4,13 @@ import test_tabs { BrowserTab, css, role }
 import server/scenarios { TestClient, anonymous, wait }
 import ../share/choices { Details, Entry }
 import ../share/labels { group_letter }
-import ./account { joined, signed_in }
 import ./drawing { set_up }
 import ./entries { coverage_of, enter_team, new_cup }
 import ./following
 import ./helpers/cups { cup_of, east, spring_cup }
+import ./helpers/users { invited, joined, signed_in }
 import ./main { play }
 import ./organizing
-import ./people { invited }
 
 with scenarios, test_tabs
 
