@@ -3,17 +3,20 @@ import server/access_test { Customer }
 import server/scenarios { Reply, TestClient, anonymous, as_user, checkpoint }
 import server/two_worlds
 import ../share/choices { Entry }
-import ./drawing { press_for, save_spring_cup, seeded_cup }
-import ./entries { coverage_of, enter_team, new_cup }
+import ./account
 import ./following
-import ./helpers/cups { north }
+import ./helpers/cups { north, spring_cup, west }
+import ./helpers/scenes {
+  coverage_of, enter_team, press_for, save_cup, save_cup_of, save_empty_cup,
+}
 import ./helpers/users { invited, joined, mailed_code, signed_in }
 import ./main { play }
 import ./organizing
+import ./people
 import ./reset
 import ./spreadsheet
-import ./people
-import ./account
+import ./entries
+import ./drawing
 
 // This fails if a user can see or change what's another's, or use what's only for staff. It finds
 // each export by itself. What the app is meant to share is listed here.
@@ -48,8 +51,9 @@ test "only officials can tell what a secretary's email address is" with scenario
 
     // A scene's random ids depend on its client's name, so that's the same in both worlds.
     signing_in = Server.account.sign_in("{login}@example.com", "a-password")
-    (id, secretary) = (new_cup(2, 2), as_user("ann").with_login(anonymous().post_call(signing_in)))
-    to_draw = new_cup(2, 2)
+    (id, secretary) =
+      (save_empty_cup(2, 2), as_user("ann").with_login(anonymous().post_call(signing_in)))
+    to_draw = save_empty_cup(2, 2)
     for cup in [id, to_draw] { _ = enter_team(secretary, cup, "Ayr", north) }
 
     // The outsiders will repeat that sign-in, and they aren't meant to know the password.
@@ -70,7 +74,7 @@ test "only officials can tell what a secretary's name is" with scenarios {
       () => admin.post_call(Server.people.invite("Zoe Abernethy", "ann@example.com", :secretary)),
     )
     admin.send(Server.reset.set_password(mailed_code("ann", since), "a-password"))
-    (id, to_draw, ann) = (new_cup(2, 2), new_cup(2, 2), signed_in("ann"))
+    (id, to_draw, ann) = (save_empty_cup(2, 2), save_empty_cup(2, 2), signed_in("ann"))
     for cup in [id, to_draw] { _ = enter_team(ann, cup, "Ayr", north) }
     for outsider in outsiders { pry_at_first_team(outsider, id) }
     download_once_drawn(outsiders, to_draw)
@@ -103,7 +107,8 @@ fn download_once_drawn(outsiders: [TestClient], id: Str) {
 test "only officials can tell who entered a team" with scenarios {
   set_time_limit(5m)
   two_worlds.run(play, worlds => {
-    (id, to_draw, ann, amy) = (new_cup(2, 2), new_cup(2, 2), joined("ann"), joined("amy"))
+    (id, to_draw, ann, amy) =
+      (save_empty_cup(2, 2), save_empty_cup(2, 2), joined("ann"), joined("amy"))
     outsiders = [invited("bo").0, anonymous()]
     _ = worlds.secretly_either(
       owner: signed_in("admin"),
@@ -135,9 +140,9 @@ fn set_up_users(name: Str) -> Customer {
   expect signed_out.post("/_calls/sign_out", "").status() == 204
   ((clerk, _), (leaver, leaver_id)) =
     (invited("clerk-{name}", :official), invited("left-{name}", :official))
-  admin.send(press_for(seeded_cup(["ns", "es"]), 1))
+  admin.send(press_for(save_cup_of(["ns", "es"]), 1))
   manage_teams(user, name)
-  finished = save_spring_cup(user)
+  finished = save_cup(spring_cup(derby_from: west), entered_by: [admin, admin, user])
   for number in 1..=4 { admin.send(press_for(finished, number)) }
   _ = user.send(Server.spreadsheet.download(finished))
   Customer {
@@ -153,7 +158,7 @@ fn set_up_users(name: Str) -> Customer {
 
 // Gives the tests a working request of each kind to copy.
 fn manage_teams(secretary: TestClient, name: Str) {
-  id = new_cup(2, 2)
+  id = save_empty_cup(2, 2)
   team = enter_team(secretary, id, "{name} United", north)
   reserves = enter_team(secretary, id, "{name} Reserves", north)
   _ = secretary.send(Server.entries.changeable(id))

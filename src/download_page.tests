@@ -1,8 +1,8 @@
 // The button that downloads the groups.
 import test_tabs { BrowserTab, css, open_tab }
 import server/scenarios { becomes_true, kill, start, wait }
-import ./drawing { press_for, set_up }
 import ./helpers/cups { spring_cup }
+import ./helpers/scenes { press_for, save_cup }
 import ./helpers/users { signed_in }
 import ./main { play }
 import ./spreadsheet { autumn, rows_in, with_contacts, without_contacts }
@@ -86,7 +86,7 @@ test "names keep their own apostrophes and letters, on the screen and in the fil
   typed: List<Text> = ["St Mary’s", "KASIMPAŞA", "Ayr “B”", "Sarıyer"]
   for at, name in typed { cup.teams[at].entry.name = name }
   play(() => {
-    (id, admin) = (set_up(cup), signed_in("admin"))
+    (id, admin) = (save_cup(cup), signed_in("admin"))
     for number in 1..=4 { admin.send(press_for(id, number)) }
     tab = open_tab("/tournaments/{id}")
     expect tab.texts(css(".group .name")).sorted() == typed.sorted()

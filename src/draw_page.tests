@@ -3,9 +3,10 @@ import calls { Seen }
 import test_server { NetworkMode }
 import test_tabs { BrowserTab, css, open_tab }
 import server/scenarios { becomes_true, wait }
-import ./drawing { press_for, seeded_cup, set_up }
-import ./entries { coverage_of, enter_team, new_cup }
 import ./helpers/cups { autumn_cup, north }
+import ./helpers/scenes {
+  coverage_of, drawn_names, enter_team, press_for, save_cup, save_cup_of, save_empty_cup,
+}
 import ./helpers/users { invited, joined, signed_in }
 import ./main { play }
 import ./organizing
@@ -16,16 +17,11 @@ fn slots(tab: BrowserTab, group: Str) -> List<Text> {
   tab.texts(css("[aria-label='Group {group}'] :is(.name, li.muted, .bye)"))
 }
 
-fn drawn_names(id: Str) -> List<Text> {
-  coverage = coverage_of(id)
-  coverage.balls.map(ball => Text(coverage.lineup.teams[ball.team].entry.name))
-}
-
 // The balls are random, so this draws tournaments until one begins in the order that's wanted.
 fn cup_that_began_n1_s2_e3() -> Text {
   admin = signed_in("admin")
   loop {
-    id = seeded_cup(["ns", "es"])
+    id = save_cup_of(["ns", "es"])
     for number in 1..=3 { admin.send(press_for(id, number)) }
     if drawn_names(id) == ["N1", "S2", "E3"] { return id }
   }
@@ -92,7 +88,7 @@ test "a visitor reads every ball, and replays them" {
 test "the page puts each team in its ball's group, however many groups and pots there are" {
   pots: List<Str> = if each(true, false) { ["nse", "sew"] } else { ["ns", "ew", "ne"] }
   play(() => {
-    (id, admin) = (seeded_cup(pots), signed_in("admin"))
+    (id, admin) = (save_cup_of(pots), signed_in("admin"))
     for number in 1..=6 { admin.send(press_for(id, number)) }
     (tab, balls, names) =
       (open_tab("/tournaments/{id}"), copy coverage_of(id).balls, drawn_names(id))
@@ -106,7 +102,7 @@ test "the page puts each team in its ball's group, however many groups and pots 
 
 test "a visitor sees a bye in its group before the draw, during it and in the replay" {
   play(() => {
-    (id, admin, bye) = (set_up(autumn_cup("A")), signed_in("admin"), "Bye: no team from Pot 3")
+    (id, admin, bye) = (save_cup(autumn_cup("A")), signed_in("admin"), "Bye: no team from Pot 3")
     tab = open_tab("/")
     expect tab.texts(css("li small")) == ["2 groups of 2 or 3 · 5 of 5 teams entered"]
     tab.visit("/tournaments/{id}?tab=teams")
@@ -137,7 +133,7 @@ test "a team called Bye is shown as a team" {
   play(() => {
     var cup = autumn_cup("A")
     cup.teams[4].entry.name = "Bye"
-    (id, admin) = (set_up(cup), signed_in("admin"))
+    (id, admin) = (save_cup(cup), signed_in("admin"))
     for number in 1..=5 { admin.send(press_for(id, number)) }
     tab = open_tab("/tournaments/{id}")
     expect tab.texts(css(".group li:last-child .team > *")) == ["Bye", "North"]
@@ -147,7 +143,7 @@ test "a team called Bye is shown as a team" {
 
 test "before the draw, a secretary sees the places left and a star on their team" {
   play(() => {
-    (id, ann, admin) = (new_cup(3, 2), joined("ann"), signed_in("admin"))
+    (id, ann, admin) = (save_empty_cup(3, 2), joined("ann"), signed_in("admin"))
     for team in [enter_team(admin, id, "Ayr", north), enter_team(ann, id, "Bath", north)] {
       admin.send(Server.organizing.set_pot(id, Seen.of(team), 1))
     }
@@ -161,10 +157,10 @@ test "before the draw, a secretary sees the places left and a star on their team
 
 test "there's no button for a secretary, or for a draw that's impossible" {
   play(() => {
-    secretary = joined("ann").open_tab("/tournaments/{seeded_cup(["ns", "es"])}")
+    secretary = joined("ann").open_tab("/tournaments/{save_cup_of(["ns", "es"])}")
     expect secretary.is_visible("Ready for the first ball")
       and not secretary.is_visible("Draw ball 1")
-    official = signed_in("admin").open_tab("/tournaments/{seeded_cup(["nn", "ns"])}")
+    official = signed_in("admin").open_tab("/tournaments/{save_cup_of(["nn", "ns"])}")
     expect official.has_text(css(".checklist"), "North has 3 teams")
       and not official.is_visible("Draw ball 1")
   })
@@ -172,7 +168,7 @@ test "there's no button for a secretary, or for a draw that's impossible" {
 
 test "two officials who both confirm the start draw one ball" {
   play(() => {
-    id = seeded_cup(["ns", "es"])
+    id = save_cup_of(["ns", "es"])
     tabs =
       [signed_in("admin"), invited("olga", :official).0].map(it => it.open_tab("/tournaments/{id}"))
     for tab in tabs { tab.click("Draw ball 1") }
@@ -187,7 +183,7 @@ test "two officials who both confirm the start draw one ball" {
 
 test "a press draws one ball, whatever the network or the finger does" {
   play(() => {
-    (id, admin) = (seeded_cup(["ns", "es"]), signed_in("admin"))
+    (id, admin) = (save_cup_of(["ns", "es"]), signed_in("admin"))
     admin.send(press_for(id, 1))
     tab = admin.open_tab("/tournaments/{id}")
     wait(3s)
@@ -200,7 +196,7 @@ test "a press draws one ball, whatever the network or the finger does" {
 
 test "a press that's made together with another draws nothing, even if it arrives late" {
   play(() => {
-    (id, admin) = (seeded_cup(["ns", "es"]), signed_in("admin"))
+    (id, admin) = (save_cup_of(["ns", "es"]), signed_in("admin"))
     tab = invited("olga", :official).0.open_tab("/tournaments/{id}")
     admin.send(press_for(id, 1))
     expect becomes_true(1s, () => tab.is_visible("Draw ball 2"))
@@ -238,7 +234,7 @@ test "clicks on two screens within three seconds draw one team, however they got
 ) {
   set_time_limit(5m)
   play(() => {
-    id = seeded_cup(["ns", "es"])
+    id = save_cup_of(["ns", "es"])
     officials = [
       signed_in("admin"),
       if is_one_account {
@@ -269,7 +265,7 @@ test "clicks on two screens within three seconds draw one team, however they got
 
 test "an official goes on three seconds after another's ball, and needn't wait after their own" {
   play(() => {
-    id = seeded_cup(["ns", "es"])
+    id = save_cup_of(["ns", "es"])
     tab = invited("olga", :official).0.open_tab("/tournaments/{id}")
     signed_in("admin").send(press_for(id, 1))
     expect becomes_true(1s, () => tab.is_visible("Draw ball 2"))
@@ -303,7 +299,7 @@ test "a click from a screen that has just opened the draw doesn't draw a second 
   arrival: Arrival = each(:from_teams_tab, :by_reload, :from_list)
   play(() => {
     (id, olga, _) =
-      (seeded_cup(["ns", "es"]), invited("olga", :official).0, invited("pat", :official))
+      (save_cup_of(["ns", "es"]), invited("olga", :official).0, invited("pat", :official))
     olga.send(press_for(id, 1))
     (first, second) =
       (olga.open_tab("/tournaments/{id}"), signed_in(name).open_tab("/tournaments/{id}"))
@@ -328,7 +324,7 @@ test "a click from a screen that has just opened the draw doesn't draw a second 
 
 test "a screen that opens a begun draw says why it waits, and waits only three seconds" {
   play(() => {
-    (id, admin) = (seeded_cup(["ns", "es"]), signed_in("admin"))
+    (id, admin) = (save_cup_of(["ns", "es"]), signed_in("admin"))
     admin.send(press_for(id, 1))
     wait(1m)
     tab = admin.open_tab("/tournaments/{id}")
@@ -345,7 +341,7 @@ test "a screen that opens a begun draw says why it waits, and waits only three s
 
 test "nobody waits after their own screen's ball, even if they've looked elsewhere since" {
   play(() => {
-    id = seeded_cup(["ns", "es"])
+    id = save_cup_of(["ns", "es"])
     (tab, arrival) =
       (signed_in("admin").open_tab("/tournaments/{id}"), each(Arrival.from_teams_tab, :from_list))
     tab.click("Draw ball 1")
@@ -361,7 +357,7 @@ test "nobody waits after their own screen's ball, even if they've looked elsewhe
 test "a screen's own ball in one tournament doesn't spare it the wait in another" {
   play(() => {
     (first, second, admin) =
-      (seeded_cup(["ns", "es"]), seeded_cup(["ns", "es"]), signed_in("admin"))
+      (save_cup_of(["ns", "es"]), save_cup_of(["ns", "es"]), signed_in("admin"))
     tab = admin.open_tab("/tournaments/{second}")
     tab.click("Draw ball 1")
     tab.click("Freeze and draw")

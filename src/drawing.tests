@@ -1,49 +1,21 @@
-import calls { Edit, ExportCall }
-import server/scenarios { TestClient, anonymous, kill, start, wait }
-import ./entries { coverage_of, edit_team, enter_team, new_cup, obstacles_to }
-import ./helpers/cups { autumn_cup, cup_of, north }
+import calls { Edit }
+import server/scenarios { anonymous, kill, start, wait }
+import ./helpers/cups { autumn_cup, north }
+import ./helpers/scenes {
+  coverage_of, edit_team, enter_team, giving_byes, obstacles_to, press_for, save_cup, save_cup_of,
+}
 import ./helpers/users { invited, joined, signed_in }
 import ./main { play }
-import ./organizing { giving_byes }
+import ./organizing
+import ./entries
 
 with scenarios
-
-// Has the admin set up the tournament that `cup_of` describes, and returns its id.
-pub fn seeded_cup(pots: [Str]) -> Text { set_up(cup_of(pots)) }
-
-// The same for this tournament's format, byes and teams.
-pub fn set_up(cup: Tournament) -> Text {
-  admin = signed_in("admin")
-  id = new_cup(cup.details.group_count, cup.details.pot_count, byes: cup.details.byes)
-  for team in cup.teams {
-    entered = enter_team(admin, id, team.entry.name, team.entry.region_id)
-    admin.send(Server.organizing.set_pot(id, Seen.of(entered), team.pot))
-  }
-
-  id
-}
-
-// Pot 1 has Ayr (North) and Bath (South), and Pot 2 has Crewe (East) and Derby (West). This
-// secretary enters Crewe, and the admin enters the rest.
-pub fn save_spring_cup(secretary: TestClient) -> Text {
-  (id, admin) = (new_cup(2, 2), signed_in("admin"))
-  for at, name in ["Ayr", "Bath", "Crewe", "Derby"] {
-    team = enter_team(if name == "Crewe" { secretary } else { admin }, id, name, north + at)
-    admin.send(Server.organizing.set_pot(id, Seen.of(team), at / 2))
-  }
-
-  id
-}
-
-pub fn press_for(id: Str, number: Int) -> ExportCall<()> {
-  Server.drawing.press(Seen.of(coverage_of(id).lineup), number)
-}
 
 fn drawn_count() -> Int { anonymous().send(Server.following.list())[0].drawn_count }
 
 test "only an official draws, one ball at a time, until there are none" {
   play(() => {
-    (id, admin) = (seeded_cup(["ns", "es"]), signed_in("admin"))
+    (id, admin) = (save_cup_of(["ns", "es"]), signed_in("admin"))
     expect anonymous().send(press_for(id, 1)) fails e and e.kind is :signed_out
     expect joined("ann").send(press_for(id, 1)) fails e and e.kind is :forbidden
     expect admin.send(press_for(id, 2)) fails e and e.message == "Ball 1 comes next."
@@ -60,7 +32,7 @@ test "only an official draws, one ball at a time, until there are none" {
 test "a press for any ball that's out draws nothing, however late it comes" {
   play(() => {
     (id, admin, (olga, _)) =
-      (seeded_cup(["ns", "es"]), signed_in("admin"), invited("olga", :official))
+      (save_cup_of(["ns", "es"]), signed_in("admin"), invited("olga", :official))
     for number in 1..=3 { admin.send(press_for(id, number)) }
     before = coverage_of(id)
     wait(1m)
@@ -79,7 +51,7 @@ test "any team in the first pot can come out first" {
   play(() => {
     var firsts = Set<Int>()
     for _ in 0..60 {
-      id = seeded_cup(["nse", "sew"])
+      id = save_cup_of(["nse", "sew"])
       signed_in("admin").send(press_for(id, 1))
       _ = firsts.add(coverage_of(id).balls[0].team)
       if firsts.size == 3 { break }
@@ -91,7 +63,7 @@ test "any team in the first pot can come out first" {
 
 test "an impossible draw doesn't start, and neither does one that has changed unseen" {
   play(() => {
-    (id, admin) = (seeded_cup(["nn", "ns"]), signed_in("admin"))
+    (id, admin) = (save_cup_of(["nn", "ns"]), signed_in("admin"))
     early_press = press_for(id, 1)
     expect admin.send(early_press) fails e
       and e.message.starts_with("The draw can't start. North has 3 teams")
@@ -108,7 +80,7 @@ test "an impossible draw doesn't start, and neither does one that has changed un
 
 test "everything freezes at the first ball" {
   play(() => {
-    (id, admin) = (seeded_cup(["ns", "es"]), signed_in("admin"))
+    (id, admin) = (save_cup_of(["ns", "es"]), signed_in("admin"))
     admin.send(press_for(id, 1))
     lineup = copy coverage_of(id).lineup
     (team, details) = (lineup.teams[0], lineup.details)
@@ -127,7 +99,7 @@ test "everything freezes at the first ball" {
 
 test "it's still one team if the second official's screen moves on just before they press" {
   play(() => {
-    (id, (olga, _)) = (seeded_cup(["ns", "es"]), invited("olga", :official))
+    (id, (olga, _)) = (save_cup_of(["ns", "es"]), invited("olga", :official))
     signed_in("admin").send(press_for(id, 1))
     wait(2s)
     expect olga.send(press_for(id, 2)) fails e and e.message.contains("got there first")
@@ -139,7 +111,7 @@ test "it's still one team if the second official's screen moves on just before t
 
 test "a press draws one team, even if the server crashes or its disk fails" {
   play(() => {
-    pressing = press_for(seeded_cup(["ns", "es"]), 1)
+    pressing = press_for(save_cup_of(["ns", "es"]), 1)
     same_call = signed_in("admin").with_header("idempotency-key", "first-ball")
     _ = simulate(() => same_call.post_call(pressing))
     same_call.send(pressing)
@@ -149,7 +121,7 @@ test "a press draws one team, even if the server crashes or its disk fails" {
 
 test "a draw goes on from where it was after a restart" {
   play(() => {
-    (id, admin) = (seeded_cup(["ns", "es"]), signed_in("admin"))
+    (id, admin) = (save_cup_of(["ns", "es"]), signed_in("admin"))
     for number in 1..=3 { admin.send(press_for(id, number)) }
     before = coverage_of(id)
     kill()
@@ -161,7 +133,7 @@ test "a draw goes on from where it was after a restart" {
 
 test "a draw with a bye ends with its last team" {
   play(() => {
-    (id, admin) = (set_up(autumn_cup("A")), signed_in("admin"))
+    (id, admin) = (save_cup(autumn_cup("A")), signed_in("admin"))
     for number in 1..=5 { admin.send(press_for(id, number)) }
     expect admin.send(press_for(id, 6)) fails e and e.message == "Every team has been drawn."
     expect coverage_of(id).balls is [_, _, _, _, elgin]
@@ -172,7 +144,7 @@ test "a draw with a bye ends with its last team" {
 
 test "a draw with a bye doesn't start while a region has too many teams" {
   play(() => {
-    (id, admin) = (set_up(autumn_cup("A")), signed_in("admin"))
+    (id, admin) = (save_cup(autumn_cup("A")), signed_in("admin"))
     edit_team(admin, id, 2, crewe => { crewe.region_id = north })
     expect admin.send(press_for(id, 1)) fails e
       and e.message.starts_with("The draw can't start. North has 3 teams, but 2 groups can hold")
@@ -181,7 +153,7 @@ test "a draw with a bye doesn't start while a region has too many teams" {
 
 test "a bye makes up for a late withdrawal" {
   play(() => {
-    (id, admin) = (seeded_cup(["nsew", "nsew", "nsew", "nsew"]), signed_in("admin"))
+    (id, admin) = (save_cup_of(["nsew", "nsew", "nsew", "nsew"]), signed_in("admin"))
     expect admin.send(giving_byes(id, "B")) fails e
       and e.message == "That makes 15 places, but 16 teams have entered."
     admin.send(Server.entries.withdraw(id, Seen.of(coverage_of(id).lineup.teams[5])))
@@ -212,7 +184,7 @@ test "a bye makes up for a late withdrawal" {
 test "a bye that has moved unseen stops the first ball, and then it freezes and outlasts a restart" {
   play(() => {
     (id, admin, (olga, _)) =
-      (set_up(autumn_cup("A")), signed_in("admin"), invited("olga", :official))
+      (save_cup(autumn_cup("A")), signed_in("admin"), invited("olga", :official))
     early_press = press_for(id, 1)
     _ = olga.send(giving_byes(id, "B"))
     expect admin.send(early_press) fails e and e.message.contains("have just changed")

@@ -1,8 +1,8 @@
-import server/scenarios { TestClient, anonymous, kill, start }
-import ../share/choices { Count, Details, Group }
-import ./drawing { press_for, save_spring_cup }
-import ./following { Coverage }
-import ./helpers/cups { cup_details, east, north, south }
+import server/scenarios { anonymous, kill, start }
+import ./helpers/cups { east, north, south, spring_cup, west }
+import ./helpers/scenes {
+  coverage_of, edit_team, enter_team, obstacles_to, press_for, save_cup, save_empty_cup,
+}
 import ./helpers/users { joined, signed_in }
 import ./main { play }
 import ./organizing
@@ -10,34 +10,9 @@ import ./races { Timing, race }
 
 with scenarios
 
-// A scene's first tournament is the Spring Cup, and the rest are numbered.
-pub fn new_cup(group_count: Count, pot_count: Count, byes: [Group] = []) -> Text {
-  var details = Details { ..cup_details(group_count, pot_count), byes }
-  count = anonymous().send(Server.following.list()).size
-  if count > 0 { details.title = "Spring Cup {count + 1}" }
-  signed_in("admin").send(Server.organizing.create(details))
-}
-
-pub fn coverage_of(id: Str) -> Coverage { anonymous().send(Server.following.coverage(id)) }
-
-pub fn enter_team(secretary: TestClient, id: Str, name: Str, region_id: Int) -> PublicTeam {
-  secretary.send(Server.entries.enter(id, Entry { name, region_id }))
-  copy (coverage_of(id).lineup.teams.last() else panic("it wasn't entered"))
-}
-
-// Edits the team at this position, from a screen that's up to date.
-pub fn edit_team(editor: TestClient, id: Str, at: Int, make_edit: fn(edit Entry)) {
-  team = copy coverage_of(id).lineup.teams[at]
-  var edited = copy team.entry
-  make_edit(edit edited)
-  _ = editor.send(Server.entries.update(id, team.id, Edit.of(team.entry, edited)))
-}
-
-pub fn obstacles_to(id: Str) -> List<Text> { coverage_of(id).obstacles.map(it => it.text) }
-
 test "only its secretary or an official edits or withdraws a team" {
   play(() => {
-    (id, ann, bo, admin) = (new_cup(2, 2), joined("ann"), joined("bo"), signed_in("admin"))
+    (id, ann, bo, admin) = (save_empty_cup(2, 2), joined("ann"), joined("bo"), signed_in("admin"))
     for allowed in [copy ann, admin] {
       team = enter_team(ann, id, "Ayr", north)
       moved = Entry { name: "AYR", region_id: south }
@@ -59,7 +34,7 @@ test "only its secretary or an official edits or withdraws a team" {
 
 test "an entry needs an account, a name of its own and one of the regions" {
   play(() => {
-    (id, ann) = (new_cup(2, 2), joined("ann"))
+    (id, ann) = (save_empty_cup(2, 2), joined("ann"))
     expect enter_team(ann, id, " Ayr  United", north).entry.name == "Ayr United"
     expect enter_team(anonymous(), id, "Bath", north) fails e and e.kind is :signed_out
     expect enter_team(ann, id, "ayr united", south) fails e
@@ -72,7 +47,7 @@ test "characters that can't be seen don't make a name, or a different one" {
   name: Str =
     each("Ayr\u{a0}United", "Ayr United\u{200b}", "Ayr Uni\u{ad}ted", "\u{ad}", "\u{3164}")
   play(() => {
-    (id, ann) = (new_cup(2, 2), joined("ann"))
+    (id, ann) = (save_empty_cup(2, 2), joined("ann"))
     _ = enter_team(ann, id, "Ayr United", north)
     expect enter_team(ann, id, name, north) fails e and e.kind is :invalid
   })
@@ -80,13 +55,13 @@ test "characters that can't be seen don't make a name, or a different one" {
 
 test "a name can't reverse the words that follow it" {
   play(() => {
-    expect enter_team(joined("ann"), new_cup(2, 2), "Ayr\u{202e}", north).entry.name == "Ayr"
+    expect enter_team(joined("ann"), save_empty_cup(2, 2), "Ayr\u{202e}", north).entry.name == "Ayr"
   })
 }
 
 test "an edit can't take another team's name, or leave the regions" {
   play(() => {
-    (id, ann) = (new_cup(2, 2), joined("ann"))
+    (id, ann) = (save_empty_cup(2, 2), joined("ann"))
     (_, team) = (enter_team(ann, id, "Ayr", north), enter_team(ann, id, "Bath", south))
     renaming = Edit.of(team.entry, Entry { ..team.entry, name: " AYR" })
     expect ann.send(Server.entries.update(id, team.id, renaming)) fails e
@@ -99,7 +74,7 @@ test "an edit can't take another team's name, or leave the regions" {
 
 test "a secretary can't swap two teams' pots by swapping their names" {
   play(() => {
-    (id, ann, admin) = (new_cup(2, 2), joined("ann"), signed_in("admin"))
+    (id, ann, admin) = (save_empty_cup(2, 2), joined("ann"), signed_in("admin"))
     teams = ["Ayr", "Ayr Reserves"].map(name => enter_team(ann, id, name, north))
     for pot, team in teams {
       admin.send(Server.organizing.set_pot(id, Seen.of(team), pot))
@@ -118,7 +93,7 @@ test "a secretary can't swap two teams' pots by swapping their names" {
 test "a team whose secretary changes its region has no pot until an official chooses again" {
   play(() => {
     (ann, admin) = (joined("ann"), signed_in("admin"))
-    id = save_spring_cup(ann)
+    id = save_cup(spring_cup(derby_from: west), entered_by: [admin, admin, ann])
     for region_id in [north, east] {
       edit_team(ann, id, 2, crewe => { crewe.region_id = region_id })
       expect coverage_of(id).lineup.teams.map(team => team.pot) == [some(0), some(0), none, some(1)]
@@ -135,7 +110,7 @@ test "a team whose secretary changes its region has no pot until an official cho
 test "a team keeps its pot through a save that changes nothing, and an official's edit" {
   play(() => {
     (ann, admin) = (joined("ann"), signed_in("admin"))
-    id = save_spring_cup(ann)
+    id = save_cup(spring_cup(derby_from: west), entered_by: [admin, admin, ann])
     edit_team(ann, id, 2, _ => {})
     expect coverage_of(id).lineup.teams[2].pot == 1
     edit_team(admin, id, 2, crewe => { crewe.region_id = north })
@@ -150,7 +125,7 @@ test "a team keeps its pot through a save that changes nothing, and an official'
 
 test "of three secretaries who race for the last place, one gets it" (timing: Timing) {
   play(() => {
-    id = new_cup(2, 2)
+    id = save_empty_cup(2, 2)
     secretaries = ["ann", "bo", "cy"].map(name => joined(name))
     for i, secretary in secretaries { _ = enter_team(secretary, id, "Early {i}", north) }
     replies = race(3, timing, i => {
@@ -167,7 +142,7 @@ test "of three secretaries who race for the last place, one gets it" (timing: Ti
 
 test "a team is entered once, even if it's sent again after a restart" {
   play(() => {
-    id = new_cup(2, 2)
+    id = save_empty_cup(2, 2)
     same_call = joined("ann").with_header("idempotency-key", "first-entry")
     team = enter_team(same_call, id, "Ayr", north)
     kill()

@@ -1,8 +1,7 @@
 import test_tabs { css, open_tab }
 import server/scenarios
-import ./drawing { press_for, seeded_cup }
-import ./entries { enter_team, new_cup }
 import ./helpers/cups { north }
+import ./helpers/scenes { enter_team, press_for, save_cup_of, save_empty_cup }
 import ./helpers/users { join_by_form, signed_in }
 import ./main { play }
 
@@ -22,11 +21,11 @@ test "a visitor sees the empty list, joins, and signs out again" with scenarios,
 test "the list shows how far each tournament has got, newest first" with scenarios, test_tabs {
   play(() => {
     admin = signed_in("admin")
-    (finished, live) = (seeded_cup(["ns", "es"]), seeded_cup(["ns", "es"]))
+    (finished, live) = (save_cup_of(["ns", "es"]), save_cup_of(["ns", "es"]))
     for number in 1..=4 { admin.send(press_for(finished, number)) }
     for number in 1..=3 { admin.send(press_for(live, number)) }
-    _ = seeded_cup(["ns", "es"])
-    _ = enter_team(admin, new_cup(3, 2), "Ayr", north)
+    _ = save_cup_of(["ns", "es"])
+    _ = enter_team(admin, save_empty_cup(3, 2), "Ayr", north)
 
     tab = open_tab("/")
     expect tab.texts(css("li .badge"))

@@ -2,13 +2,14 @@ import calls { Edit }
 import server/scenarios { Reply, anonymous, checkpoint }
 import ../share/choices { Entry, Name }
 import ../share/joining { anyone_may_join }
-import ./entries { coverage_of, enter_team, new_cup }
+import ./account
 import ./helpers/cups { cup_details, north }
+import ./helpers/scenes { coverage_of, creating_titled, enter_team, naming_regions, save_empty_cup }
 import ./helpers/users { mailed_code, signed_in }
 import ./main { play }
-import ./organizing { creating_titled, naming_regions }
 import ./people
-import ./account
+import ./entries
+import ./organizing
 
 test "a name is refused, or is still valid once it has been tidied" (name: Name) {
   tidied = checked(name) catch _ {
@@ -102,7 +103,7 @@ type NameField = new_team | edited_team | title | region | invitation | joining
 
 // Returns the reply, and every name that's then on show.
 fn submit(field: NameField, name: Name) -> (Reply, List<Text>) {
-  (id, admin, since) = (new_cup(2, 2), signed_in("admin"), checkpoint())
+  (id, admin, since) = (save_empty_cup(2, 2), signed_in("admin"), checkpoint())
   (team, entry) = (enter_team(admin, id, "Bath", north), Entry { name, region_id: north })
   var details = cup_details(2, 2)
   if field is :title { details.title = name } else { details.regions[0].name = name }
@@ -141,7 +142,7 @@ test "every field for a name tidies it, and refuses one that can't be seen" with
 
 // Whether the second name is accepted beside the first as a team, as a region and as a title.
 fn acceptances(first: Name, second: Name) -> List<Bool> {
-  (id, admin) = (new_cup(2, 2), signed_in("admin"))
+  (id, admin) = (save_empty_cup(2, 2), signed_in("admin"))
   _ = enter_team(admin, id, first, north)
   _ = admin.send(naming_regions(id, [first]))
   _ = admin.send(creating_titled(first))

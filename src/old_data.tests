@@ -9,15 +9,17 @@ import server/store
 import ../share/choices { Count, Details, Notice, Region, Title }
 import ./download_page { download_rows }
 import ./draw { Roll }
-import ./drawing { press_for }
-import ./entries { coverage_of, edit_team, obstacles_to }
 import ./helpers/cups { after_rolls, cup_of, spring_cup }
+import ./helpers/scenes {
+  coverage_of, creating_titled, edit_team, naming_regions, obstacles_to, press_for, retitling,
+  titles,
+}
 import ./helpers/users { signed_in }
 import ./main { server_settings }
-import ./organizing { creating_titled, naming_regions, retitling, titles }
 import ./placement { Placement }
 import ./state
 import ./tournament { Ball, Team, Tournament }
+import ./organizing
 
 with scenarios
 

@@ -1,45 +1,15 @@
-import calls { ExportCall }
 import test_tabs
 import server/scenarios { anonymous }
-import ../share/choices { Count }
-import ./drawing { press_for, save_spring_cup, set_up }
-import ./entries { coverage_of, enter_team, new_cup }
 import ./following
-import ./helpers/cups { cup_details, lettered, north, spring_cup }
+import ./helpers/cups { cup_details, lettered, north, spring_cup, west }
+import ./helpers/scenes {
+  coverage_of, creating_titled, enter_team, giving_byes, naming_regions, press_for, retitling,
+  save_cup, save_empty_cup, titles,
+}
 import ./helpers/users { joined, signed_in }
 import ./main { play }
 
 with scenarios
-
-pub fn creating_titled(title: Title) -> ExportCall<Text> {
-  Server.organizing.create(Details { ..cup_details(2, 2), title })
-}
-
-pub fn retitling(id: Str, title: Title) -> ExportCall<Details> {
-  was = copy coverage_of(id).lineup.details
-  Server.organizing.update(id, Edit.of(was, Details { ..was, title }))
-}
-
-pub fn giving_byes(id: Str, groups: Str) -> ExportCall<Details> {
-  was = copy coverage_of(id).lineup.details
-  Server.organizing.update(id, Edit.of(was, Details { ..was, byes: lettered(groups) }))
-}
-
-// Types these over the regions' names, in order, and adds a region for each that's left over.
-pub fn naming_regions(id: Str, typed: [Str]) -> ExportCall<Details> {
-  was = copy coverage_of(id).lineup.details
-  regions = List.filled_by(typed.size, at => Region {
-    id: was.regions.get(at)?.id else (100 + at),
-    name: typed[at],
-  })
-
-  Server.organizing.update(id, Edit.of(was, Details { ..was, regions }))
-}
-
-// Newest first.
-pub fn titles() -> List<Text> {
-  anonymous().send(Server.following.list()).map(summary => Text(summary.details.title))
-}
 
 test "only an official creates a tournament, and anyone sees it" {
   play(() => {
@@ -76,7 +46,7 @@ test "a mistake in the format or the regions is explained" {
 
 test "only an official chooses a pot, and not from a screen that's behind" {
   play(() => {
-    (id, ann, admin) = (new_cup(2, 2), joined("ann"), signed_in("admin"))
+    (id, ann, admin) = (save_empty_cup(2, 2), joined("ann"), signed_in("admin"))
     seen = Seen.of(enter_team(ann, id, "Ayr", north))
     expect ann.send(Server.organizing.set_pot(id, seen, 0)) fails e and e.kind is :forbidden
     for pot in [-1, 2] {
@@ -95,7 +65,7 @@ test "only an official chooses a pot, and not from a screen that's behind" {
 
 test "a new format keeps every team, and empties only the pots that have gone" {
   play(() => {
-    (id, admin, was) = (new_cup(2, 4), signed_in("admin"), cup_details(2, 4))
+    (id, admin, was) = (save_empty_cup(2, 4), signed_in("admin"), cup_details(2, 4))
     for i, pot in [0, 1, 2, 3, 3] {
       admin.send(
         Server.organizing.set_pot(id, Seen.of(enter_team(admin, id, "Team {i}", north)), pot)
@@ -125,7 +95,7 @@ test "a region can't take the name that another had, if either has teams" {
     (["West", "South", "East"], "North can't be renamed West"),
   ]
   play(() => {
-    (id, admin) = (set_up(spring_cup()), signed_in("admin"))
+    (id, admin) = (save_cup(spring_cup()), signed_in("admin"))
     before = coverage_of(id)
     for (typed, refusal) in cases {
       expect admin.send(naming_regions(id, typed)) fails e
@@ -138,7 +108,7 @@ test "a region can't take the name that another had, if either has teams" {
 
 test "teams follow any other renaming, and a later save may use the old name" {
   play(() => {
-    (id, admin) = (set_up(spring_cup()), signed_in("admin"))
+    (id, admin) = (save_cup(spring_cup()), signed_in("admin"))
     teams = copy coverage_of(id).lineup.teams
     _ = admin.send(naming_regions(id, ["Islands", "South", "East", "West"]))
     _ = admin.send(naming_regions(id, ["Islands", "SOUTH", "East", "West", "North"]))
@@ -149,14 +119,14 @@ test "teams follow any other renaming, and a later save may use the old name" {
     expect teams.map(team => Text(saved.region(team.entry.region_id)?.name else ""))
       == ["Islands", "SOUTH", "East", "SOUTH"]
 
-    swapped = admin.send(naming_regions(new_cup(2, 2), ["South", "North", "East", "West"]))
+    swapped = admin.send(naming_regions(save_empty_cup(2, 2), ["South", "North", "East", "West"]))
     expect swapped.region(north)?.name == "South"
   })
 }
 
 test "byes that break a rule are refused with the reason, in a new tournament or a saved one" {
   play(() => {
-    (id, admin) = (new_cup(2, 2), signed_in("admin"))
+    (id, admin) = (save_empty_cup(2, 2), signed_in("admin"))
     for (details, reason) in [
       (
         cup_details(4, 2, byes: "A"),
@@ -196,7 +166,7 @@ test "byes aren't among the sixteen places, and only an official gives them" {
 
 test "a bye takes a place that no team has, and costs no team its pot" {
   play(() => {
-    (id, admin) = (new_cup(3, 3), signed_in("admin"))
+    (id, admin) = (save_empty_cup(3, 3), signed_in("admin"))
     for i in 0..8 {
       team = enter_team(admin, id, "Team {i}", north)
       admin.send(Server.organizing.set_pot(id, Seen.of(team), 2 - i / 3))
@@ -226,7 +196,7 @@ test "removing a group removes its bye" {
 
 test "an official deletes a tournament, unless a team has entered since they looked" {
   play(() => {
-    (id, ann, admin) = (new_cup(2, 2), joined("ann"), signed_in("admin"))
+    (id, ann, admin) = (save_empty_cup(2, 2), joined("ann"), signed_in("admin"))
     while_empty = Server.organizing.delete(Seen.of(coverage_of(id).lineup))
     _ = enter_team(ann, id, "Ayr", north)
     expect admin.send(while_empty) fails e and e.code == "changed_elsewhere"
@@ -241,7 +211,7 @@ test "an official deletes a tournament, unless a team has entered since they loo
 test "a draw can't be repeated under the same title" {
   play(() => {
     admin = signed_in("admin")
-    id = save_spring_cup(admin)
+    id = save_cup(spring_cup(derby_from: west))
     for number in 1..=4 { admin.send(press_for(id, number)) }
     expect admin.send(creating_titled("Spring Cup")) fails e
       and e.message == "There's already a tournament called Spring Cup."
@@ -258,7 +228,7 @@ test "a draw can't be repeated under the same title" {
 
 test "a tournament may change its title's case, and a title that's given up is free" {
   play(() => {
-    (id, admin) = (new_cup(2, 2), signed_in("admin"))
+    (id, admin) = (save_empty_cup(2, 2), signed_in("admin"))
     expect admin.send(retitling(id, "SPRING CUP")).title == "SPRING CUP"
     _ = admin.send(retitling(id, "Shield"))
     _ = admin.send(creating_titled("Spring Cup"))

@@ -1,12 +1,12 @@
 // The tabs in which an official prepares a draw.
 import test_tabs { BrowserTab, css, role }
 import server/scenarios { wait }
-import ./drawing { seeded_cup, set_up }
-import ./entries { coverage_of, enter_team, new_cup }
-import ./helpers/cups { autumn_cup, cup_details, cup_of, lettered, north, spring_cup }
+import ./helpers/cups { autumn_cup, cup_details, lettered, north, spring_cup }
+import ./helpers/scenes {
+  coverage_of, enter_team, giving_byes, save_cup, save_cup_of, save_empty_cup, titles,
+}
 import ./helpers/users { invited, joined, signed_in }
 import ./main { play }
-import ./organizing { giving_byes, titles }
 
 with scenarios, test_tabs
 
@@ -14,7 +14,7 @@ fn checklist(tab: BrowserTab) -> List<Text> { tab.texts(css(".checklist p")) }
 
 test "an official fills the pots, and mends one that's too full" {
   play(() => {
-    (id, admin) = (new_cup(2, 2), signed_in("admin"))
+    (id, admin) = (save_empty_cup(2, 2), signed_in("admin"))
     for i, name in ["Ayr", "Bath", "Cork", "Deal"] { _ = enter_team(admin, id, name, north + i) }
     tab = admin.open_tab("/tournaments/{id}?tab=pots")
     expect checklist(tab) == ["4 teams have no pot yet."]
@@ -36,7 +36,7 @@ test "an official fills the pots, and mends one that's too full" {
 
 test "the last pot is counted without the groups that have a bye" {
   play(() => {
-    id = set_up(cup_of(["nse", "se", "wn"], byes: "AC"))
+    id = save_cup_of(["nse", "se", "wn"], byes: "AC")
     tab = signed_in("admin").open_tab("/tournaments/{id}?tab=pots")
     expect tab.texts(css(".size")) == ["3 of 3", "2 of 3", "2 of 1"]
     expect tab.texts(css(".size.danger")) == ["2 of 1"]
@@ -74,7 +74,7 @@ test "an official creates a tournament with byes" {
 
 test "a bye goes with its group, and follows the last pot" {
   play(() => {
-    id = new_cup(4, 3, byes: lettered("BD"))
+    id = save_empty_cup(4, 3, byes: "BD")
     tab = signed_in("admin").open_tab("/tournaments/{id}?tab=conditions")
     tab.type("Groups", "3")
     expect not tab.is_visible("Bye in Group D")
@@ -95,7 +95,7 @@ test "a bye goes with its group, and follows the last pot" {
 
 test "an official moves a bye while another is being asked to start the draw" {
   play(() => {
-    id = set_up(autumn_cup("A"))
+    id = save_cup(autumn_cup("A"))
     starter = invited("olga", :official).0.open_tab("/tournaments/{id}")
     starter.click("Draw ball 1")
 
@@ -114,7 +114,7 @@ test "an official moves a bye while another is being asked to start the draw" {
 
 test "a form that was open while another official gave a bye doesn't take it away" {
   play(() => {
-    (id, admin) = (new_cup(3, 3), signed_in("admin"))
+    (id, admin) = (save_empty_cup(3, 3), signed_in("admin"))
     tab = admin.open_tab("/tournaments/{id}?tab=conditions")
     tab.type("Groups", "4")
     _ = admin.send(giving_byes(id, "C"))
@@ -128,7 +128,7 @@ test "a form that was open while another official gave a bye doesn't take it awa
 
 test "an official is told of an impossible limit, and raises it" {
   play(() => {
-    tab = signed_in("admin").open_tab("/tournaments/{seeded_cup(["ss", "ns"])}?tab=conditions")
+    tab = signed_in("admin").open_tab("/tournaments/{save_cup_of(["ss", "ns"])}?tab=conditions")
     expect checklist(tab)
       == ["South has 3 teams, but 2 groups can hold only 2 of them. Its limit would have to be 2."]
     tab.type("Limit for region 2", "2 teams")
@@ -141,7 +141,7 @@ test "an official is told of an impossible limit, and raises it" {
 
 test "an official deletes a tournament, which a secretary isn't offered" {
   play(() => {
-    id = new_cup(2, 2)
+    id = save_empty_cup(2, 2)
     secretary = joined("ann").open_tab("/tournaments/{id}?tab=conditions")
     expect not secretary.is_visible("Conditions")
       and not secretary.is_visible("Delete this tournament")
@@ -154,7 +154,7 @@ test "an official deletes a tournament, which a secretary isn't offered" {
 
 test "an official's unsaved limit is still there after a look at the teams" {
   play(() => {
-    tab = signed_in("admin").open_tab("/tournaments/{new_cup(2, 2)}?tab=conditions")
+    tab = signed_in("admin").open_tab("/tournaments/{save_empty_cup(2, 2)}?tab=conditions")
     tab.type("Limit for region 2", "2 teams")
     tab.click("Teams")
     tab.click("Conditions")
@@ -164,7 +164,7 @@ test "an official's unsaved limit is still there after a look at the teams" {
 
 test "a title that's taken is refused by name, and each form keeps what was typed" {
   play(() => {
-    _ = new_cup(2, 2)
+    _ = save_empty_cup(2, 2)
     tab = signed_in("admin").open_tab("/new")
     tab.type("Tournament name", "Spring Cup")
     tab.type("Region 1", "Coast")
@@ -198,7 +198,7 @@ test "a new tournament whose reply is lost isn't told that its own title is take
 
 test "retyping the regions in another order is refused, and moves no team" {
   play(() => {
-    id = set_up(spring_cup())
+    id = save_cup(spring_cup())
     (before, tab) =
       (coverage_of(id), signed_in("admin").open_tab("/tournaments/{id}?tab=conditions"))
     tab.type("Region 1", "South")

@@ -3,13 +3,13 @@ import calls { Seen }
 import test_tabs { BrowserTab, css, open_tab }
 import server/scenarios
 import ./download_page { download_rows }
-import ./drawing { press_for, seeded_cup }
-import ./entries { enter_team, new_cup }
-import ./helpers/cups { cup_details, lettered, north }
+import ./helpers/cups { cup_details, north }
+import ./helpers/scenes { enter_team, press_for, save_cup_of, save_empty_cup }
 import ./helpers/users { invited, signed_in }
 import ./main { play }
 import ./organizing
 import ./spreadsheet { autumn, rows_in, with_contacts }
+import ./entries
 
 with scenarios, test_tabs
 
@@ -66,7 +66,7 @@ test "the longest names fit on every screen, before the draw and after it" {
 test "byes can be chosen and seen on a phone" {
   set_time_limit(3m)
   play(() => {
-    id = new_cup(7, 3, byes: lettered("CDEFG"))
+    id = save_empty_cup(7, 3, byes: "CDEFG")
     tab = signed_in("admin").open_tab("/tournaments/{id}?tab=conditions")
     tab.resize(320, 800)
     expect tab.is_visible("Bye in Group G") and not tab.overflows_horizontally(css("html"))
@@ -79,7 +79,7 @@ test "byes can be chosen and seen on a phone" {
 test "an official can read all of a long email address, on a phone or a wider screen" {
   set_time_limit(3m)
   play(() => {
-    (id, login) = (new_cup(2, 2), "w".repeat(64))
+    (id, login) = (save_empty_cup(2, 2), "w".repeat(64))
     _ = enter_team(invited(login, full_name: "W".repeat(100)).0, id, "Ayr", north)
     tab = signed_in("admin").open_tab("/tournaments/{id}?tab=teams")
     for width in [320, 390, 800, 1280] {
@@ -110,7 +110,7 @@ test "the groups can be downloaded on a phone, also during a replay" {
 test "the reason that unsaved conditions hold up the draw is in view without scrolling" {
   set_time_limit(3m)
   play(() => {
-    tab = signed_in("admin").open_tab("/tournaments/{seeded_cup(["ns", "es"])}?tab=conditions")
+    tab = signed_in("admin").open_tab("/tournaments/{save_cup_of(["ns", "es"])}?tab=conditions")
     tab.resize(320, 568)
     tab.type("Limit for region 2", "2 teams")
     tab.click("Draw")

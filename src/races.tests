@@ -6,13 +6,16 @@ import sim
 import tasks
 import server/scenarios { Reply, TestClient, set_disk_fault, wait }
 import ../share/choices { Details, Entry }
-import ./drawing { press_for, seeded_cup, set_up }
-import ./entries { coverage_of, enter_team, new_cup }
 import ./following { Lineup }
 import ./helpers/cups { autumn_cup, west }
+import ./helpers/scenes {
+  coverage_of, creating_titled, enter_team, giving_byes, press_for, retitling, save_cup,
+  save_cup_of, save_empty_cup, titles,
+}
 import ./helpers/users { invited, joined, signed_in }
 import ./main { play }
-import ./organizing { creating_titled, giving_byes, retitling, titles }
+import ./organizing
+import ./entries
 
 with scenarios
 
@@ -33,7 +36,7 @@ fn is_accepted(reply: Reply) -> Bool { reply.status() == 200 }
 
 test "two officials who press together draw one team" (timing: Timing) {
   play(() => {
-    id = seeded_cup(["ns", "es"])
+    id = save_cup_of(["ns", "es"])
     officials = [signed_in("admin"), invited("olga", :official).0]
     pressing = press_for(id, 1)
     replies = race(2, timing, i => officials[i].post_call(pressing))
@@ -46,7 +49,7 @@ test "two officials who press together draw one team" (timing: Timing) {
 test "three officials draw one team, though one asks for the ball after" (timing: Timing) {
   sim.set_max_delay(20ms)  // Presses that are three seconds apart aren't together.
   play(() => {
-    id = seeded_cup(["ns", "es"])
+    id = save_cup_of(["ns", "es"])
     officials = [signed_in("admin"), invited("olga", :official).0, invited("omar", :official).0]
     officials[0].send(press_for(id, 1))
     first = copy coverage_of(id).balls[0]
@@ -74,7 +77,7 @@ type Change =
 
 // The draw needs North's limit to be 2.
 fn cup_to_change(admin: TestClient) -> Lineup {
-  id = seeded_cup(["nn", "ns"])
+  id = save_cup_of(["nn", "ns"])
   expect is_accepted(edit_details(admin, coverage_of(id).lineup, it => { it.regions[0].limit = 2 }))
   copy coverage_of(id).lineup
 }
@@ -129,7 +132,7 @@ test "of the first ball and a change that race, exactly one succeeds" (timing: T
 
 test "of the first ball and a bye's move that race, exactly one succeeds" (timing: Timing) {
   play(() => {
-    (id, admin) = (set_up(autumn_cup("A")), signed_in("admin"))
+    (id, admin) = (save_cup(autumn_cup("A")), signed_in("admin"))
     (pressing, moving) = (press_for(id, 1), giving_byes(id, "B"))
     replies =
       race(2, timing, i => if i == 0 { admin.post_call(pressing) } else { admin.post_call(moving) })
@@ -147,7 +150,7 @@ test "of the first ball and a bye's move that race, exactly one succeeds" (timin
 test "of a bye and a team that race for the last place, exactly one gets it" (timing: Timing) {
   set_time_limit(5m)
   play(() => {
-    (id, admin, ann) = (new_cup(4, 4), signed_in("admin"), joined("ann"))
+    (id, admin, ann) = (save_empty_cup(4, 4), signed_in("admin"), joined("ann"))
     for number in 1..=15 { _ = enter_team(admin, id, "Team {number}", west) }
     giving = giving_byes(id, "B")
     entering = Server.entries.enter(id, Entry { name: "Late", region_id: west })
@@ -166,7 +169,7 @@ test "of a bye and a team that race for the last place, exactly one gets it" (ti
 
 test "of the first ball and a deletion that race, exactly one succeeds" (timing: Timing) {
   play(() => {
-    (id, admin) = (seeded_cup(["ns", "es"]), signed_in("admin"))
+    (id, admin) = (save_cup_of(["ns", "es"]), signed_in("admin"))
     racing = [press_for(id, 1), Server.organizing.delete(Seen.of(coverage_of(id).lineup))]
     replies = race(2, timing, i => admin.post_call(racing[i]))
     if is_accepted(replies[0]) {
@@ -183,7 +186,7 @@ test "of two officials who create a deleted tournament's title together, one get
   timing: Timing,
 ) {
   play(() => {
-    (id, officials) = (new_cup(2, 2), [signed_in("admin"), invited("olga", :official).0])
+    (id, officials) = (save_empty_cup(2, 2), [signed_in("admin"), invited("olga", :official).0])
     _ = officials[0].send(retitling(id, "SPRING CUP"))
     officials[0].send(Server.organizing.delete(Seen.of(coverage_of(id).lineup)))
     replies = race(2, timing, i => officials[i].post_call(creating_titled("Spring Cup")))
@@ -196,7 +199,10 @@ test "of two officials who create a deleted tournament's title together, one get
 test "of two retitlings and a new tournament that race for a title, one gets it" (timing: Timing) {
   play(() => {
     admin = signed_in("admin")
-    retitlings = [retitling(new_cup(2, 2), "Shield"), retitling(new_cup(2, 2), "SHIELD")]
+    retitlings = [
+      retitling(save_empty_cup(2, 2), "Shield"),
+      retitling(save_empty_cup(2, 2), "SHIELD"),
+    ]
     replies = race(3, timing, i => if i < 2 {
       admin.post_call(retitlings[i])
     } else {

@@ -2,22 +2,21 @@ import calls { Seen }
 import server/scenarios { TestClient, anonymous, stored_rows }
 import ../share/choices { Name }
 import ./draw { Roll }
-import ./drawing { press_for }
-import ./entries { edit_team, enter_team, new_cup }
 import ./helpers/cups {
-  after_rolls, cup_details, lettered, north, south, tight_cup, tight_cup_with_byes, west,
+  after_rolls, cup_details, north, south, tight_cup, tight_cup_with_byes, west,
 }
+import ./helpers/scenes { edit_team, enter_team, giving_byes, press_for, retitling, save_empty_cup }
 import ./helpers/users { invited, joined, signed_in }
 import ./main { play }
-import ./organizing { giving_byes, retitling }
-import ./readiness
 import ./people
+import ./readiness
+import ./organizing
 
 // The Autumn Cup, with a bye in Group A, and those who entered its teams.
 pub data Autumn { id: Text, olga: TestClient, ann: TestClient, bo: TestClient }
 
 pub fn autumn() -> Autumn {
-  (id, olga) = (new_cup(2, 3, byes: lettered("A")), invited("olga", :official, full_name: "Olga").0)
+  (id, olga) = (save_empty_cup(2, 3, byes: "A"), invited("olga", :official, full_name: "Olga").0)
   (ann, bo) = (invited("ann", full_name: "Ann").0, invited("bo", full_name: "Bo").0)
   _ = olga.send(retitling(id, "Autumn Cup"))
   entered = [
@@ -177,7 +176,8 @@ test "downloading changes nothing that's saved" with scenarios {
 test "there's no file until the last ball" with scenarios {
   play(() => {
     (cup, refusal) = (autumn(), "The groups can be downloaded once the draw is complete.")
-    expect rows_for(cup.olga, new_cup(2, 2)) fails calls.CallError(e) and e.message == refusal
+    expect rows_for(cup.olga, save_empty_cup(2, 2)) fails calls.CallError(e)
+      and e.message == refusal
     expect rows_for(cup.olga, "no-such-cup") fails calls.CallError(e) and e.kind is :not_found
     for number in 1..=5 {
       expect rows_for(cup.olga, cup.id) fails calls.CallError(e) and e.message == refusal

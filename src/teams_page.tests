@@ -2,13 +2,15 @@
 import calls { Seen }
 import test_tabs { BrowserTab, css, open_tab }
 import server/scenarios { becomes_true, wait }
-import ./drawing { press_for, save_spring_cup, seeded_cup }
-import ./entries { coverage_of, enter_team, new_cup }
-import ./helpers/cups { north, south }
+import ./helpers/cups { north, south, spring_cup, west }
+import ./helpers/scenes {
+  coverage_of, enter_team, press_for, save_cup, save_cup_of, save_empty_cup,
+}
 import ./helpers/users { invited, join_by_form, joined, signed_in }
 import ./main { play }
 import ./organizing
 import ./people
+import ./entries
 
 with scenarios, test_tabs
 
@@ -18,7 +20,7 @@ fn column(tab: BrowserTab, number: Int) -> List<Text> {
 
 test "a visitor joins, and enters, edits and withdraws a team" {
   play(() => {
-    tab = open_tab("/tournaments/{new_cup(3, 2)}?tab=teams")
+    tab = open_tab("/tournaments/{save_empty_cup(3, 2)}?tab=teams")
     expect tab.is_visible("No team has entered yet.")
     tab.click("Sign in to enter a team")
     join_by_form(tab, "ann")
@@ -42,7 +44,7 @@ test "a visitor joins, and enters, edits and withdraws a team" {
 
 test "a secretary has buttons for their own team, and an official sees who entered each" {
   play(() => {
-    (id, ann) = (new_cup(2, 2), joined("ann"))
+    (id, ann) = (save_empty_cup(2, 2), joined("ann"))
     _ = (enter_team(joined("bo"), id, "Bath", south), enter_team(ann, id, "Ayr", north))
     secretary = ann.open_tab("/tournaments/{id}?tab=teams")
     expect column(secretary, 1) == ["Ayr", "Bath"] and column(secretary, 4) == ["You", ""]
@@ -55,7 +57,7 @@ test "a secretary has buttons for their own team, and an official sees who enter
 
 test "an official can tell which of two people with one name entered a team" {
   play(() => {
-    id = new_cup(2, 2)
+    id = save_empty_cup(2, 2)
     ((sam, _), (lee, _)) =
       (invited("sam", full_name: "Sam Lee"), invited("lee", full_name: "Sam Lee"))
     _ = (enter_team(sam, id, "Elgin", north), enter_team(lee, id, "Forfar", south))
@@ -78,7 +80,7 @@ test "an official finds each team's account, whoever entered it, and nobody else
 ) {
   set_time_limit(5m)
   play(() => {
-    (id, admin) = (new_cup(2, 2), signed_in("admin"))
+    (id, admin) = (save_empty_cup(2, 2), signed_in("admin"))
     sams = List.filled_by(3, sam => invited("sam{sam}", full_name: "Sam Lee").0)
     address: Text = "/tournaments/{id}?tab=teams"
     official = invited("olga", :official).0.open_tab(address)
@@ -104,8 +106,8 @@ test "an official finds each team's account, whoever entered it, and nobody else
 
 test "a secretary is warned that a new region costs the team its pot, and visitors read why" {
   play(() => {
-    ann = joined("ann")
-    id = save_spring_cup(ann)
+    (ann, admin) = (joined("ann"), signed_in("admin"))
+    id = save_cup(spring_cup(derby_from: west), entered_by: [admin, admin, ann])
     tab = ann.open_tab("/tournaments/{id}?tab=teams")
     tab.click("Edit Crewe")
     expect tab.has_text(css("dialog .editor"), "changes its name or region, it loses its pot")
@@ -119,7 +121,7 @@ test "a secretary is warned that a new region costs the team its pot, and visito
 
 test "a team is entered once, whatever the network does" {
   play(() => {
-    id = new_cup(2, 2)
+    id = save_empty_cup(2, 2)
     tab = joined("ann").open_tab("/tournaments/{id}?tab=teams")
     tab.type("Team name", "Ayr")
     tab.type("Home region", "East")
@@ -132,7 +134,7 @@ test "a team is entered once, whatever the network does" {
 
 test "an edit that the first ball overtakes is refused, with the reason" {
   play(() => {
-    (id, admin) = (seeded_cup(["ns", "es"]), signed_in("admin"))
+    (id, admin) = (save_cup_of(["ns", "es"]), signed_in("admin"))
     tab = admin.open_tab("/tournaments/{id}?tab=teams")
     tab.click("Edit N1")
     tab.type("Team name", "Ayr")
@@ -150,7 +152,7 @@ test "an edit that the first ball overtakes is refused, with the reason" {
 
 test "an official sees the address of their own account, and of one that's disabled" {
   play(() => {
-    (id, admin, (ann, ann_id)) = (new_cup(2, 2), signed_in("admin"), invited("ann"))
+    (id, admin, (ann, ann_id)) = (save_empty_cup(2, 2), signed_in("admin"), invited("ann"))
     _ = (enter_team(ann, id, "Ayr", north), enter_team(admin, id, "Bath", south))
     admin.send(Server.people.set_disabled(ann_id, true))
     expect column(admin.open_tab("/tournaments/{id}?tab=teams"), 4)
@@ -160,7 +162,7 @@ test "an official sees the address of their own account, and of one that's disab
 
 test "the addresses leave the screen of an official who is demoted" {
   play(() => {
-    (id, (olga, olga_id)) = (new_cup(2, 2), invited("olga", :official))
+    (id, (olga, olga_id)) = (save_empty_cup(2, 2), invited("olga", :official))
     _ = enter_team(joined("ann"), id, "Ayr", north)
     tab = olga.open_tab("/tournaments/{id}?tab=teams")
     expect tab.is_visible("ann@example.com")

@@ -4,13 +4,13 @@ import test_tabs { BrowserTab, css, role }
 import server/scenarios { TestClient, anonymous, wait }
 import ../share/choices { Details, Entry }
 import ../share/labels { group_letter }
-import ./drawing { set_up }
-import ./entries { coverage_of, enter_team, new_cup }
 import ./following
-import ./helpers/cups { cup_of, east, spring_cup }
+import ./helpers/cups { east, spring_cup }
+import ./helpers/scenes { coverage_of, enter_team, save_cup, save_cup_of, save_empty_cup }
 import ./helpers/users { invited, joined, signed_in }
 import ./main { play }
 import ./organizing
+import ./entries
 
 with scenarios, test_tabs
 
@@ -74,7 +74,7 @@ test "Cancel empties a new tournament's form" {
 
 test "the conditions' form keeps all that's in it until it's saved" {
   play(() => {
-    id = new_cup(2, 2)
+    id = save_empty_cup(2, 2)
     tab = signed_in("admin").open_tab("/tournaments/{id}?tab=conditions")
     fill_details(tab, 5)
     tab.click("Remove region 3")
@@ -87,7 +87,7 @@ test "the conditions' form keeps all that's in it until it's saved" {
 
 test "an entry's form keeps all that's in it until it's saved" {
   play(() => {
-    id = new_cup(2, 2)
+    id = save_empty_cup(2, 2)
     tab = joined("ann").open_tab("/tournaments/{id}?tab=teams")
     tab.type("Team name", "Ayr")
     tab.type("Home region", "East")
@@ -110,7 +110,7 @@ const caveat = "This check is of the saved conditions"
 
 test "a limit that wasn't saved holds up the first ball until it is" {
   play(() => {
-    id = set_up(spring_cup())
+    id = save_cup(spring_cup())
     tab = invited("olga", :official).0.open_tab("/tournaments/{id}?tab=conditions")
     tab.type("Limit for region 2", "2 teams")
     tab.click("Save")
@@ -172,7 +172,7 @@ test "a device starts the draw exactly when it holds no unsaved change to the co
 ) {
   set_time_limit(5m)
   play(() => {
-    (id, admin) = (set_up(cup_of(["nse", "sew", "w"], byes: "AB")), signed_in("admin"))
+    (id, admin) = (save_cup_of(["nse", "sew", "w"], byes: "AB"), signed_in("admin"))
     tab = admin.open_tab("/tournaments/{id}?tab=conditions")
     var unsaved = Set<Part>()
     for step in steps {
@@ -215,7 +215,7 @@ fn with_unsaved_limit(official: TestClient, id: Str) -> BrowserTab {
 
 test "a change that's discarded or put back holds nothing up, and isn't saved" {
   play(() => {
-    id = set_up(spring_cup())
+    id = save_cup(spring_cup())
     tab = with_unsaved_limit(signed_in("admin"), id)
     if each(false, true) { tab.reload() }
     is_by_hand = each(false, true)
@@ -229,7 +229,7 @@ test "a change that's discarded or put back holds nothing up, and isn't saved" {
 
 test "an unsaved change holds up no other official, other tournament or later ball" {
   play(() => {
-    (id, other) = (set_up(spring_cup()), set_up(spring_cup()))
+    (id, other) = (save_cup(spring_cup()), save_cup(spring_cup()))
     tab = with_unsaved_limit(invited("olga", :official).0, id)
     tab.visit("/tournaments/{other}")
     try_to_start(tab)
@@ -247,7 +247,7 @@ test "an unsaved change holds up no other official, other tournament or later ba
 
 test "an unsaved entry doesn't hold up the draw, and isn't discarded with the conditions" {
   play(() => {
-    (id, admin) = (set_up(spring_cup()), signed_in("admin"))
+    (id, admin) = (save_cup(spring_cup()), signed_in("admin"))
     derby = copy coverage_of(id).lineup.teams[3]
     admin.send(Server.entries.withdraw(id, Seen.of(derby)))
     tab = with_unsaved_limit(admin, id)
@@ -263,7 +263,7 @@ test "an unsaved entry doesn't hold up the draw, and isn't discarded with the co
 
 test "a change in another tab stops a start that's being confirmed, and can be discarded here" {
   play(() => {
-    (id, admin) = (set_up(spring_cup()), signed_in("admin"))
+    (id, admin) = (save_cup(spring_cup()), signed_in("admin"))
     starter = admin.open_tab("/tournaments/{id}{each("", "/")}")
     starter.click("Draw ball 1")
     editor = with_unsaved_limit(admin, id)
@@ -280,7 +280,7 @@ test "a change in another tab stops a start that's being confirmed, and can be d
 
 test "a save that's on its way, or has been refused, still holds up the draw" {
   play(() => {
-    (id, is_refused) = (set_up(spring_cup()), each(false, true))
+    (id, is_refused) = (save_cup(spring_cup()), each(false, true))
     tab = with_unsaved_limit(signed_in("admin"), id)
     if is_refused { tab.type("Region 1", "South") }
     tab.set_network(:late_request(5s))
