@@ -4,10 +4,12 @@ import server/scenarios { Reply, TestClient, anonymous, as_user, checkpoint }
 import server/two_worlds
 import ../share/choices { Entry }
 import ./account
+import ./drawing
+import ./entries
 import ./following
 import ./helpers/cups { north, spring_cup, west }
 import ./helpers/scenes {
-  coverage_of, enter_team, press_for, save_cup, save_cup_of, save_empty_cup,
+  coverage_of, draw_balls, enter_team, press_for, save_cup, save_cup_of, save_empty_cup,
 }
 import ./helpers/users { invited, joined, mailed_code, signed_in }
 import ./main { play }
@@ -15,8 +17,6 @@ import ./organizing
 import ./people
 import ./reset
 import ./spreadsheet
-import ./entries
-import ./drawing
 
 // This fails if a user can see or change what's another's, or use what's only for staff. It finds
 // each export by itself. What the app is meant to share is listed here.
@@ -100,7 +100,7 @@ fn download_once_drawn(outsiders: [TestClient], id: Str) {
     admin.send(Server.organizing.set_pot(id, Seen.of(team), at / 2))
   }
 
-  for number in 1..=4 { admin.send(press_for(id, number)) }
+  draw_balls(admin, id, through: 4)
   for outsider in outsiders { _ = outsider.send(Server.spreadsheet.download(id)) }
 }
 
@@ -143,7 +143,7 @@ fn set_up_users(name: Str) -> Customer {
   admin.send(press_for(save_cup_of(["ns", "es"]), 1))
   manage_teams(user, name)
   finished = save_cup(spring_cup(derby_from: west), entered_by: [admin, admin, user])
-  for number in 1..=4 { admin.send(press_for(finished, number)) }
+  draw_balls(admin, finished, through: 4)
   _ = user.send(Server.spreadsheet.download(finished))
   Customer {
     people: [user],

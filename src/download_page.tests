@@ -2,7 +2,7 @@
 import test_tabs { BrowserTab, css, open_tab }
 import server/scenarios { becomes_true, kill, start, wait }
 import ./helpers/cups { spring_cup }
-import ./helpers/scenes { press_for, save_cup }
+import ./helpers/scenes { draw_balls, save_cup }
 import ./helpers/users { signed_in }
 import ./main { play }
 import ./spreadsheet { autumn, rows_in, with_contacts, without_contacts }
@@ -45,7 +45,7 @@ test "the button appears at the last ball, for an official and a visitor" {
 test "the file has the finished draw during a replay, and after a restart" {
   play(() => {
     cup = autumn()
-    cup.draw_balls(5)
+    draw_balls(cup.olga, cup.id, through: 5)
     tab = cup.olga.open_tab("/tournaments/{cup.id}")
     tab.click("Replay ball 2")
     (screen, address) = (tab.screen(), tab.address())
@@ -63,7 +63,7 @@ test "the file has the finished draw during a replay, and after a restart" {
 test "a replay of an unfinished draw has no button" {
   play(() => {
     cup = autumn()
-    cup.draw_balls(4)
+    draw_balls(cup.olga, cup.id, through: 4)
     tab = cup.olga.open_tab("/tournaments/{cup.id}?ball=4")
     expect tab.is_visible("Replay: ball 4 of 5") and not tab.is_visible("Download the groups")
   })
@@ -72,7 +72,7 @@ test "a replay of an unfinished draw has no button" {
 test "a click saves one file, even if the request or its reply is lost" {
   play(() => {
     cup = autumn()
-    cup.draw_balls(5)
+    draw_balls(cup.olga, cup.id, through: 5)
     tab = cup.olga.open_tab("/tournaments/{cup.id}")
     tab.set_network(each(:lost_request(1), :lost_reply(1)), only: "download")
     tab.click("Download the groups")
@@ -87,7 +87,7 @@ test "names keep their own apostrophes and letters, on the screen and in the fil
   for at, name in typed { cup.teams[at].entry.name = name }
   play(() => {
     (id, admin) = (save_cup(cup), signed_in("admin"))
-    for number in 1..=4 { admin.send(press_for(id, number)) }
+    draw_balls(admin, id, through: 4)
     tab = open_tab("/tournaments/{id}")
     expect tab.texts(css(".group .name")).sorted() == typed.sorted()
     expect download_rows(tab)[1..].map(row => row[2]).sorted() == typed.sorted()

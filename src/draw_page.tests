@@ -5,7 +5,8 @@ import test_tabs { BrowserTab, css, open_tab }
 import server/scenarios { becomes_true, wait }
 import ./helpers/cups { autumn_cup, north }
 import ./helpers/scenes {
-  coverage_of, drawn_names, enter_team, press_for, save_cup, save_cup_of, save_empty_cup,
+  coverage_of, draw_balls, drawn_names, enter_team, press_for, save_cup, save_cup_of,
+  save_empty_cup,
 }
 import ./helpers/users { invited, joined, signed_in }
 import ./main { play }
@@ -22,7 +23,7 @@ fn cup_that_began_n1_s2_e3() -> Text {
   admin = signed_in("admin")
   loop {
     id = save_cup_of(["ns", "es"])
-    for number in 1..=3 { admin.send(press_for(id, number)) }
+    draw_balls(admin, id, through: 3)
     if drawn_names(id) == ["N1", "S2", "E3"] { return id }
   }
 }
@@ -89,7 +90,7 @@ test "the page puts each team in its ball's group, however many groups and pots 
   pots: List<Str> = if each(true, false) { ["nse", "sew"] } else { ["ns", "ew", "ne"] }
   play(() => {
     (id, admin) = (save_cup_of(pots), signed_in("admin"))
-    for number in 1..=6 { admin.send(press_for(id, number)) }
+    draw_balls(admin, id, through: 6)
     (tab, balls, names) =
       (open_tab("/tournaments/{id}"), copy coverage_of(id).balls, drawn_names(id))
     expect tab.count(css(".group")) == pots[0].size
@@ -113,11 +114,11 @@ test "a visitor sees a bye in its group before the draw, during it and in the re
     expect slots(tab, "A") == ["Pot 1", "Pot 2", bye]
     expect slots(tab, "B") == ["Pot 1", "Pot 2", "Pot 3"]
 
-    for number in 1..=2 { admin.send(press_for(id, number)) }
+    draw_balls(admin, id, through: 2)
     expect becomes_true(2s, () => tab.is_visible("Ball 2 of 5"))
     expect slots(tab, "A") == ["Ayr", "Pot 2", bye]
 
-    for number in 3..=5 { admin.send(press_for(id, number)) }
+    draw_balls(admin, id, from: 3, through: 5)
     expect becomes_true(2s, () => tab.is_visible("The draw is complete"))
     expect tab.texts(css(".route p")) == ["Group A has a bye in Pot 3.", "Goes to Group B"]
     expect slots(tab, "A") == ["Ayr", drawn_names(id)[2], bye]
@@ -134,7 +135,7 @@ test "a team called Bye is shown as a team" {
     var cup = autumn_cup("A")
     cup.teams[4].entry.name = "Bye"
     (id, admin) = (save_cup(cup), signed_in("admin"))
-    for number in 1..=5 { admin.send(press_for(id, number)) }
+    draw_balls(admin, id, through: 5)
     tab = open_tab("/tournaments/{id}")
     expect tab.texts(css(".group li:last-child .team > *")) == ["Bye", "North"]
     expect tab.texts(css(".bye")) == ["Bye: no team from Pot 3"]

@@ -1,13 +1,14 @@
 import calls { Edit }
 import server/scenarios { anonymous, kill, start, wait }
+import ./entries
 import ./helpers/cups { autumn_cup, north }
 import ./helpers/scenes {
-  coverage_of, edit_team, enter_team, giving_byes, obstacles_to, press_for, save_cup, save_cup_of,
+  coverage_of, draw_balls, edit_team, editing_details, enter_team, giving_byes, obstacles_to,
+  press_for, save_cup, save_cup_of,
 }
 import ./helpers/users { invited, joined, signed_in }
 import ./main { play }
 import ./organizing
-import ./entries
 
 with scenarios
 
@@ -33,7 +34,7 @@ test "a press for any ball that's out draws nothing, however late it comes" {
   play(() => {
     (id, admin, (olga, _)) =
       (save_cup_of(["ns", "es"]), signed_in("admin"), invited("olga", :official))
-    for number in 1..=3 { admin.send(press_for(id, number)) }
+    draw_balls(admin, id, through: 3)
     before = coverage_of(id)
     wait(1m)
     for official in [admin, olga] {
@@ -68,10 +69,7 @@ test "an impossible draw doesn't start, and neither does one that has changed un
     expect admin.send(early_press) fails e
       and e.message.starts_with("The draw can't start. North has 3 teams")
 
-    was = copy coverage_of(id).lineup.details
-    var looser = copy was
-    looser.regions[0].limit = 2
-    _ = admin.send(Server.organizing.update(id, Edit.of(was, looser)))
+    _ = admin.send(editing_details(coverage_of(id).lineup, it => { it.regions[0].limit = 2 }))
     expect admin.send(early_press) fails e and e.message.contains("have just changed")
     expect drawn_count() == 0
     admin.send(press_for(id, 1))
@@ -122,7 +120,7 @@ test "a press draws one team, even if the server crashes or its disk fails" {
 test "a draw goes on from where it was after a restart" {
   play(() => {
     (id, admin) = (save_cup_of(["ns", "es"]), signed_in("admin"))
-    for number in 1..=3 { admin.send(press_for(id, number)) }
+    draw_balls(admin, id, through: 3)
     before = coverage_of(id)
     kill()
     start([])
@@ -134,7 +132,7 @@ test "a draw goes on from where it was after a restart" {
 test "a draw with a bye ends with its last team" {
   play(() => {
     (id, admin) = (save_cup(autumn_cup("A")), signed_in("admin"))
-    for number in 1..=5 { admin.send(press_for(id, number)) }
+    draw_balls(admin, id, through: 5)
     expect admin.send(press_for(id, 6)) fails e and e.message == "Every team has been drawn."
     expect coverage_of(id).balls is [_, _, _, _, elgin]
       and (elgin.team, elgin.group) == (4, 1)
@@ -171,7 +169,7 @@ test "a bye makes up for a late withdrawal" {
       Server.organizing.set_pot(id, Seen.of(coverage_of(id).lineup.teams[each(11..15)]), 1)
     )
     expect obstacles_to(id).is_empty()
-    for number in 1..=15 { admin.send(press_for(id, number)) }
+    draw_balls(admin, id, through: 15)
     shown = coverage_of(id)
     for group in 0..4 {
       members = shown.balls.filter(ball => ball.group == group)
@@ -196,7 +194,7 @@ test "a bye that has moved unseen stops the first ball, and then it freezes and 
     kill()
     start([])
     expect coverage_of(id).lineup.details.byes == [1]
-    for number in 2..=5 { admin.send(press_for(id, number)) }
+    draw_balls(admin, id, from: 2, through: 5)
     expect coverage_of(id).balls is [_, _, _, _, elgin] and elgin.group == 0
   })
 }

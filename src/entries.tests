@@ -1,7 +1,7 @@
 import server/scenarios { anonymous, kill, start }
 import ./helpers/cups { east, north, south, spring_cup, west }
 import ./helpers/scenes {
-  coverage_of, edit_team, enter_team, obstacles_to, press_for, save_cup, save_empty_cup,
+  coverage_of, draw_balls, edit_team, enter_team, obstacles_to, press_for, save_cup, save_empty_cup,
 }
 import ./helpers/users { joined, signed_in }
 import ./main { play }
@@ -116,7 +116,7 @@ test "a team keeps its pot through a save that changes nothing, and an official'
     edit_team(admin, id, 2, crewe => { crewe.region_id = north })
     expect coverage_of(id).lineup.teams[2].pot == 1
 
-    for number in 1..=4 { admin.send(press_for(id, number)) }
+    draw_balls(admin, id, through: 4)
     [ayr, bath, crewe, derby] = coverage_of(id).balls.sorted_by(it => it.team).map(it => it.group)
       else panic("four were drawn")
     expect crewe == bath and ayr == derby and ayr != bath

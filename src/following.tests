@@ -1,7 +1,7 @@
 import test_tabs { css, open_tab }
 import server/scenarios
 import ./helpers/cups { north }
-import ./helpers/scenes { enter_team, press_for, save_cup_of, save_empty_cup }
+import ./helpers/scenes { draw_balls, enter_team, save_cup_of, save_empty_cup }
 import ./helpers/users { join_by_form, signed_in }
 import ./main { play }
 
@@ -22,8 +22,8 @@ test "the list shows how far each tournament has got, newest first" with scenari
   play(() => {
     admin = signed_in("admin")
     (finished, live) = (save_cup_of(["ns", "es"]), save_cup_of(["ns", "es"]))
-    for number in 1..=4 { admin.send(press_for(finished, number)) }
-    for number in 1..=3 { admin.send(press_for(live, number)) }
+    draw_balls(admin, finished, through: 4)
+    draw_balls(admin, live, through: 3)
     _ = save_cup_of(["ns", "es"])
     _ = enter_team(admin, save_empty_cup(3, 2), "Ayr", north)
 

@@ -3,13 +3,13 @@ import server/scenarios { Reply, anonymous, checkpoint }
 import ../share/choices { Entry, Name }
 import ../share/joining { anyone_may_join }
 import ./account
+import ./entries
 import ./helpers/cups { cup_details, north }
 import ./helpers/scenes { coverage_of, creating_titled, enter_team, naming_regions, save_empty_cup }
 import ./helpers/users { mailed_code, signed_in }
 import ./main { play }
-import ./people
-import ./entries
 import ./organizing
+import ./people
 
 test "a name is refused, or is still valid once it has been tidied" (name: Name) {
   tidied = checked(name) catch _ {

@@ -11,15 +11,15 @@ import ./download_page { download_rows }
 import ./draw { Roll }
 import ./helpers/cups { after_rolls, cup_of, spring_cup }
 import ./helpers/scenes {
-  coverage_of, creating_titled, edit_team, naming_regions, obstacles_to, press_for, retitling,
-  titles,
+  coverage_of, creating_titled, draw_balls, edit_team, naming_regions, obstacles_to, press_for,
+  retitling, titles,
 }
 import ./helpers/users { signed_in }
 import ./main { server_settings }
+import ./organizing
 import ./placement { Placement }
 import ./state
 import ./tournament { Ball, Team, Tournament }
-import ./organizing
 
 with scenarios
 
@@ -147,7 +147,7 @@ test "a draw that began with alike names carries on to its end" {
   cup.details.regions[1].name = "Nor\u{200b}th"
   play_on([after_rolls(cup, [0])], () => {
     expect obstacles_to("cup-0").is_empty()
-    for number in 2..=4 { signed_in("admin").send(press_for("cup-0", number)) }
+    draw_balls(signed_in("admin"), "cup-0", from: 2, through: 4)
     expect coverage_of("cup-0").balls.size == 4
   })
 }
@@ -164,14 +164,14 @@ test "names and titles that have only now become alike come under the same rules
   begun = after_rolls(cup_with_two_marys("Şehir Kupası"), [0])
   play_on([begun, cup_with_two_marys("ŞEHİR KUPASI")], () => {
     admin = signed_in("admin")
-    for number in 2..=4 { admin.send(press_for("cup-0", number)) }
+    draw_balls(admin, "cup-0", from: 2, through: 4)
     rows = download_rows(admin.open_tab("/tournaments/cup-0"))
     expect rows[1..].map(row => row[2]) == ["St Mary's", "Derby", "St Mary’s", "Crewe"]
 
     expect obstacles_to("cup-1") == ["2 teams are called St Mary's."]
     expect admin.send(press_for("cup-1", 1)) fails e and e.kind is :invalid
     edit_team(admin, "cup-1", 1, second => { second.name = "Bath" })
-    for number in 1..=4 { admin.send(press_for("cup-1", number)) }
+    draw_balls(admin, "cup-1", through: 4)
 
     expect admin.send(creating_titled("şehir kupasi")) fails e
       and e.message == "There's already a tournament called şehir kupasi."
@@ -215,7 +215,7 @@ test "a draw that began before there were byes has none, keeps its reasons and c
       "Group A has room, but that would leave only Group B for N5 (North, Pot 3) and E6 (East, Pot 3). They couldn't both fit.",
     ]
 
-    for number in 4..=6 { signed_in("admin").send(press_for("cup-0", number)) }
+    draw_balls(signed_in("admin"), "cup-0", from: 4, through: 6)
     after = coverage_of("cup-0")
     expect after.balls.size == 6 and after.balls[..3] == before.balls
   })

@@ -3,7 +3,7 @@ import server/scenarios { anonymous }
 import ./following
 import ./helpers/cups { cup_details, lettered, north, spring_cup, west }
 import ./helpers/scenes {
-  coverage_of, creating_titled, enter_team, giving_byes, naming_regions, press_for, retitling,
+  coverage_of, creating_titled, draw_balls, enter_team, giving_byes, naming_regions, retitling,
   save_cup, save_empty_cup, titles,
 }
 import ./helpers/users { joined, signed_in }
@@ -212,7 +212,7 @@ test "a draw can't be repeated under the same title" {
   play(() => {
     admin = signed_in("admin")
     id = save_cup(spring_cup(derby_from: west))
-    for number in 1..=4 { admin.send(press_for(id, number)) }
+    draw_balls(admin, id, through: 4)
     expect admin.send(creating_titled("Spring Cup")) fails e
       and e.message == "There's already a tournament called Spring Cup."
     expect admin.send(creating_titled("spring  CUP")) fails e

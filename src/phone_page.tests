@@ -3,13 +3,13 @@ import calls { Seen }
 import test_tabs { BrowserTab, css, open_tab }
 import server/scenarios
 import ./download_page { download_rows }
+import ./entries
 import ./helpers/cups { cup_details, north }
-import ./helpers/scenes { enter_team, press_for, save_cup_of, save_empty_cup }
+import ./helpers/scenes { draw_balls, enter_team, save_cup_of, save_empty_cup }
 import ./helpers/users { invited, signed_in }
 import ./main { play }
 import ./organizing
 import ./spreadsheet { autumn, rows_in, with_contacts }
-import ./entries
 
 with scenarios, test_tabs
 
@@ -58,7 +58,7 @@ test "the longest names fit on every screen, before the draw and after it" {
       admin.send(Server.organizing.set_pot(id, Seen.of(team), i / 2))
     }
 
-    for number in 1..=4 { admin.send(press_for(id, number)) }
+    draw_balls(admin, id, through: 4)
     expect too_wide(tab, screens[..3]) == []
   })
 }
@@ -96,7 +96,7 @@ test "the groups can be downloaded on a phone, also during a replay" {
   set_time_limit(3m)
   play(() => {
     cup = autumn()
-    cup.draw_balls(5)
+    draw_balls(cup.olga, cup.id, through: 5)
     tab = cup.olga.open_tab("/")
     tab.resize(320, 800)
     for query in ["", "?ball=2"] {

@@ -5,17 +5,17 @@ import calls { Edit, Seen }
 import sim
 import tasks
 import server/scenarios { Reply, TestClient, set_disk_fault, wait }
-import ../share/choices { Details, Entry }
+import ../share/choices { Entry }
+import ./entries
 import ./following { Lineup }
 import ./helpers/cups { autumn_cup, west }
 import ./helpers/scenes {
-  coverage_of, creating_titled, enter_team, giving_byes, press_for, retitling, save_cup,
-  save_cup_of, save_empty_cup, titles,
+  coverage_of, creating_titled, editing_details, enter_team, giving_byes, press_for, retitling,
+  save_cup, save_cup_of, save_empty_cup, titles,
 }
 import ./helpers/users { invited, joined, signed_in }
 import ./main { play }
 import ./organizing
-import ./entries
 
 with scenarios
 
@@ -78,24 +78,19 @@ type Change =
 // The draw needs North's limit to be 2.
 fn cup_to_change(admin: TestClient) -> Lineup {
   id = save_cup_of(["nn", "ns"])
-  expect is_accepted(edit_details(admin, coverage_of(id).lineup, it => { it.regions[0].limit = 2 }))
+  _ = admin.send(editing_details(coverage_of(id).lineup, it => { it.regions[0].limit = 2 }))
   copy coverage_of(id).lineup
-}
-
-fn edit_details(official: TestClient, seen: Lineup, make_edit: fn(edit Details)) -> Reply {
-  var edited = copy seen.details
-  make_edit(edit edited)
-  official.post_call(Server.organizing.update(seen.id, Edit.of(seen.details, edited)))
 }
 
 fn make_change(official: TestClient, seen: Lineup, change: Change) -> Reply {
   team = seen.teams[0]
   match change {
-    :raise_limit => edit_details(official, seen, it => { it.regions[1].limit = 2 })
-    :lower_limit => edit_details(official, seen, it => { it.regions[0].limit = 1 })
-    :rename_region => edit_details(official, seen, it => { it.regions[0].name = "Highlands" })
-    :remove_region => edit_details(official, seen, it => it.regions.truncate(3))
-    :add_pot => edit_details(official, seen, it => { it.pot_count = 3 })
+    :raise_limit => official.post_call(editing_details(seen, it => { it.regions[1].limit = 2 }))
+    :lower_limit => official.post_call(editing_details(seen, it => { it.regions[0].limit = 1 }))
+    :rename_region =>
+      official.post_call(editing_details(seen, it => { it.regions[0].name = "Highlands" }))
+    :remove_region => official.post_call(editing_details(seen, it => it.regions.truncate(3)))
+    :add_pot => official.post_call(editing_details(seen, it => { it.pot_count = 3 }))
     :move_pot => official.post_call(Server.organizing.set_pot(seen.id, Seen.of(team), 1))
     :withdraw => official.post_call(Server.entries.withdraw(seen.id, Seen.of(team)))
     :move_region => {

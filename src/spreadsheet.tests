@@ -5,12 +5,14 @@ import ./draw { Roll }
 import ./helpers/cups {
   after_rolls, cup_details, north, south, tight_cup, tight_cup_with_byes, west,
 }
-import ./helpers/scenes { edit_team, enter_team, giving_byes, press_for, retitling, save_empty_cup }
+import ./helpers/scenes {
+  draw_balls, edit_team, enter_team, giving_byes, press_for, retitling, save_empty_cup,
+}
 import ./helpers/users { invited, joined, signed_in }
 import ./main { play }
+import ./organizing
 import ./people
 import ./readiness
-import ./organizing
 
 // The Autumn Cup, with a bye in Group A, and those who entered its teams.
 pub data Autumn { id: Text, olga: TestClient, ann: TestClient, bo: TestClient }
@@ -28,10 +30,6 @@ pub fn autumn() -> Autumn {
   ]
   for (team, pot) in entered { olga.send(Server.organizing.set_pot(id, Seen.of(team), pot)) }
   Autumn { id, olga, ann, bo }
-}
-
-pub fn Autumn.draw_balls(self, count: Int) {
-  for number in 1..=count { @olga.send(press_for(@id, number)) }
 }
 
 // Each row's cells, as a spreadsheet would read them.
@@ -64,7 +62,7 @@ pub const without_contacts = """
 test "a visitor's file has the groups in order, and a row for the bye" with scenarios {
   play(() => {
     cup = autumn()
-    cup.draw_balls(5)
+    draw_balls(cup.olga, cup.id, through: 5)
     sheet = anonymous().send(Server.spreadsheet.download(cup.id))
     expect sheet.file_name == "Autumn Cup.csv"
     expect sheet.text == "\u{feff}{without_contacts}\n".replace("\n", "\r\n")
@@ -74,7 +72,7 @@ test "a visitor's file has the groups in order, and a row for the bye" with scen
 test "an official's file has every contact, and a secretary's has only their own" with scenarios {
   play(() => {
     cup = autumn()
-    cup.draw_balls(5)
+    draw_balls(cup.olga, cup.id, through: 5)
     expect rows_for(cup.olga, cup.id) == rows_in(with_contacts)
     expect rows_for(signed_in("admin"), cup.id) == rows_in(with_contacts)
     expect rows_for(joined("cy"), cup.id) == rows_in(without_contacts)
@@ -93,7 +91,7 @@ test "an official's file has every contact, and a secretary's has only their own
 test "an official who is demoted or disabled stops getting the contacts" with scenarios {
   play(() => {
     (cup, admin, (pat, pat_id)) = (autumn(), signed_in("admin"), invited("pat", :official))
-    cup.draw_balls(5)
+    draw_balls(cup.olga, cup.id, through: 5)
     expect rows_for(pat, cup.id) == rows_in(with_contacts)
     if each(true, false) {
       admin.send(Server.people.set_role(pat_id, :secretary))
@@ -109,7 +107,7 @@ test "a bye that was moved to Group B has the last row" with scenarios {
   play(() => {
     cup = autumn()
     _ = cup.olga.send(giving_byes(cup.id, "B"))
-    cup.draw_balls(5)
+    draw_balls(cup.olga, cup.id, through: 5)
     expect rows_for(cup.olga, cup.id) == rows_in("""
       Group,Pot,Team,Region,Contact,Email
       A,1,Bath,South,Ann,ann@example.com
@@ -128,7 +126,7 @@ test "odd names come through as text, and keep their secretaries" with scenarios
     edit_team(cup.olga, cup.id, 4, ayr => { ayr.name = `Évry, "the Blues"` })
     edit_team(cup.olga, cup.id, 2, crewe => { crewe.name = "=1+1" })
     edit_team(cup.olga, cup.id, 1, derby => { derby.name = "Bye" })
-    cup.draw_balls(5)
+    draw_balls(cup.olga, cup.id, through: 5)
     rows = rows_for(cup.olga, cup.id)
     expect rows[1] == ["A", "1", `Évry, "the Blues"`, "North", "Ann", "ann@example.com"]
     expect rows[2] == ["A", "2", "'=1+1", "South", "Bo", "bo@example.com"]
@@ -147,7 +145,7 @@ fn cells_for_name(typed: Name) -> List<Text> {
     admin.send(Server.organizing.set_pot(id, Seen.of(team), at / 2))
   }
 
-  for number in 1..=4 { admin.send(press_for(id, number)) }
+  draw_balls(admin, id, through: 4)
   [row] = rows_for(admin, id).filter(it => it[5] == "'-ann@example.com") else panic("no such row")
   row[2..5]
 }
@@ -166,7 +164,7 @@ test "a harmless name gets no apostrophe" with scenarios {
 test "downloading changes nothing that's saved" with scenarios {
   play(() => {
     cup = autumn()
-    cup.draw_balls(5)
+    draw_balls(cup.olga, cup.id, through: 5)
     before = stored_rows()
     for reader in [cup.olga, cup.ann, anonymous()] { _ = rows_for(reader, cup.id) }
     expect stored_rows() == before and before.any(row => row.value.contains("Elgin"))

@@ -2,6 +2,7 @@
 import calls { Seen }
 import test_tabs { BrowserTab, css, open_tab }
 import server/scenarios { becomes_true, wait }
+import ./entries
 import ./helpers/cups { north, south, spring_cup, west }
 import ./helpers/scenes {
   coverage_of, enter_team, press_for, save_cup, save_cup_of, save_empty_cup,
@@ -10,7 +11,6 @@ import ./helpers/users { invited, join_by_form, joined, signed_in }
 import ./main { play }
 import ./organizing
 import ./people
-import ./entries
 
 with scenarios, test_tabs
 

@@ -4,13 +4,13 @@ import test_tabs { BrowserTab, css, role }
 import server/scenarios { TestClient, anonymous, wait }
 import ../share/choices { Details, Entry }
 import ../share/labels { group_letter }
+import ./entries
 import ./following
 import ./helpers/cups { east, spring_cup }
 import ./helpers/scenes { coverage_of, enter_team, save_cup, save_cup_of, save_empty_cup }
 import ./helpers/users { invited, joined, signed_in }
 import ./main { play }
 import ./organizing
-import ./entries
 
 with scenarios, test_tabs
 

@@ -5,7 +5,7 @@ import server/scenarios { TestClient, anonymous }
 import ../../share/choices { Count, Details, Entry, Region, Title }
 import ../drawing
 import ../entries
-import ../following { Coverage, PublicTeam }
+import ../following { Coverage, Lineup, PublicTeam }
 import ../organizing
 import ../tournament { Team, Tournament }
 import ./cups { cup_details, cup_of, lettered }
@@ -54,6 +54,11 @@ pub fn edit_team(editor: TestClient, id: Str, at: Int, make_edit: fn(edit Entry)
   _ = editor.send(Server.entries.update(id, team.id, Edit.of(team.entry, edited)))
 }
 
+// Presses for each of these balls in turn, counting from 1.
+pub fn draw_balls(official: TestClient, id: Str, from: Int = 1, through: Int) {
+  for number in from..=through { official.send(press_for(id, number)) }
+}
+
 // These only make a call, for a test to send.
 
 pub fn press_for(id: Str, number: Int) -> ExportCall<()> {
@@ -64,25 +69,29 @@ pub fn creating_titled(title: Title) -> ExportCall<Text> {
   Server.organizing.create(Details { ..cup_details(2, 2), title })
 }
 
+// Edits the details from a screen that shows this lineup.
+pub fn editing_details(seen: Lineup, make_edit: fn(edit Details)) -> ExportCall<Details> {
+  var edited = copy seen.details
+  make_edit(edit edited)
+  Server.organizing.update(seen.id, Edit.of(seen.details, edited))
+}
+
 pub fn retitling(id: Str, title: Title) -> ExportCall<Details> {
-  was = copy coverage_of(id).lineup.details
-  Server.organizing.update(id, Edit.of(was, Details { ..was, title }))
+  editing_details(coverage_of(id).lineup, it => { it.title = title })
 }
 
 pub fn giving_byes(id: Str, groups: Str) -> ExportCall<Details> {
-  was = copy coverage_of(id).lineup.details
-  Server.organizing.update(id, Edit.of(was, Details { ..was, byes: lettered(groups) }))
+  editing_details(coverage_of(id).lineup, it => { it.byes = lettered(groups) })
 }
 
 // Types these over the regions' names, in order, and adds a region for each that's left over.
 pub fn naming_regions(id: Str, typed: [Str]) -> ExportCall<Details> {
-  was = copy coverage_of(id).lineup.details
-  regions = List.filled_by(typed.size, at => Region {
-    id: was.regions.get(at)?.id else (100 + at),
-    name: typed[at],
+  editing_details(coverage_of(id).lineup, it => {
+    it.regions = List.filled_by(typed.size, at => Region {
+      id: it.regions.get(at)?.id else (100 + at),
+      name: typed[at],
+    })
   })
-
-  Server.organizing.update(id, Edit.of(was, Details { ..was, regions }))
 }
 
 // These read what anyone can see.
