@@ -9,7 +9,7 @@ import ./entries
 import ./following
 import ./helpers/cups { north, spring_cup, west }
 import ./helpers/scenes {
-  coverage_of, draw_balls, enter_team, press_for, save_cup, save_cup_of, save_empty_cup,
+  coverage_of, draw_balls, enter_team, press_for, save_cup, save_cup_of, save_empty_cup, save_teams,
 }
 import ./helpers/users { invited, joined, mailed_code, signed_in }
 import ./main { play }
@@ -92,14 +92,11 @@ fn pry_at_first_team(outsider: TestClient, id: Str) {
   _ = outsider.post_call(Server.reset.set_password("a-guess", "a-password"))
 }
 
-// The admin fills the other three places first.
+// Ayr has entered already, and the admin first makes up the rest of the Spring Cup.
 fn download_once_drawn(outsiders: [TestClient], id: Str) {
   admin = signed_in("admin")
-  for at, name in ["Bath", "Crewe", "Derby"] { _ = enter_team(admin, id, name, north + 1 + at) }
-  for at, team in coverage_of(id).lineup.teams {
-    admin.send(Server.organizing.set_pot(id, Seen.of(team), at / 2))
-  }
-
+  admin.send(Server.organizing.set_pot(id, Seen.of(coverage_of(id).lineup.teams[0]), 0))
+  save_teams(admin, id, spring_cup(derby_from: west).teams[1..])
   draw_balls(admin, id, through: 4)
   for outsider in outsiders { _ = outsider.send(Server.spreadsheet.download(id)) }
 }

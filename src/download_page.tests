@@ -1,26 +1,19 @@
 // The button that downloads the groups.
-import test_tabs { BrowserTab, css, open_tab }
+import test_tabs { css, open_tab }
 import server/scenarios { becomes_true, kill, start, wait }
 import ./helpers/cups { spring_cup }
+import ./helpers/downloads {
+  download_rows, rows_in, save_winter_cup, with_contacts, without_contacts,
+}
 import ./helpers/scenes { draw_balls, save_cup }
 import ./helpers/users { signed_in }
 import ./main { play }
-import ./spreadsheet { autumn, rows_in, with_contacts, without_contacts }
 
 with scenarios, test_tabs
 
-// Clicks the button, and returns the rows of the one file that it saves.
-pub fn download_rows(tab: BrowserTab) -> List<List<Text>> {
-  count = tab.downloads().size
-  tab.click("Download the groups")
-  wait(2s)
-  expect tab.downloads().size == count + 1
-  rows_in(tab.downloads()[count].text())
-}
-
 test "the button appears at the last ball, for an official and a visitor" {
   play(() => {
-    cup = autumn()
+    cup = save_winter_cup()
     (olga, visitor) = (
       cup.olga.open_tab("/tournaments/{cup.id}"),
       open_tab("/tournaments/{cup.id}", browser: "phone"),
@@ -37,14 +30,14 @@ test "the button appears at the last ball, for an official and a visitor" {
     expect download_rows(olga) == rows_in(with_contacts)
     expect download_rows(visitor) == rows_in(without_contacts)
     file = copy olga.downloads()[0]
-    expect file.name == "Autumn Cup.csv" and file.body.starts_with("\u{feff}Group,")
+    expect file.name == "Winter Cup.csv" and file.body.starts_with("\u{feff}Group,")
     expect not olga.screen().contains("@example.com")
   })
 }
 
 test "the file has the finished draw during a replay, and after a restart" {
   play(() => {
-    cup = autumn()
+    cup = save_winter_cup()
     draw_balls(cup.olga, cup.id, through: 5)
     tab = cup.olga.open_tab("/tournaments/{cup.id}")
     tab.click("Replay ball 2")
@@ -62,7 +55,7 @@ test "the file has the finished draw during a replay, and after a restart" {
 
 test "a replay of an unfinished draw has no button" {
   play(() => {
-    cup = autumn()
+    cup = save_winter_cup()
     draw_balls(cup.olga, cup.id, through: 4)
     tab = cup.olga.open_tab("/tournaments/{cup.id}?ball=4")
     expect tab.is_visible("Replay: ball 4 of 5") and not tab.is_visible("Download the groups")
@@ -71,7 +64,7 @@ test "a replay of an unfinished draw has no button" {
 
 test "a click saves one file, even if the request or its reply is lost" {
   play(() => {
-    cup = autumn()
+    cup = save_winter_cup()
     draw_balls(cup.olga, cup.id, through: 5)
     tab = cup.olga.open_tab("/tournaments/{cup.id}")
     tab.set_network(each(:lost_request(1), :lost_reply(1)), only: "download")

@@ -7,9 +7,9 @@ import server/saved_state
 import server/scenarios { run_command, start }
 import server/store
 import ../share/choices { Count, Details, Notice, Region, Title }
-import ./download_page { download_rows }
 import ./draw { Roll }
 import ./helpers/cups { after_rolls, cup_of, spring_cup }
+import ./helpers/downloads { download_rows }
 import ./helpers/scenes {
   coverage_of, creating_titled, draw_balls, edit_team, naming_regions, obstacles_to, press_for,
   retitling, titles,

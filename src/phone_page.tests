@@ -2,14 +2,13 @@
 import calls { Seen }
 import test_tabs { BrowserTab, css, open_tab }
 import server/scenarios
-import ./download_page { download_rows }
 import ./entries
 import ./helpers/cups { cup_details, north }
+import ./helpers/downloads { download_rows, rows_in, save_winter_cup, with_contacts }
 import ./helpers/scenes { draw_balls, enter_team, save_cup_of, save_empty_cup }
 import ./helpers/users { invited, signed_in }
 import ./main { play }
 import ./organizing
-import ./spreadsheet { autumn, rows_in, with_contacts }
 
 with scenarios, test_tabs
 
@@ -95,7 +94,7 @@ test "an official can read all of a long email address, on a phone or a wider sc
 test "the groups can be downloaded on a phone, also during a replay" {
   set_time_limit(3m)
   play(() => {
-    cup = autumn()
+    cup = save_winter_cup()
     draw_balls(cup.olga, cup.id, through: 5)
     tab = cup.olga.open_tab("/")
     tab.resize(320, 800)

@@ -1,77 +1,31 @@
-import calls { Seen }
 import server/scenarios { TestClient, anonymous, stored_rows }
 import ../share/choices { Name }
 import ./draw { Roll }
-import ./helpers/cups {
-  after_rolls, cup_details, north, south, tight_cup, tight_cup_with_byes, west,
-}
-import ./helpers/scenes {
-  draw_balls, edit_team, enter_team, giving_byes, press_for, retitling, save_empty_cup,
-}
+import ./helpers/cups { after_rolls, spring_cup, tight_cup, tight_cup_with_byes, west }
+import ./helpers/downloads { rows_in, save_winter_cup, with_contacts, without_contacts }
+import ./helpers/scenes { draw_balls, edit_team, giving_byes, press_for, save_cup, save_empty_cup }
 import ./helpers/users { invited, joined, signed_in }
 import ./main { play }
-import ./organizing
 import ./people
 import ./readiness
-
-// The Autumn Cup, with a bye in Group A, and those who entered its teams.
-pub data Autumn { id: Text, olga: TestClient, ann: TestClient, bo: TestClient }
-
-pub fn autumn() -> Autumn {
-  (id, olga) = (save_empty_cup(2, 3, byes: "A"), invited("olga", :official, full_name: "Olga").0)
-  (ann, bo) = (invited("ann", full_name: "Ann").0, invited("bo", full_name: "Bo").0)
-  _ = olga.send(retitling(id, "Autumn Cup"))
-  entered = [
-    (enter_team(olga, id, "Elgin", north), 2),
-    (enter_team(bo, id, "Derby", west), 1),
-    (enter_team(bo, id, "Crewe", south), 1),
-    (enter_team(ann, id, "Bath", south), 0),
-    (enter_team(ann, id, "Ayr", north), 0),
-  ]
-  for (team, pot) in entered { olga.send(Server.organizing.set_pot(id, Seen.of(team), pot)) }
-  Autumn { id, olga, ann, bo }
-}
-
-// Each row's cells, as a spreadsheet would read them.
-pub fn rows_in(text: Str) -> List<List<Text>> { csv.rows(text, ',') }
 
 fn rows_for(reader: TestClient, id: Str) -> List<List<Text>> {
   rows_in(reader.send(Server.spreadsheet.download(id)).text)
 }
 
-pub const with_contacts = """
-  Group,Pot,Team,Region,Contact,Email
-  A,1,Ayr,North,Ann,ann@example.com
-  A,2,Crewe,South,Bo,bo@example.com
-  A,3,,,,
-  B,1,Bath,South,Ann,ann@example.com
-  B,2,Derby,West,Bo,bo@example.com
-  B,3,Elgin,North,Olga,olga@example.com
-  """
-
-pub const without_contacts = """
-  Group,Pot,Team,Region,Contact,Email
-  A,1,Ayr,North,,
-  A,2,Crewe,South,,
-  A,3,,,,
-  B,1,Bath,South,,
-  B,2,Derby,West,,
-  B,3,Elgin,North,,
-  """
-
 test "a visitor's file has the groups in order, and a row for the bye" with scenarios {
   play(() => {
-    cup = autumn()
+    cup = save_winter_cup()
     draw_balls(cup.olga, cup.id, through: 5)
     sheet = anonymous().send(Server.spreadsheet.download(cup.id))
-    expect sheet.file_name == "Autumn Cup.csv"
+    expect sheet.file_name == "Winter Cup.csv"
     expect sheet.text == "\u{feff}{without_contacts}\n".replace("\n", "\r\n")
   })
 }
 
 test "an official's file has every contact, and a secretary's has only their own" with scenarios {
   play(() => {
-    cup = autumn()
+    cup = save_winter_cup()
     draw_balls(cup.olga, cup.id, through: 5)
     expect rows_for(cup.olga, cup.id) == rows_in(with_contacts)
     expect rows_for(signed_in("admin"), cup.id) == rows_in(with_contacts)
@@ -90,7 +44,7 @@ test "an official's file has every contact, and a secretary's has only their own
 
 test "an official who is demoted or disabled stops getting the contacts" with scenarios {
   play(() => {
-    (cup, admin, (pat, pat_id)) = (autumn(), signed_in("admin"), invited("pat", :official))
+    (cup, admin, (pat, pat_id)) = (save_winter_cup(), signed_in("admin"), invited("pat", :official))
     draw_balls(cup.olga, cup.id, through: 5)
     expect rows_for(pat, cup.id) == rows_in(with_contacts)
     if each(true, false) {
@@ -105,7 +59,7 @@ test "an official who is demoted or disabled stops getting the contacts" with sc
 
 test "a bye that was moved to Group B has the last row" with scenarios {
   play(() => {
-    cup = autumn()
+    cup = save_winter_cup()
     _ = cup.olga.send(giving_byes(cup.id, "B"))
     draw_balls(cup.olga, cup.id, through: 5)
     expect rows_for(cup.olga, cup.id) == rows_in("""
@@ -122,7 +76,7 @@ test "a bye that was moved to Group B has the last row" with scenarios {
 
 test "odd names come through as text, and keep their secretaries" with scenarios {
   play(() => {
-    cup = autumn()
+    cup = save_winter_cup()
     edit_team(cup.olga, cup.id, 4, ayr => { ayr.name = `Évry, "the Blues"` })
     edit_team(cup.olga, cup.id, 2, crewe => { crewe.name = "=1+1" })
     edit_team(cup.olga, cup.id, 1, derby => { derby.name = "Bye" })
@@ -137,14 +91,10 @@ test "odd names come through as text, and keep their secretaries" with scenarios
 // Gives this name to a team, its region and its secretary, and returns those three cells.
 fn cells_for_name(typed: Name) -> List<Text> {
   (admin, secretary) = (signed_in("admin"), invited("-ann", full_name: typed).0)
-  var details = cup_details(2, 2)
-  details.regions[0].name = copy typed
-  id = admin.send(Server.organizing.create(details))
-  for at, name in [typed, "Bath", "Crewe", "Derby"] {
-    team = enter_team(if at == 0 { secretary } else { admin }, id, name, north + at)
-    admin.send(Server.organizing.set_pot(id, Seen.of(team), at / 2))
-  }
-
+  var cup = spring_cup(derby_from: west)
+  cup.teams[0].entry.name = typed
+  cup.details.regions[0].name = typed
+  id = save_cup(cup, entered_by: [secretary])
   draw_balls(admin, id, through: 4)
   [row] = rows_for(admin, id).filter(it => it[5] == "'-ann@example.com") else panic("no such row")
   row[2..5]
@@ -163,7 +113,7 @@ test "a harmless name gets no apostrophe" with scenarios {
 
 test "downloading changes nothing that's saved" with scenarios {
   play(() => {
-    cup = autumn()
+    cup = save_winter_cup()
     draw_balls(cup.olga, cup.id, through: 5)
     before = stored_rows()
     for reader in [cup.olga, cup.ann, anonymous()] { _ = rows_for(reader, cup.id) }
@@ -173,7 +123,7 @@ test "downloading changes nothing that's saved" with scenarios {
 
 test "there's no file until the last ball" with scenarios {
   play(() => {
-    (cup, refusal) = (autumn(), "The groups can be downloaded once the draw is complete.")
+    (cup, refusal) = (save_winter_cup(), "The groups can be downloaded once the draw is complete.")
     expect rows_for(cup.olga, save_empty_cup(2, 2)) fails calls.CallError(e)
       and e.message == refusal
     expect rows_for(cup.olga, "no-such-cup") fails calls.CallError(e) and e.kind is :not_found

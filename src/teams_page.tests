@@ -1,15 +1,13 @@
 // The Teams tab, as each kind of person uses it.
-import calls { Seen }
 import test_tabs { BrowserTab, css, open_tab }
 import server/scenarios { becomes_true, wait }
 import ./entries
 import ./helpers/cups { north, south, spring_cup, west }
 import ./helpers/scenes {
-  coverage_of, enter_team, press_for, save_cup, save_cup_of, save_empty_cup,
+  coverage_of, enter_team, press_for, save_cup, save_cup_of, save_empty_cup, save_teams,
 }
 import ./helpers/users { invited, join_by_form, joined, signed_in }
 import ./main { play }
-import ./organizing
 import ./people
 
 with scenarios, test_tabs
@@ -86,11 +84,8 @@ test "an official finds each team's account, whoever entered it, and nobody else
     official = invited("olga", :official).0.open_tab(address)
 
     // The table has them in the opposite order.
-    for at, name in ["Deal", "Cork", "Bath", "Ayr"] {
-      team = enter_team(sams[entered_by[at]], id, name, north + at)
-      admin.send(Server.organizing.set_pot(id, Seen.of(team), at / 2))
-    }
-
+    teams = spring_cup(derby_from: west).teams.reversed()
+    save_teams(admin, id, teams, entered_by: entered_by.map(sam => copy sams[sam]))
     if has_begun { admin.send(press_for(id, 1)) }
     wait(2s)
     expect column(official, 4) == entered_by.reversed().map(sam => "Sam Lee sam{sam}@example.com")
@@ -98,7 +93,7 @@ test "an official finds each team's account, whoever entered it, and nobody else
     expect not official.screen().contains("@") and not official.screen().contains("Sam Lee")
 
     sent_to_visitor = open_tab(address, browser: "visitor").received_text()
-    expect sent_to_visitor.contains("Cork") and not sent_to_visitor.contains("@example.com")
+    expect sent_to_visitor.contains("Crewe") and not sent_to_visitor.contains("@example.com")
     sent_to_sam = sams[0].open_tab(address).received_text()
     expect not sent_to_sam.contains("sam1@") and not sent_to_sam.contains("sam2@")
   })

@@ -65,6 +65,16 @@ pub fn autumn_cup(bye: Str) -> Tournament {
   ])
 }
 
+// Its draw has only one ending, which downloads.tests gives. The teams are listed from Elgin back
+// to Ayr, so that the file's order isn't the order of entry.
+pub fn winter_cup() -> Tournament {
+  var cup = named(cup_of(["ns", "sw", "n"], byes: "A"), "Winter Cup", [
+    "Ayr", "Bath", "Crewe", "Derby", "Elgin",
+  ])
+  cup.teams.reverse()
+  cup
+}
+
 // A full tournament of any format. Each limit is the tightest that could hold its region's teams.
 pub fn tight_cup(groups: u8, pots: u8, regions: [u8; 16]) -> Tournament {
   group_count: Int = 2 + groups % 7
