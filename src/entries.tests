@@ -6,7 +6,6 @@ import ./helpers/scenes {
 import ./helpers/users { joined, signed_in }
 import ./main { play }
 import ./organizing
-import ./races { Timing, race }
 
 with scenarios
 
@@ -120,23 +119,6 @@ test "a team keeps its pot through a save that changes nothing, and an official'
     [ayr, bath, crewe, derby] = coverage_of(id).balls.sorted_by(it => it.team).map(it => it.group)
       else panic("four were drawn")
     expect crewe == bath and ayr == derby and ayr != bath
-  })
-}
-
-test "of three secretaries who race for the last place, one gets it" (timing: Timing) {
-  play(() => {
-    id = save_empty_cup(2, 2)
-    secretaries = ["ann", "bo", "cy"].map(name => joined(name))
-    for i, secretary in secretaries { _ = enter_team(secretary, id, "Early {i}", north) }
-    replies = race(3, timing, i => {
-      secretaries[i].post_call(Server.entries.enter(id, Entry {
-        name: "Late {i}",
-        region_id: south,
-      }))
-    })
-
-    expect replies.count(reply => reply.contains("All 4 places have been taken.")) == 2
-    expect coverage_of(id).lineup.teams.size == 4
   })
 }
 

@@ -1,4 +1,3 @@
-import test_tabs
 import server/scenarios { anonymous }
 import ./following
 import ./helpers/cups { cup_details, lettered, north, spring_cup, west }
@@ -235,25 +234,5 @@ test "a tournament may change its title's case, and a title that's given up is f
     admin.send(Server.organizing.delete(Seen.of(coverage_of(id).lineup)))
     _ = admin.send(creating_titled("Shield"))
     expect titles() == ["Shield", "Spring Cup"]
-  })
-}
-
-test "an official creates a tournament on the page" with test_tabs {
-  play(() => {
-    expect not joined("ann").open_tab("/").is_visible("New tournament")
-    tab = signed_in("admin").open_tab("/")
-    tab.click("New tournament")
-    tab.type("Tournament name", "Autumn  Shield")
-    tab.type("Groups", "3")
-    expect tab.is_visible("Each group takes one team from each pot, which makes 12 places.")
-    tab.type("Region 1", "Coast")
-    tab.click("Add a region")
-    tab.type("Region 2", "Hills")
-    tab.type("Limit for region 2", "2 teams")
-    tab.click("Create and open entries")
-
-    saved = copy anonymous().send(Server.following.list())[0].details
-    expect saved.title == "Autumn Shield" and saved.group_count == 3 and saved.pot_count == 4
-    expect saved.regions.map(region => "{region.name} {region.limit}") == ["Coast 1", "Hills 2"]
   })
 }

@@ -1,12 +1,13 @@
 // The tabs in which an official prepares a draw.
 import test_tabs { BrowserTab, css, role }
-import server/scenarios { wait }
+import server/scenarios { anonymous, wait }
 import ./helpers/cups { autumn_cup, cup_details, lettered, north, spring_cup }
 import ./helpers/scenes {
   coverage_of, enter_team, giving_byes, save_cup, save_cup_of, save_empty_cup, titles,
 }
 import ./helpers/users { invited, joined, signed_in }
 import ./main { play }
+import ./following
 
 with scenarios, test_tabs
 
@@ -48,6 +49,26 @@ test "the last pot is counted without the groups that have a bye" {
     tab.press("enter")
     expect tab.texts(css(".size.success")) == ["3 of 3", "3 of 3", "1 of 1"]
     expect checklist(tab) == ["A complete draw is possible with these pots and limits."]
+  })
+}
+
+test "an official creates a tournament, which a secretary isn't offered" {
+  play(() => {
+    expect not joined("ann").open_tab("/").is_visible("New tournament")
+    tab = signed_in("admin").open_tab("/")
+    tab.click("New tournament")
+    tab.type("Tournament name", "Autumn  Shield")
+    tab.type("Groups", "3")
+    expect tab.is_visible("Each group takes one team from each pot, which makes 12 places.")
+    tab.type("Region 1", "Coast")
+    tab.click("Add a region")
+    tab.type("Region 2", "Hills")
+    tab.type("Limit for region 2", "2 teams")
+    tab.click("Create and open entries")
+
+    saved = copy anonymous().send(Server.following.list())[0].details
+    expect saved.title == "Autumn Shield" and saved.group_count == 3 and saved.pot_count == 4
+    expect saved.regions.map(region => "{region.name} {region.limit}") == ["Coast 1", "Hills 2"]
   })
 }
 
@@ -149,16 +170,6 @@ test "an official deletes a tournament, which a secretary isn't offered" {
     tab.click("Delete this tournament")
     tab.click("Delete")
     expect tab.is_visible("No tournaments yet")
-  })
-}
-
-test "an official's unsaved limit is still there after a look at the teams" {
-  play(() => {
-    tab = signed_in("admin").open_tab("/tournaments/{save_empty_cup(2, 2)}?tab=conditions")
-    tab.type("Limit for region 2", "2 teams")
-    tab.click("Teams")
-    tab.click("Conditions")
-    expect tab.value("Limit for region 2") == "2"
   })
 }
 

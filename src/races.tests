@@ -8,7 +8,7 @@ import server/scenarios { Reply, TestClient, set_disk_fault, wait }
 import ../share/choices { Entry }
 import ./entries
 import ./following { Lineup }
-import ./helpers/cups { autumn_cup, west }
+import ./helpers/cups { autumn_cup, north, south, west }
 import ./helpers/scenes {
   coverage_of, creating_titled, editing_details, enter_team, giving_byes, press_for, retitling,
   save_cup, save_cup_of, save_empty_cup, titles,
@@ -19,12 +19,12 @@ import ./organizing
 
 with scenarios
 
-pub type Milliseconds = Int where 0 <= it <= 20
+type Milliseconds = Int where 0 <= it <= 20
 
 // On a slow disk, one call arrives while another is being saved.
-pub data Timing { starts: [Milliseconds; 3], sync: Milliseconds }
+data Timing { starts: [Milliseconds; 3], sync: Milliseconds }
 
-pub fn race(count: Size, timing: Timing, call: concurrent fn(Int) -> Reply) -> List<Reply> {
+fn race(count: Size, timing: Timing, call: concurrent fn(Int) -> Reply) -> List<Reply> {
   set_disk_fault(:slow(Duration.from_ms(timing.sync)))
   simulate(only: [], () => tasks.map_index(count, i => {
     if timing.starts[i] > 0 { wait(Duration.from_ms(timing.starts[i])) }
@@ -139,6 +139,23 @@ test "of the first ball and a bye's move that race, exactly one succeeds" (timin
       expect is_accepted(replies[1]) and replies[0].contains("have just changed")
       expect shown.balls.is_empty() and shown.lineup.details.byes == [1]
     }
+  })
+}
+
+test "of three secretaries who race for the last place, one gets it" (timing: Timing) {
+  play(() => {
+    id = save_empty_cup(2, 2)
+    secretaries = ["ann", "bo", "cy"].map(name => joined(name))
+    for i, secretary in secretaries { _ = enter_team(secretary, id, "Early {i}", north) }
+    replies = race(3, timing, i => {
+      secretaries[i].post_call(Server.entries.enter(id, Entry {
+        name: "Late {i}",
+        region_id: south,
+      }))
+    })
+
+    expect replies.count(reply => reply.contains("All 4 places have been taken.")) == 2
+    expect coverage_of(id).lineup.teams.size == 4
   })
 }
 

@@ -106,10 +106,8 @@ test "nobody enters a team in someone else's name" {
 
 test "a tournament's teams and regions fit its format" {
   expect not may_edit("olga", open_cup(), cup => { cup.details = cup_details(6, 3) })
-  expect not may_edit("olga", open_cup(), cup => { cup.details.regions[1].name = "NORTH" })
   expect not may_edit("olga", open_cup(), cup => { cup.teams[0].entry.region_id = 9 })
   expect not may_edit("olga", open_cup(), cup => { cup.teams[0].pot = 2 })
-  expect not may_edit("olga", open_cup(), cup => cup.teams.push(team_of("olga", "AYR")))
   expect not may_edit("olga", open_cup(), cup => {
     for number in 2..=5 { cup.teams.push(team_of("olga", "Team {number}")) }
   })
@@ -130,6 +128,11 @@ test "only an official gives byes, and only those that the format allows" {
   }
 
   expect not may_edit("olga", cup_of(["ns", "ew", "ns"]), cup => cup.details.byes.push(0))
+}
+
+test "no team or region takes another's name" {
+  expect not may_edit("olga", open_cup(), cup => cup.teams.push(team_of("olga", "AYR")))
+  expect not may_edit("olga", open_cup(), cup => { cup.details.regions[1].name = "NORTH" })
 }
 
 test "alike names that an earlier release let through stop the first ball, but no other" {

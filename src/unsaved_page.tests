@@ -85,6 +85,16 @@ test "the conditions' form keeps all that's in it until it's saved" {
   })
 }
 
+test "an official's unsaved limit is still there after a look at the teams" {
+  play(() => {
+    tab = signed_in("admin").open_tab("/tournaments/{save_empty_cup(2, 2)}?tab=conditions")
+    tab.type("Limit for region 2", "2 teams")
+    tab.click("Teams")
+    tab.click("Conditions")
+    expect tab.value("Limit for region 2") == "2"
+  })
+}
+
 test "an entry's form keeps all that's in it until it's saved" {
   play(() => {
     id = save_empty_cup(2, 2)
