@@ -1,13 +1,13 @@
 // The tabs in which an official prepares a draw.
 import test_tabs { BrowserTab, css, role }
 import server/scenarios { anonymous, wait }
+import ./following
 import ./helpers/cups { autumn_cup, cup_details, lettered, north, spring_cup }
 import ./helpers/scenes {
   coverage_of, enter_team, giving_byes, save_cup, save_cup_of, save_empty_cup, titles,
 }
 import ./helpers/users { invited, joined, signed_in }
 import ./main { play }
-import ./following
 
 with scenarios, test_tabs
 

@@ -2,6 +2,7 @@
 import test_server { NetworkMode }
 import test_tabs { BrowserTab, css }
 import server/scenarios { becomes_true, wait }
+import ./helpers/detours { Detour, come_back, step_away }
 import ./helpers/scenes { drawn_names, press_for, save_cup_of }
 import ./helpers/users { invited, joined, signed_in }
 import ./main { play }
@@ -78,8 +79,8 @@ fn wait_until(time: Moment) { wait(max(0s, time - Clock.now())) }
 
 test "clicks on two screens within three seconds draw one team, however they got there" (
   gap_ms: GapMs,
-  arrival: Arrival,
-  arrival_ms: GapMs,
+  detour: Detour,
+  return_ms: GapMs,
   first_network: Network,
   second_network: Network,
   is_one_account: Bool,
@@ -101,13 +102,13 @@ test "clicks on two screens within three seconds draw one team, however they got
     starter.click("Draw ball 1")
     starter.click("Freeze and draw")
     wait(10s)
-    step_away(tabs[1], arrival)
+    step_away(tabs[1], detour)
 
     tabs[0].set_network(networks[first_network], optional: true)
     first_at = Clock.now()
     tabs[0].click(css("button.gold"))
-    wait_until(first_at + Duration.from_ms(min(arrival_ms, gap_ms)))
-    arrive(tabs[1], arrival)
+    wait_until(first_at + Duration.from_ms(min(return_ms, gap_ms)))
+    come_back(tabs[1], detour)
     tabs[1].set_network(networks[second_network], optional: true)
     wait_until(first_at + Duration.from_ms(gap_ms))
     tabs[1].click(css("button.gold"))
@@ -130,38 +131,21 @@ test "an official goes on three seconds after another's ball, and needn't wait a
   })
 }
 
-// How a screen comes back to the Draw tab, unless it has stayed there.
-type Arrival = watching | from_teams_tab | by_reload | from_list
-
-fn step_away(tab: BrowserTab, arrival: Arrival) {
-  if arrival is :from_teams_tab { tab.click("Teams") }
-  if arrival is :from_list { tab.click("Group Draw") }
-}
-
-fn arrive(tab: BrowserTab, arrival: Arrival) {
-  match arrival {
-    :watching => {}
-    :from_teams_tab => tab.click("Draw")
-    :by_reload => tab.reload()
-    :from_list => tab.click("Spring Cup")
-  }
-}
-
 test "a click from a screen that has just opened the draw doesn't draw a second team" {
   (name, network): (Str, NetworkMode) = each(("pat", :late_request(2s)), ("olga", :ok))
-  arrival: Arrival = each(:from_teams_tab, :by_reload, :from_list)
+  detour: Detour = each(:other_tab, :reload, :list_then_link)
   play(() => {
     (id, olga, _) =
       (save_cup_of(["ns", "es"]), invited("olga", :official).0, invited("pat", :official))
     olga.send(press_for(id, 1))
     (first, second) =
       (olga.open_tab("/tournaments/{id}"), signed_in(name).open_tab("/tournaments/{id}"))
-    step_away(second, arrival)
+    step_away(second, detour)
     wait(10s)
 
     first.click("Draw ball 2")
     wait(1s)
-    arrive(second, arrival)
+    come_back(second, detour)
     second.set_network(network, optional: true)
     second.click("Draw ball 3")
     wait(30s)
@@ -195,13 +179,13 @@ test "a screen that opens a begun draw says why it waits, and waits only three s
 test "nobody waits after their own screen's ball, even if they've looked elsewhere since" {
   play(() => {
     id = save_cup_of(["ns", "es"])
-    (tab, arrival) =
-      (signed_in("admin").open_tab("/tournaments/{id}"), each(Arrival.from_teams_tab, :from_list))
+    (tab, detour) =
+      (signed_in("admin").open_tab("/tournaments/{id}"), each(Detour.other_tab, :list_then_link))
     tab.click("Draw ball 1")
     tab.click("Freeze and draw")
     wait(1s)
-    step_away(tab, arrival)
-    arrive(tab, arrival)
+    step_away(tab, detour)
+    come_back(tab, detour)
     tab.click("Draw ball 2")
     expect drawn_names(id).size == 2
   })

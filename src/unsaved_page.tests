@@ -7,6 +7,7 @@ import ../share/labels { group_letter }
 import ./entries
 import ./following
 import ./helpers/cups { east, spring_cup }
+import ./helpers/detours { Detour, come_back, step_away }
 import ./helpers/scenes { coverage_of, enter_team, save_cup, save_cup_of, save_empty_cup }
 import ./helpers/users { invited, joined, signed_in }
 import ./main { play }
@@ -14,22 +15,10 @@ import ./organizing
 
 with scenarios, test_tabs
 
-type Detour = reload | home_screen | draw_tab
-
 fn go_and_return(tab: BrowserTab, detour: Detour, tab_label: Str = "") {
   wait(1s)
-  match detour {
-    :reload => tab.reload()
-    :home_screen => {
-      tab.click("Group Draw")
-      tab.back()
-    }
-    :draw_tab => {
-      tab.click("Draw")
-      tab.click(tab_label)
-    }
-  }
-
+  step_away(tab, detour, from: tab_label)
+  come_back(tab, detour, to: tab_label)
   wait(1s)
 }
 
@@ -53,7 +42,7 @@ test "a new tournament's form keeps all that's in it until it's saved" {
   play(() => {
     tab = signed_in("admin").open_tab("/new")
     fill_details(tab, 2)
-    go_and_return(tab, each(:reload, :home_screen))
+    go_and_return(tab, each(:reload, :list_then_back))
     tab.click("Create and open entries")
     expect anonymous().send(Server.following.list()).map(it => in_words(it.details))
       == ["Shield, 3 groups, byes in C: Coast 1, Isles 2"]
@@ -78,7 +67,7 @@ test "the conditions' form keeps all that's in it until it's saved" {
     tab = signed_in("admin").open_tab("/tournaments/{id}?tab=conditions")
     fill_details(tab, 5)
     tab.click("Remove region 3")
-    go_and_return(tab, each(:reload, :home_screen, :draw_tab), tab_label: "Conditions")
+    go_and_return(tab, each(:reload, :list_then_back, :other_tab), tab_label: "Conditions")
     tab.click("Save")
     expect in_words(coverage_of(id).lineup.details)
       == "Shield, 3 groups, byes in C: Coast 1, South 1, West 1, Isles 2"
@@ -101,7 +90,7 @@ test "an entry's form keeps all that's in it until it's saved" {
     tab = joined("ann").open_tab("/tournaments/{id}?tab=teams")
     tab.type("Team name", "Ayr")
     tab.type("Home region", "East")
-    go_and_return(tab, each(:reload, :home_screen, :draw_tab), tab_label: "Teams")
+    go_and_return(tab, each(:reload, :list_then_back, :other_tab), tab_label: "Teams")
     tab.click("Enter team")
     expect coverage_of(id).lineup.teams.map(team => team.entry)
       == [Entry { name: "Ayr", region_id: east }]
