@@ -2,7 +2,7 @@
 import calls { Seen }
 import test_tabs { BrowserTab, css, open_tab }
 import server/scenarios { becomes_true, wait }
-import ./helpers/cups { autumn_cup, north }
+import ./helpers/cups { autumn_cup, north, spring_cup }
 import ./helpers/scenes {
   coverage_of, draw_balls, drawn_names, enter_team, save_cup, save_cup_of, save_empty_cup,
 }
@@ -151,5 +151,25 @@ test "before the draw, a secretary sees the places left and a star on their team
     expect tab.is_visible("4 places left") and tab.texts(css(".own .name")) == ["Bath"]
     tab.click("Enter a team")
     expect tab.is_visible("Team name")
+  })
+}
+
+test "a visitor sees a draw stop being ready, and then its tournament go" {
+  play(() => {
+    (id, admin) = (save_cup(spring_cup()), signed_in("admin"))
+    tab = open_tab("/tournaments/{id}")
+    expect tab.is_visible("Ready for the first ball")
+    admin.send(Server.organizing.set_pot(id, Seen.of(coverage_of(id).lineup.teams[3]), none))
+    expect becomes_true(2s, () => tab.is_visible("Not ready yet"))
+    expect tab.is_visible("An official has to settle the points below.")
+    expect tab.texts(css(".checklist p")) == ["1 team has no pot yet."]
+
+    admin.send(Server.organizing.delete(Seen.of(coverage_of(id).lineup)))
+    expect becomes_true(
+      2s,
+      () => tab.is_visible("That tournament doesn't exist, or has been deleted."),
+    )
+    tab.click("See all tournaments")
+    expect tab.is_visible("No tournaments yet")
   })
 }

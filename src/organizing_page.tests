@@ -1,10 +1,10 @@
 // The tabs in which an official prepares a draw.
-import test_tabs { BrowserTab, css, role }
-import server/scenarios { anonymous, wait }
+import test_tabs { BrowserTab, css, open_tab, role }
+import server/scenarios { anonymous, becomes_true, wait }
 import ./following
 import ./helpers/cups { autumn_cup, cup_details, lettered, north, spring_cup }
 import ./helpers/scenes {
-  coverage_of, enter_team, giving_byes, save_cup, save_cup_of, save_empty_cup, titles,
+  coverage_of, enter_team, giving_byes, press_for, save_cup, save_cup_of, save_empty_cup, titles,
 }
 import ./helpers/users { invited, joined, signed_in }
 import ./main { play }
@@ -219,5 +219,49 @@ test "retyping the regions in another order is refused, and moves no team" {
     expect tab.is_visible(
       "North can't be renamed South, since that name was another region's and one of them has teams."
     )
+  })
+}
+
+test "of two regions that are typed twice, the refusal names the first repeat as it was typed" {
+  play(() => {
+    id = save_cup(spring_cup())
+    (before, tab) =
+      (coverage_of(id), signed_in("admin").open_tab("/tournaments/{id}?tab=conditions"))
+    tab.type("Region 3", "SOUTH")
+    tab.type("Region 4", "NORTH")
+    tab.click("Save")
+    expect tab.is_visible("The region SOUTH is listed twice.")
+    expect coverage_of(id) == before
+  })
+}
+
+test "visitors read when and where the draw is held, which has at most 160 characters" {
+  play(() => {
+    (id, field) = (save_cup(spring_cup()), "When and where the draw is held (optional)")
+    visitor = open_tab("/tournaments/{id}", browser: "visitor")
+    tab = signed_in("admin").open_tab("/tournaments/{id}?tab=conditions")
+    tab.type(field, "Town Hall, 7 pm")
+    tab.click("Save")
+    wait(2s)
+    expect visitor.texts(css("hgroup p")) == ["2 groups of 2 · Town Hall, 7 pm"]
+    visitor.click("Group Draw")
+    expect visitor.texts(css(".tournaments p")) == ["Town Hall, 7 pm"]
+
+    tab.type(field, "x".repeat(161))
+    tab.click("Save")
+    expect tab.is_visible("Keep this to 160 characters.")
+    expect coverage_of(id).lineup.details.notice == "Town Hall, 7 pm"
+  })
+}
+
+test "an official who is on the Pots tab at the first ball is taken to the draw" {
+  play(() => {
+    id = save_cup(spring_cup())
+    tab = invited("olga", :official).0.open_tab("/tournaments/{id}?tab=pots")
+    expect tab.texts(css("[role=tab]")) == ["Draw", "Teams", "Pots", "Conditions"]
+    signed_in("admin").send(press_for(id, 1))
+    expect becomes_true(2s, () => tab.is_visible("Ball 1 of 4"))
+    expect tab.texts(css("[role=tab]")) == ["Draw", "Teams"]
+    expect tab.texts(css("[role=tab][aria-selected=true]")) == ["Draw"]
   })
 }

@@ -1,6 +1,6 @@
 import test_tabs { open_tab }
-import server/scenarios { anonymous, checkpoint }
-import ./helpers/users { id_of, invited, mailed_code, signed_in }
+import server/scenarios { anonymous, checkpoint, wait }
+import ./helpers/users { id_of, invited, joined, mailed_code, sign_in_by_form, signed_in }
 import ./main { play }
 import ./people
 import ./reset
@@ -22,6 +22,24 @@ test "an admin invites an official, demotes them, and disables them" with scenar
     expect ann.send(Server.people.list()) fails e and e.kind is :forbidden
     office.click("Disable ann@example.com")
     expect ann.send(Server.people.list()) fails e and e.kind is :signed_out
+  })
+}
+
+test "a secretary who is enabled again can sign in, and is still a secretary"
+    with scenarios, test_tabs {
+  play(() => {
+    (_, office) = (joined("ann"), signed_in("admin").open_tab("/people"))
+    office.click("Disable ann@example.com")
+    tab = open_tab("/sign-in", browser: "phone")
+    sign_in_by_form(tab, "ann", "a-password")
+    expect not tab.is_visible("Account menu")
+
+    wait(1s)
+    office.click("Enable ann@example.com")
+    sign_in_by_form(tab, "ann", "a-password")
+    expect tab.is_visible("Account menu")
+    tab.visit("/new")
+    expect tab.is_visible("Only an official can create a tournament.")
   })
 }
 

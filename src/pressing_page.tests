@@ -2,8 +2,9 @@
 import test_server { NetworkMode }
 import test_tabs { BrowserTab, css }
 import server/scenarios { becomes_true, wait }
+import ./helpers/cups { spring_cup }
 import ./helpers/detours { Detour, come_back, step_away }
-import ./helpers/scenes { drawn_names, press_for, save_cup_of }
+import ./helpers/scenes { drawn_names, press_for, save_cup, save_cup_of }
 import ./helpers/users { invited, joined, signed_in }
 import ./main { play }
 
@@ -17,6 +18,25 @@ test "there's no button for a secretary, or for a draw that's impossible" {
     official = signed_in("admin").open_tab("/tournaments/{save_cup_of(["nn", "ns"])}")
     expect official.has_text(css(".checklist"), "North has 3 teams")
       and not official.is_visible("Draw ball 1")
+  })
+}
+
+test "a start that's canceled draws nothing and freezes nothing, and the next needn't wait" {
+  play(() => {
+    id = save_cup(spring_cup())
+    tab = signed_in("admin").open_tab("/tournaments/{id}")
+    tab.click("Draw ball 1")
+    tab.click("Cancel")
+    expect drawn_names(id).is_empty()
+    tab.click("Teams")
+    expect tab.is_visible(
+      "Every place is taken. Entries can still be changed until the first ball."
+    )
+
+    tab.click("Draw")
+    tab.click("Draw ball 1")
+    tab.click("Freeze and draw")
+    expect drawn_names(id).size == 1
   })
 }
 
