@@ -48,14 +48,22 @@ fn adds_no_repeat(before: [Text], after: [Text]) -> Bool {
   })
 }
 
+pub fn renames_without_moving(was: Tournament?, now: Tournament?) -> Bool {
+  before = was else return true
+  after = now else return true
+  after.details.regions.all(region => moves_no_team(before, region))
+}
+
 // People know a team's region by its name. So a team never comes to be under a name that was
 // another region's, and the name that it was under never passes to another region.
-pub fn moves_no_team(before: Tournament, now: Region) -> Bool {
+// `region` is one of the regions as they are after the change.
+pub fn moves_no_team(before: Tournament, region: Region) -> Bool {
   regions = before.details.regions
-  if regions.any(was => was.id == now.id and names.are_alike(was.name, now.name)) { return true }
-  before.teams.all(team => regions.all(was => {
-    is_involved = team.entry.region_id == was.id or team.entry.region_id == now.id
-    not is_involved or not names.are_alike(was.name, now.name)
+  keeps_its_name =
+    regions.any(earlier => earlier.id == region.id and names.are_alike(earlier.name, region.name))
+  keeps_its_name or before.teams.all(team => regions.all(earlier => {
+    is_involved = team.entry.region_id == earlier.id or team.entry.region_id == region.id
+    not is_involved or not names.are_alike(earlier.name, region.name)
   }))
 }
 
@@ -113,4 +121,9 @@ pub fn keeps_presses_apart(was: Tournament?, now: Tournament?, user_id: Str, tim
   after = now else return true
   after.balls.size <= before.balls.size
     or before.balls.last()?.is_together_with(user_id, time) != true
+}
+
+// A proof starts from any rows at all, and `State.invariants` rules out one that didn't fit.
+pub fn goes_on_fitting(was: Tournament?, now: Tournament?) -> Bool {
+  was?.fits_its_format() == false or now?.fits_its_format() != false
 }

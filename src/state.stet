@@ -49,104 +49,93 @@ pub State is saved_state.Stored {
   staff_role = Role.official.rank()  // The lowest rank for an export that takes `Staff`.
 
   // This runs after every change, whichever mutation, job or sign-up made it. If a rule is broken,
-  // nothing is saved. state.tests breaks each one on purpose.
+  // nothing is saved. state.tests breaks each one on purpose. A `guard_rule` is only checked then,
+  // and a `keeps_rule` is also proved of every mutation, by the line that follows it.
   fn rules(before: State, after: State, edit tx: saved_state.Tx) {
     State { names, tournaments } = after
+    (user_id, is_official, time) = (copy tx.user_id, roles.is_official(tx.role), tx.now)
 
-    only_own_name = names.all_changes(before.names, (member_id, _, _) => member_id == tx.user_id)
     tx.guard_rule(
       "only an official can set someone else's name",
-      only_own_name or roles.is_official(tx.role),
+      is_official or names.all_changes(before.names, (id, _, _) => id == user_id),
     )
 
-    by_right_people = tournaments.all_changes(before.tournaments, (_, was, now) => {
-      roles.is_official(tx.role) or changes.is_only_to_own_entries(was, now, tx.user_id)
-    })
-
-    kept_people = tx.keeps_rule(
+    var kept = tx.keeps_rule(
       "a secretary changes only their own entries, and chooses no pot",
-      by_right_people,
+      is_official
+        or each_cup(before, after, (was, now) => changes.is_only_to_own_entries(was, now, user_id)),
     )
-    proved require kept_people
+    proved require kept
 
-    in_own_name = tournaments.all_changes(
-      before.tournaments,
-      (_, was, now) => changes.adds_only_own_teams(was, now, tx.user_id),
+    kept = tx.keeps_rule(
+      "nobody enters a team in someone else's name",
+      each_cup(before, after, (was, now) => changes.adds_only_own_teams(was, now, user_id)),
     )
-    kept_names = tx.keeps_rule("nobody enters a team in someone else's name", in_own_name)
-    proved require kept_names
+    proved require kept
 
-    no_repeat = tournaments.all_changes(
-      before.tournaments,
-      (_, was, now) => changes.repeats_no_name(was, now),
+    tx.guard_rule(
+      "no team or region takes another's name",
+      each_cup(before, after, changes.repeats_no_name),
     )
-    tx.guard_rule("no team or region takes another's name", no_repeat)
 
-    none_moved = tournaments.all_changes(before.tournaments, (_, was, now) => {
-      (some(old_cup), some(new_cup)) = (was, now) else return true
-      new_cup.details.regions.all(region => changes.moves_no_team(old_cup, region))
-    })
-
-    kept_regions = tx.keeps_rule("renaming the regions moves no team to another", none_moved)
-    proved require kept_regions
-
-    begins_distinct = tournaments.all_changes(
-      before.tournaments,
-      (_, was, now) => changes.begins_with_distinct_names(was, now),
+    kept = tx.keeps_rule(
+      "renaming the regions moves no team to another",
+      each_cup(before, after, changes.renames_without_moving),
     )
-    kept_distinct = tx.keeps_rule("no draw begins with two teams or regions alike", begins_distinct)
-    proved require kept_distinct
+    proved require kept
 
-    are_free = tournaments.all_new_values(
-      before.tournaments,
-      cup => cup.title_key(),
-      title => tournaments.count_by(it => it.title, title) == 1,
+    kept = tx.keeps_rule(
+      "no draw begins with two teams or regions alike",
+      each_cup(before, after, changes.begins_with_distinct_names),
     )
-    kept_titles = tx.keeps_rule("no tournament takes a title that another has", are_free)
-    proved require kept_titles
+    proved require kept
 
-    stays_frozen = tournaments.all_changes(
-      before.tournaments,
-      (_, was, now) => changes.respects_the_freeze(was, now),
+    // This one compares tournaments with each other, so it isn't in changes.stet.
+    kept = tx.keeps_rule(
+      "no tournament takes a title that another has",
+      tournaments.all_new_values(
+        before.tournaments,
+        cup => cup.title_key(),
+        title => tournaments.count_by(it => it.title, title) == 1,
+      ),
     )
-    kept_frozen = tx.keeps_rule("entries and conditions freeze at the first ball", stays_frozen)
-    proved require kept_frozen
+    proved require kept
 
-    no_redraw = tournaments.all_changes(
-      before.tournaments,
-      (_, was, now) => changes.keeps_every_ball(was, now),
+    kept = tx.keeps_rule(
+      "entries and conditions freeze at the first ball",
+      each_cup(before, after, changes.respects_the_freeze),
     )
-    kept_balls = tx.keeps_rule("a team that has been drawn is never moved or put back", no_redraw)
-    proved require kept_balls
+    proved require kept
 
-    drawn_fairly = tournaments.all_changes(
-      before.tournaments,
-      (_, was, now) => changes.adds_at_most_a_fair_ball(was, now),
+    kept = tx.keeps_rule(
+      "a team that has been drawn is never moved or put back",
+      each_cup(before, after, changes.keeps_every_ball),
     )
-    kept_fair = tx.keeps_rule("a press puts one team in the first group that works", drawn_fairly)
-    proved require kept_fair
+    proved require kept
 
-    truly_recorded = tournaments.all_changes(
-      before.tournaments,
-      (_, was, now) => changes.records_the_press(was, now, tx.user_id, tx.now),
+    kept = tx.keeps_rule(
+      "a press puts one team in the first group that works",
+      each_cup(before, after, changes.adds_at_most_a_fair_ball),
     )
-    kept_record = tx.keeps_rule("a ball says who pressed for it, and when", truly_recorded)
-    proved require kept_record
+    proved require kept
 
-    pressed_apart = tournaments.all_changes(
-      before.tournaments,
-      (_, was, now) => changes.keeps_presses_apart(was, now, tx.user_id, tx.now),
+    kept = tx.keeps_rule(
+      "a ball says who pressed for it, and when",
+      each_cup(before, after, (was, now) => changes.records_the_press(was, now, user_id, time)),
     )
-    kept_apart = tx.keeps_rule("officials who press together draw one team", pressed_apart)
-    proved require kept_apart
+    proved require kept
 
-    // A proof starts from any rows at all, and `invariants` rules out one that didn't fit.
-    still_fit = tournaments.all_changes(before.tournaments, (_, was, now) => {
-      was?.fits_its_format() == false or now?.fits_its_format() != false
-    })
+    kept = tx.keeps_rule(
+      "officials who press together draw one team",
+      each_cup(before, after, (was, now) => changes.keeps_presses_apart(was, now, user_id, time)),
+    )
+    proved require kept
 
-    kept_format = tx.keeps_rule("a tournament that fits its format goes on fitting", still_fit)
-    proved require kept_format
+    kept = tx.keeps_rule(
+      "a tournament that fits its format goes on fitting",
+      each_cup(before, after, changes.goes_on_fitting),
+    )
+    proved require kept
   }
 
   // These hold for every row, so a new release also tests them on the rows that it starts with.
@@ -174,4 +163,9 @@ pub State is saved_state.Stored {
     kept_on_course = checks.keeps_rule("a draw that has begun can be completed", are_on_course)
     proved require kept_on_course
   }
+}
+
+// Whether this holds of each tournament that was created, edited or deleted.
+fn each_cup(before: State, after: State, rule: fn(Tournament?, Tournament?) -> Bool) -> Bool {
+  after.tournaments.all_changes(before.tournaments, (_, was, now) => rule(was, now))
 }
