@@ -8,25 +8,43 @@ pub fn checked(typed: Str) -> Text {
   tidy(typed)
 }
 
-// Names that count as the same have the same key.
+// Names that count as the same have the same key. The store indexes titles by it, so run
+// `stet accept` after changing it.
 pub fn key_of(name: Str) -> Text {
-  var key = "", is_on_i = false
-  for c in unicode.nfd(unicode.name_key(visible_part(name))).chars {
-    if unicode.mark_category(c) is none { is_on_i = c is 'i' | 'ı' }
-    match c {
-      // Turkish pairs ı with I and i with İ, which is by now an i and a dot. A name doesn't say
-      // what language it's in, so all four are one letter.
-      'ı' => key.push('i')
-      '\u{307}' if is_on_i => {}
+  with_straight_quotes(with_one_i(unicode.name_key(visible_part(name))))
+}
 
-      // Phones curl these as they're typed.
-      '‘' | '’' => key.add("'")
-      '“' | '”' => key.add(`"`)
-      else => key.push_char(c)
+// Turkish pairs ı with I and i with İ. A name doesn't say what language it's in, so all four count
+// as i. In lower case, I is already an i, and İ is an i with an extra dot, U+0307.
+fn with_one_i(lower_case: Str) -> Text {
+  var plain = "", letter = ' '
+
+  // Decomposing puts each accent after its letter, so that í and an accented ı end up the same.
+  for c in unicode.nfd(lower_case).chars {
+    // Another accent can come between an i and its extra dot, so this keeps the latest letter.
+    if unicode.mark_category(c) is none { letter = c }
+    match c {
+      'ı' => plain.push('i')
+      '\u{307}' if letter is 'i' | 'ı' => {}
+      else => plain.push_char(c)
     }
   }
 
-  key
+  plain
+}
+
+// Phones curl these as they're typed.
+fn with_straight_quotes(name: Str) -> Text {
+  var straight = ""
+  for c in name.chars {
+    match c {
+      '‘' | '’' => straight.add("'")
+      '“' | '”' => straight.add(`"`)
+      else => straight.push_char(c)
+    }
+  }
+
+  straight
 }
 
 pub fn are_alike(a: Str, b: Str) -> Bool { key_of(a) == key_of(b) }
