@@ -11,10 +11,6 @@ import ./state { database, State }
 
 pub type UserName = state.UserName
 
-pub fn checked_name(typed: UserName) -> UserName {
-  UserName.of(names.checked(typed)) else panic("a checked name still fits")
-}
-
 export query my_name(user: User, db: State) -> Text {
   access.name_of(db, user.id, user.role, user.id) else ""
 }
@@ -48,7 +44,7 @@ export mutation join(
 
   if not anyone_may_join { fail calls.forbidden("You need an invitation to join.") }
   account_mail.check_can_send()
-  tidy_name = checked_name(name)
+  tidy_name: UserName = names.checked(name)
   backend.sign_up_with_code(edit session, email, password, code, database, (draft, user) => {
     draft.state.names.insert(user.id, Private(user.id, tidy_name))
   })

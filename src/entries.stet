@@ -108,7 +108,7 @@ export mutation withdraw(user: User, edit db: State, id: Text, seen: Seen<Public
 
 // Tidies what was typed for this team, or says what's wrong with it.
 fn checked(typed: Entry, saved: Tournament, team_id: Str) -> Entry {
-  name = Name.of(names.checked(typed.name)) else panic("a checked name still fits")
+  name: Name = names.checked(typed.name)
   if saved.teams.any(team => team.id != team_id and names.are_alike(team.entry.name, name)) {
     fail calls.invalid("A team called {name} has already been entered.")
   }

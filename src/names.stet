@@ -2,7 +2,8 @@
 import calls
 import unicode
 
-// Returns the name to save, which is never longer than what was typed.
+// Returns the name to save. It's never blank or longer than what was typed, so callers store it as
+// the same type, whose own guard would catch a slip here.
 pub fn checked(typed: Str) -> Text {
   if visible_part(typed).is_empty() { fail calls.invalid("Enter a name that can be seen.") }
   tidy(typed)
@@ -49,17 +50,11 @@ fn with_straight_quotes(name: Str) -> Text {
 
 pub fn are_alike(a: Str, b: Str) -> Bool { key_of(a) == key_of(b) }
 
-pub fn first_repeat(names: [Text]) -> Text? {
-  for at, name in names {
-    if names[..at].any(earlier => are_alike(earlier, name)) { return name }
-  }
+// Some names that are alike. `name` is what can be seen of the first, which may be nothing, and
+// `second_at` is the position of the second.
+pub data Repeat { name: Text, count: Int, second_at: Int }
 
-  none
-}
-
-// `name` is what can be seen of the first of them, which may be nothing.
-pub data Repeat { name: Text, count: Int }
-
+// These are in the order of their first names.
 pub fn repeats(names: [Text]) -> List<Repeat> {
   claim result.is_empty() == every at, name in names {
     every later in at + 1..names.size { not are_alike(name, names[later]) }
@@ -72,8 +67,12 @@ pub fn repeats(names: [Text]) -> List<Repeat> {
       every later in done + 1..keys.size { keys[done] != keys[later] }
     }
 
-    if keys[at + 1..].has(key) and not keys[..at].has(key) {
-      found.push(Repeat { name: visible_part(names[at]), count: keys.count(other => other == key) })
+    if keys[at + 1..].find(key) is some(gap) and not keys[..at].has(key) {
+      found.push(Repeat {
+        name: visible_part(names[at]),
+        count: keys.count(other => other == key),
+        second_at: at + 1 + gap,
+      })
     }
   }
 
@@ -102,6 +101,6 @@ fn is_gap(c: Char) -> Bool {
 }
 
 expect tidy("  North   East ") == "North East"
-expect first_repeat(["Évry", "Ayr", " éVRY"]) == " éVRY"
-expect first_repeat(["Évry", "Evry"]) is none
+expect repeats(["Évry", "Ayr", " éVRY"]) == [Repeat { name: "Évry", count: 2, second_at: 2 }]
+expect repeats(["Évry", "Evry"]).is_empty()
 expect not are_alike("\u{410}yr", "Ayr")  // The first has a Cyrillic A.

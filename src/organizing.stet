@@ -1,7 +1,7 @@
 // What officials do to a tournament before its draw.
 import calls { Edit, Seen }
 import server/backend { Staff, Tx }
-import ../share/choices { Details, Group, Name, Region, Title, max_teams, min_pots_for_byes }
+import ../share/choices { Details, Group, Region, max_teams, min_pots_for_byes }
 import ../share/labels { group_name }
 import ./access
 import ./changes
@@ -37,7 +37,7 @@ export mutation update(_: Staff, edit db: State, id: Text, change: Edit<Details>
   }
 
   check_keeps_teams(details, saved)
-  check_region_names(details, saved)
+  check_teams_stay_put(details, saved)
   spec before = saved
   saved.details = details
   for edit team in saved.teams {
@@ -94,15 +94,15 @@ fn check_keeps_teams(details: Details, saved: Tournament) {
   }
 }
 
-fn check_region_names(details: Details, saved: Tournament) {
+fn check_teams_stay_put(details: Details, saved: Tournament) {
   claim if succeeds {
     every region in details.regions { changes.moves_no_team(saved, region) }
   }
 
-  for region in details.regions { check_region_name(region, saved) }
+  for region in details.regions { check_may_take_its_name(region, saved) }
 }
 
-fn check_region_name(region: Region, saved: Tournament) {
+fn check_may_take_its_name(region: Region, saved: Tournament) {
   claim succeeds == changes.moves_no_team(saved, region)
 
   holders = saved.details.regions.filter(was => names.are_alike(was.name, region.name))
@@ -119,34 +119,15 @@ fn check_region_name(region: Region, saved: Tournament) {
   fail calls.invalid("{refusal}, since that name was another region's and one of them has teams.")
 }
 
-// Tidies what was typed, or says what's wrong with it.
+// Tidies what was typed, or says the first thing that's wrong with it.
 fn checked(typed: Details) -> Details {
   claim if succeeds { result.places() <= max_teams and result.has_valid_byes() }
 
   var details = Details { ..typed, byes: checked_byes(typed) }
-  if details.places() > max_teams {
-    fail calls.invalid(
-      "{details.format()} make {details.places()} teams, and a draw takes at most {max_teams}."
-    )
-  }
-
-  if not (1 <= typed.regions.size <= max_teams) {
-    fail calls.invalid("List from 1 to {max_teams} regions.")
-  }
-
-  if Set.of(typed.regions.map(region => region.id)).size < typed.regions.size {
-    fail calls.invalid("Two regions have been mixed up. Remove one and add it again.")
-  }
-
-  details.title = Title.of(names.checked(typed.title)) else panic("a checked name still fits")
-  for edit region in details.regions {
-    region.name = Name.of(names.checked(region.name)) else panic("a checked name still fits")
-  }
-
-  if names.first_repeat(details.regions.map(region => Text(region.name))) is some(name) {
-    fail calls.invalid("The region {name} is listed twice.")
-  }
-
+  check_places(details)
+  check_region_rows(typed.regions)
+  details.title = names.checked(typed.title)
+  details.regions = with_checked_names(typed.regions)
   details
 }
 
@@ -171,4 +152,35 @@ fn checked_byes(typed: Details) -> List<Group> {
   }
 
   byes
+}
+
+fn check_places(details: Details) {
+  if details.places() > max_teams {
+    fail calls.invalid(
+      "{details.format()} make {details.places()} teams, and a draw takes at most {max_teams}."
+    )
+  }
+}
+
+// The form gives each of its rows an id.
+fn check_region_rows(regions: [Region]) {
+  if not (1 <= regions.size <= max_teams) {
+    fail calls.invalid("List from 1 to {max_teams} regions.")
+  }
+
+  if Set.of(regions.map(region => region.id)).size < regions.size {
+    fail calls.invalid("Two regions have been mixed up. Remove one and add it again.")
+  }
+}
+
+fn with_checked_names(typed: [Region]) -> List<Region> {
+  regions = typed.map(region => Region { ..region, name: names.checked(region.name) })
+
+  // The refusal names the first row that repeats one above it.
+  repeats = names.repeats(regions.map(region => Text(region.name)))
+  if repeats.map(repeat => repeat.second_at).min() is some(at) {
+    fail calls.invalid("The region {regions[at].name} is listed twice.")
+  }
+
+  regions
 }

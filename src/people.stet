@@ -11,6 +11,7 @@ import server/private_rows { Private }
 import ./access
 import ./account { UserName }
 import ./account_mail
+import ./names
 import ./roles
 import ./roles { Role }
 import ./state { database, State }
@@ -57,7 +58,7 @@ export query list(staff: Staff) -> List<Person> {
 // and Invitation's `save` is the transaction.
 export mutation invite(_: Staff, name: UserName, email: Text, role: Role) -> After<Invitation, ()> {
   account_mail.check_can_send()
-  After(Invitation { name: account.checked_name(name), email, role })
+  After(Invitation { name: names.checked(name), email, role })
 }
 
 data Invitation { name: UserName, email: Text, role: Role }
