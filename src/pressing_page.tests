@@ -40,6 +40,33 @@ test "a start that's canceled draws nothing and freezes nothing, and the next ne
   })
 }
 
+test "a start that was canceled doesn't spare a screen the wait after another's first ball" {
+  play(() => {
+    id = save_cup(spring_cup())
+    tab = invited("olga", :official).0.open_tab("/tournaments/{id}")
+    tab.click("Draw ball 1")
+    tab.click("Cancel")
+    signed_in("olga", device: "laptop").send(press_for(id, 1))
+    expect becomes_true(1s, () => tab.is_visible("Draw ball 2"))
+    tab.click("Draw ball 2")
+    expect drawn_names(id).size == 1 and tab.screen().contains("Another press got there first")
+  })
+}
+
+test "a screen that comes back to a draw that has moved on says that it has just opened" {
+  play(() => {
+    (id, admin) = (save_cup(spring_cup()), signed_in("admin"))
+    (tab, detour) = (admin.open_tab("/tournaments/{id}"), each(Detour.other_tab, :list_then_back))
+    step_away(tab, detour)
+    admin.send(press_for(id, 1))
+    wait(1m)
+    come_back(tab, detour)
+    tab.click("Draw ball 2")
+    expect drawn_names(id).size == 1
+      and tab.screen().contains("This screen has just opened the draw")
+  })
+}
+
 test "two officials who both confirm the start draw one ball" {
   play(() => {
     id = save_cup_of(["ns", "es"])
