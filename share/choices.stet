@@ -35,6 +35,9 @@ pub data Details {
 
 pub fn Details.places(self) -> Int { @group_count * @pot_count - @byes.size }
 
+// A draw only begins once every place is taken, so it has a ball for each.
+pub fn Details.is_complete_after(self, ball_count: Int) -> Bool { ball_count == @places() }
+
 pub fn Details.has_bye(self, group: Int, pot: Int) -> Bool {
   pot == @pot_count - 1 and @byes.any(other => other == group)
 }

@@ -8,10 +8,10 @@ pub view StageBadge(details: Details, team_count: Int, drawn_count: Int) {
     <span class="badge success">"Entries open"</span>
   } else if drawn_count == 0 {
     <span class="badge warning">"Awaiting the draw"</span>
-  } else if drawn_count < details.places() {
-    <span class="badge danger">"Live"</span>
-  } else {
+  } else if details.is_complete_after(drawn_count) {
     <span class="badge">"Draw complete"</span>
+  } else {
+    <span class="badge danger">"Live"</span>
   }
 }
 

@@ -14,12 +14,12 @@ import ./unsaved_conditions
 pub view DrawTab(
   coverage: Coverage,
   edit replayed: Int?,
-  may_draw: Bool,
+  is_official: Bool,
   own_team_ids: List<Text>,
 ) {
   live lineup = coverage.lineup
   live drawn_count = coverage.balls.size
-  live is_complete = @drawn_count == @lineup.details.places()
+  live is_complete = @lineup.details.is_complete_after(@drawn_count)
   live is_ready = coverage.obstacles.is_empty()
   live is_held_up = @drawn_count == 0 and unsaved_conditions.exist(@lineup.id)
 
@@ -27,7 +27,13 @@ pub view DrawTab(
   live is_replay = @replayed is some(number) and 1 <= number <= @drawn_count
   live balls = coverage.balls.filter(ball => not @is_replay or ball.number <= (@replayed else 0))
 
-  <Stage lineup={@lineup} ball={@balls.last()} is_ready={@is_ready} is_replay={@is_replay}>
+  <Stage
+    lineup={@lineup}
+    ball={@balls.last()}
+    is_ready={@is_ready}
+    is_complete={@is_complete}
+    is_replay={@is_replay}
+  >
     if @is_complete { <DownloadButton id={@lineup.id}/> }
     if @is_replay {
       // On a phone, these wrap to a new line together.
@@ -41,7 +47,7 @@ pub view DrawTab(
     }
 
     // It keeps its place during a replay, so that a second click on Stop can't land on it.
-    if may_draw and @is_ready and @drawn_count < @lineup.teams.size {
+    if is_official and @is_ready and not @is_complete {
       <DrawButton
         lineup={@lineup}
         number={@drawn_count + 1}

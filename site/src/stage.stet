@@ -8,6 +8,7 @@ pub view Stage(
   lineup: Lineup,
   ball: BallReport?,
   is_ready: Bool,
+  is_complete: Bool,
   is_replay: Bool,
   children: view(),
 ) {
@@ -19,7 +20,7 @@ pub view Stage(
         match ball {
           none => "Before the draw"
           some(shown) if is_replay => "Replay: ball {shown.number} of {@places}"
-          some(shown) if shown.number == @places => "The draw is complete"
+          some(_) if is_complete => "The draw is complete"
           some(shown) => "Ball {shown.number} of {@places}"
         }
       </p>

@@ -65,7 +65,7 @@ view TournamentScreen(
       :draw => <DrawTab
         coverage={@coverage}
         replayed={edit @ball}
-        may_draw={@is_official}
+        is_official={@is_official}
         own_team_ids={@own_team_ids}
       />
       :teams => <TeamsTab coverage={@coverage} viewer={@viewer} changeable={@changeable}/>
