@@ -30,7 +30,8 @@ pub fn to_prepare(db: State, id: Str) -> Tournament {
 
 pub fn may_choose_pots(user: User) -> Bool { roles.is_official(user.role) }
 
-pub fn may_change_team(user: User, team: Team) -> Bool {
+// They may see who entered it, and change it until the first ball.
+pub fn manages_team(user: User, team: Team) -> Bool {
   roles.is_official(user.role) or team.secretary_id == user.id
 }
 
@@ -42,7 +43,7 @@ pub fn find_team(saved: Tournament, team_id: Str) -> Int {
 
 pub fn find_team_to_change(saved: Tournament, user: User, team_id: Str) -> Int {
   at = find_team(saved, team_id)
-  if not may_change_team(user, saved.teams[at]) {
+  if not manages_team(user, saved.teams[at]) {
     fail calls.forbidden("Only that team's secretary or an official can change it.")
   }
 
@@ -62,7 +63,8 @@ pub fn name_of(db: State, reader_id: Str, reader_rank: Int, person_id: Str) -> T
 
 pub data Contact { name: Text = "", email: Text = "" }
 
-// It's blank unless the reader is that person or an official.
+// The Teams tab's addresses and the download's come from here. It's blank unless the reader is that
+// person or an official.
 pub fn contact_of(db: State, accounts: Members, reader: User?, person_id: Str) -> Contact {
   claim if reader is some(user) and (user.id == person_id or user.role >= Role.official.rank()) {
     accounts.get(person_id)?.name == result.email

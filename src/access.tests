@@ -29,6 +29,7 @@ test "each route keeps users apart" with scenarios {
     :shared_input("/_calls/entries/enter", "id"),
     :shared_input("/_calls/spreadsheet/download", "id"),
     :outlives_removal("/_calls/spreadsheet/download"),  // They can still download as a visitor.
+    :shared_input("/_calls/entries/entered_by", "id"),
     :shared_input("/_calls/entries/changeable", "id"),
   ])
 }
@@ -158,6 +159,7 @@ fn manage_teams(secretary: TestClient, name: Str) {
   id = save_empty_cup(2, 2)
   team = enter_team(secretary, id, "{name} United", north)
   reserves = enter_team(secretary, id, "{name} Reserves", north)
+  _ = secretary.send(Server.entries.entered_by(id))
   _ = secretary.send(Server.entries.changeable(id))
   _ = secretary.send(Server.entries.update(id, team.id, Edit.of(team.entry, team.entry)))
   secretary.send(Server.entries.withdraw(id, Seen.of(reserves)))

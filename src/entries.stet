@@ -9,28 +9,36 @@ import ./roles { Role }
 import ./state { database, State }
 import ./tournament { Team, Tournament }
 
-pub data ChangeableTeam { team_id: Text, is_own: Bool, secretary: Text }
+pub data EnteredBy { team_id: Text, is_own: Bool, secretary: Text }
 
-// The teams that the user may edit or withdraw while entries are open.
-export query changeable(user: User?, db: State, id: Text) -> List<ChangeableTeam> by anyone {
+// Who entered each of the teams that the user manages, which are a secretary's own and all of an
+// official's. The page takes the stars and the "Entered by" column from this, also after the
+// freeze. Until then, these are the teams that it offers to edit or withdraw.
+export query entered_by(user: User?, db: State, id: Text) -> List<EnteredBy> by anyone {
   person = user else return []
-  teams = access.to_follow(db, id).teams.filter(team => access.may_change_team(person, team))
-  teams.map(team => ChangeableTeam {
+  teams = access.to_follow(db, id).teams.filter(team => access.manages_team(person, team))
+  teams.map(team => EnteredBy {
     team_id: team.id,
     is_own: team.secretary_id == person.id,
     secretary: access.name_of(db, person.id, person.role, team.secretary_id) else "",
   })
 }
 
+// A page that has been open since an earlier release still asks for `entered_by` by this name.
+export query changeable(user: User?, db: State, id: Text) -> List<EnteredBy> by anyone {
+  entered_by(user, db, id)
+}
+
 pub data TeamEmail { team_id: Text, email: Text }
 
-// The email address of whoever entered each team. A query that takes `db` can't read the accounts.
-export query emails(_: Staff, id: Text) -> List<TeamEmail> {
-  teams = access.to_follow(database.state(), id).teams
-  accounts = database.members()
-  teams.map(team => {
-    account = accounts.get(team.secretary_id) else panic("only an unused account can be removed")
-    TeamEmail { team_id: team.id, email: account.name }
+// The email address of whoever entered each team. These aren't in `entered_by`, since every tab
+// asks for that, and only an official's Teams tab is sent them. A query that takes `db` can't read
+// the accounts.
+export query emails(staff: Staff, id: Text) -> List<TeamEmail> {
+  (db, accounts, reader) = (database.state(), database.members(), User.of_staff(staff))
+  access.to_follow(db, id).teams.map(team => TeamEmail {
+    team_id: team.id,
+    email: access.contact_of(db, accounts, reader, team.secretary_id).email,
   })
 }
 

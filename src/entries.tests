@@ -16,17 +16,31 @@ test "only its secretary or an official edits or withdraws a team" {
       team = enter_team(ann, id, "Ayr", north)
       moved = Entry { name: "AYR", region_id: south }
       editing = Server.entries.update(id, team.id, Edit.of(team.entry, moved))
-      expect bo.send(Server.entries.changeable(id)).is_empty()
+      expect bo.send(Server.entries.entered_by(id)).is_empty()
       expect bo.send(editing) fails e and e.kind is :forbidden
       expect bo.send(Server.entries.withdraw(id, Seen.of(team))) fails e and e.kind is :forbidden
       expect anonymous().send(editing) fails e and e.kind is :signed_out
 
-      expect allowed.send(Server.entries.changeable(id)).map(it => it.secretary) == ["ann"]
+      expect allowed.send(Server.entries.entered_by(id)).map(it => it.secretary) == ["ann"]
       expect allowed.send(editing) == moved
       expect allowed.send(Server.entries.withdraw(id, Seen.of(team))) fails e
         and e.code == "changed_elsewhere"
       allowed.send(Server.entries.withdraw(id, Seen.of(PublicTeam { ..team, entry: moved })))
       expect allowed.send(editing) fails e and e.message == "That team has been withdrawn."
+    }
+  })
+}
+
+test "who entered a team is still given after the first ball, also under the query's old name" {
+  play(() => {
+    (ann, admin) = (joined("ann"), signed_in("admin"))
+    id = save_cup(spring_cup(), entered_by: [ann])
+    admin.send(press_for(id, 1))
+    for asking in [Server.entries.entered_by(id), Server.entries.changeable(id)] {
+      expect anonymous().send(asking).is_empty()
+      expect ann.send(asking).map(it => "{it.secretary} {it.is_own}") == ["ann true"]
+      expect admin.send(asking).map(it => "{it.secretary} {it.is_own}")
+        == ["ann false", "Admin true", "Admin true", "Admin true"]
     }
   })
 }

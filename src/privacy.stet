@@ -3,7 +3,7 @@ import server/backend { User }
 import server/members { Members }
 import server/private_rows { Private }
 import ./account { Viewer }
-import ./entries { ChangeableTeam }
+import ./entries { EnteredBy }
 import ./following { Coverage, Summary }
 import ./roles { Role }
 import ./spreadsheet { Sheet }
@@ -13,6 +13,7 @@ import ./state { State, UserName }
 pub type Query =
   | list
   | coverage(id: Text)
+  | entered_by(id: Text)
   | changeable(id: Text)
   | download(id: Text)
   | viewer
@@ -21,7 +22,7 @@ pub type Query =
 type Reply =
   | summaries(List<Summary>)
   | coverage(Coverage)
-  | teams(List<ChangeableTeam>)
+  | teams(List<EnteredBy>)
   | sheet(Sheet)
   | viewer(Viewer?)
   | name(Text?)
@@ -30,6 +31,7 @@ fn reply_to(db: State, accounts: Members, user: User?, query: Query) -> Reply {
   match query {
     :list => :summaries(following.list(db))
     :coverage(id) => :coverage(following.coverage(db, id))
+    :entered_by(id) => :teams(entries.entered_by(user, db, id))
     :changeable(id) => :teams(entries.changeable(user, db, id))
     :download(id) => :sheet(spreadsheet.sheet_for(db, accounts, user, id))
     :viewer => :viewer(account.viewer(user, db))

@@ -6,12 +6,12 @@ import extra/data_table
 import widgets/dialog
 import ../../share/labels { pot_name }
 import ../../src/account { Viewer }
-import ../../src/entries { ChangeableTeam, TeamEmail }
+import ../../src/entries { EnteredBy, TeamEmail }
 import ../../src/following { Coverage, Lineup, PublicTeam }
 import ./badges { RegionBadge }
 import ./entry_forms { EntryEditor, NewEntryForm }
 
-pub view TeamsTab(coverage: Coverage, viewer: Viewer?, changeable: List<ChangeableTeam>) {
+pub view TeamsTab(coverage: Coverage, viewer: Viewer?, entered_by: List<EnteredBy>) {
   live lineup = coverage.lineup
   live is_open = coverage.balls.is_empty()
   live places = @lineup.details.places()
@@ -31,17 +31,17 @@ pub view TeamsTab(coverage: Coverage, viewer: Viewer?, changeable: List<Changeab
   }
   <h2>"{@lineup.teams.size} of {@places} places taken"</h2>
   if viewer?.is_official == true {
-    <OfficialsTable lineup={@lineup} changeable={changeable} is_open={@is_open}/>
+    <OfficialsTable lineup={@lineup} entered_by={entered_by} is_open={@is_open}/>
   } else {
-    <TeamTable lineup={@lineup} changeable={changeable} is_open={@is_open}/>
+    <TeamTable lineup={@lineup} entered_by={entered_by} is_open={@is_open}/>
   }
 }
 
 // Only this view asks for the addresses, so they can't turn up on another tab.
-view OfficialsTable(lineup: Lineup, changeable: List<ChangeableTeam>, is_open: Bool) {
+view OfficialsTable(lineup: Lineup, entered_by: List<EnteredBy>, is_open: Bool) {
   live emails = Server.entries.emails(lineup.id)
 
-  <TeamTable lineup={lineup} changeable={changeable} is_open={is_open} emails={@emails else []}/>
+  <TeamTable lineup={lineup} entered_by={entered_by} is_open={is_open} emails={@emails else []}/>
 }
 
 // The texts that the table sorts by.
@@ -49,8 +49,8 @@ data TeamRow { id: Text, name: Text, region: Text, pot: Text, secretary: Text }
 
 TeamRow is fields.Fields
 
-fn row_for(lineup: Lineup, team: PublicTeam, changeable: [ChangeableTeam]) -> TeamRow {
-  known = changeable.first_where(it => it.team_id == team.id)
+fn row_for(lineup: Lineup, team: PublicTeam, entered_by: [EnteredBy]) -> TeamRow {
+  known = entered_by.first_where(it => it.team_id == team.id)
   TeamRow {
     id: team.id,
     name: team.entry.name,
@@ -60,13 +60,13 @@ fn row_for(lineup: Lineup, team: PublicTeam, changeable: [ChangeableTeam]) -> Te
   }
 }
 
-fn columns_for(has_changeable: Bool, is_open: Bool) -> List<data_table.Column> {
+fn columns_for(manages_any: Bool, is_open: Bool) -> List<data_table.Column> {
   var columns: List<data_table.Column> = [
     data_table.column("name", "Team"), data_table.column("region", "Region"),
     data_table.column("pot", "Pot"),
   ]
-  if has_changeable { columns.push(data_table.column("secretary", "Entered by")) }
-  if has_changeable and is_open {
+  if manages_any { columns.push(data_table.column("secretary", "Entered by")) }
+  if manages_any and is_open {
     columns.push(data_table.actions_column("Changes", width: 170))
   }
 
@@ -75,12 +75,12 @@ fn columns_for(has_changeable: Bool, is_open: Bool) -> List<data_table.Column> {
 
 view TeamTable(
   lineup: Lineup,
-  changeable: List<ChangeableTeam>,
+  entered_by: List<EnteredBy>,
   is_open: Bool,
   emails: List<TeamEmail> = [],
 ) {
-  live rows = lineup.teams.map(team => row_for(lineup, team, changeable))
-  live columns = columns_for(not changeable.is_empty(), is_open)
+  live rows = lineup.teams.map(team => row_for(lineup, team, entered_by))
+  live columns = columns_for(not entered_by.is_empty(), is_open)
   live table = data_table.table(@rows, row => row.id, @columns, default_sort: "name")
 
   <data_table.Table table={@table} label="Teams" empty="No team has entered yet.">
@@ -94,7 +94,7 @@ view TeamTable(
             "{row.secretary} " <small class="email muted">{found.email}</small>
           </div>
         }
-        "actions" => if changeable.any(it => it.team_id == row.id) {
+        "actions" => if entered_by.any(it => it.team_id == row.id) {
           <TeamButtons lineup={lineup} team={team}/>
         }
         else => "{@table.cell_text(row, field)}"

@@ -25,7 +25,7 @@ view TournamentScreen(
 ) at "/tournaments/{id}" in Layout {
   live coverage = await Server.following.coverage(id)
   live viewer = await Server.account.viewer()
-  live changeable = await Server.entries.changeable(id)
+  live entered_by = await Server.entries.entered_by(id)
   live details = @coverage.lineup.details
   live is_official = @viewer?.is_official == true
   live may_organize = @is_official and @coverage.balls.is_empty()
@@ -34,7 +34,7 @@ view TournamentScreen(
 
   // An official's screen may be on a projector, where it shouldn't single out any team.
   live own_team_ids =
-    @changeable.filter(team => team.is_own and not @is_official).map(team => team.team_id)
+    @entered_by.filter(team => team.is_own and not @is_official).map(team => team.team_id)
 
   <title>{@details.title}</title>
   <header>
@@ -68,7 +68,7 @@ view TournamentScreen(
         is_official={@is_official}
         own_team_ids={@own_team_ids}
       />
-      :teams => <TeamsTab coverage={@coverage} viewer={@viewer} changeable={@changeable}/>
+      :teams => <TeamsTab coverage={@coverage} viewer={@viewer} entered_by={@entered_by}/>
       :pots => {
         <PotsTab lineup={@coverage.lineup}/>
         <Checklist obstacles={@coverage.obstacles}/>
