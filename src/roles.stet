@@ -4,7 +4,7 @@ import calls
 
 pub type Role = secretary | official | admin
 
-// The gap is for roles that you add later, since a saved rank can't change its meaning.
+// Accounts are saved with these numbers, so none of them can change, and nor can the gap close.
 pub table Role.rank(self) -> Int {
   :secretary => 0
   :official  => 1
