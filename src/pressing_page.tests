@@ -1,6 +1,6 @@
 // Pressing for a ball on the Draw tab, from one screen or from two.
 import test_server { NetworkMode }
-import test_tabs { BrowserTab, css }
+import test_tabs { css }
 import server/scenarios { becomes_true, wait }
 import ./helpers/cups { spring_cup }
 import ./helpers/detours { Detour, come_back, step_away }

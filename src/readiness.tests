@@ -1,8 +1,7 @@
 import random
-import ../share/choices { Entry, Group, Name }
+import ../share/choices { Group, Name }
 import ./helpers/cups { autumn_cup, cup_details, cup_of, north, tight_cup, tight_cup_with_byes }
 import ./model { Seating }
-import ./tournament { Team }
 
 fn texts(cup: Tournament) -> List<Text> { obstacles(cup).map(obstacle => obstacle.text) }
 

@@ -4,7 +4,7 @@ import calls
 
 pub type Role = secretary | official | admin
 
-// Accounts are saved with these numbers, so none of them can change, and nor can the gap close.
+// Accounts are saved with these numbers, so a role's number can't change.
 pub table Role.rank(self) -> Int {
   :secretary => 0
   :official  => 1
