@@ -23,10 +23,10 @@ That creates an admin's account, and saves everything in the folder data/. The f
 Bath and Derby are both from South, so they never share a group. If Ayr came out first, the file reads as follows. If Bath did, the two groups are the other way around.
 
     Group,Pot,Team,Region,Contact,Email
-    A,1,Ayr,North,Admin,you@example.com
-    A,2,Derby,South,Admin,you@example.com
-    B,1,Bath,South,Admin,you@example.com
-    B,2,Crewe,East,Admin,you@example.com
+    "A","1","Ayr","North","Admin","you@example.com"
+    "A","2","Derby","South","Admin","you@example.com"
+    "B","1","Bath","South","Admin","you@example.com"
+    "B","2","Crewe","East","Admin","you@example.com"
 
 Press Ctrl-C to stop the server.
 

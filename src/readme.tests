@@ -1,24 +1,23 @@
 // README.md's first draw, step by step. If a label changes here, change it there too.
 import test_tabs { css, open_tab, role }
 import server/scenarios { wait }
-import ./helpers/downloads { download_rows, rows_in }
 import ./helpers/users { sign_in_by_form }
 import ./main { play }
 
 const if_ayr_is_first = """
   Group,Pot,Team,Region,Contact,Email
-  A,1,Ayr,North,Admin,admin@example.com
-  A,2,Derby,South,Admin,admin@example.com
-  B,1,Bath,South,Admin,admin@example.com
-  B,2,Crewe,East,Admin,admin@example.com
+  "A","1","Ayr","North","Admin","admin@example.com"
+  "A","2","Derby","South","Admin","admin@example.com"
+  "B","1","Bath","South","Admin","admin@example.com"
+  "B","2","Crewe","East","Admin","admin@example.com"
   """
 
 const if_bath_is_first = """
   Group,Pot,Team,Region,Contact,Email
-  A,1,Bath,South,Admin,admin@example.com
-  A,2,Crewe,East,Admin,admin@example.com
-  B,1,Ayr,North,Admin,admin@example.com
-  B,2,Derby,South,Admin,admin@example.com
+  "A","1","Bath","South","Admin","admin@example.com"
+  "A","2","Crewe","East","Admin","admin@example.com"
+  "B","1","Ayr","North","Admin","admin@example.com"
+  "B","2","Derby","South","Admin","admin@example.com"
   """
 
 test "a newcomer's first draw goes as README.md says" with scenarios, test_tabs {
@@ -63,8 +62,11 @@ test "a newcomer's first draw goes as README.md says" with scenarios, test_tabs 
     }
 
     wait(1s)
-    expect download_rows(tab)
-      == rows_in(if is_ayr_first { if_ayr_is_first } else { if_bath_is_first })
-    expect tab.downloads()[0].name == "Spring Cup.csv"
+    tab.click("Download the groups")
+    wait(2s)
+    [file] = tab.downloads() else panic("there should be one file")
+    expected = if is_ayr_first { if_ayr_is_first } else { if_bath_is_first }
+    expect file.name == "Spring Cup.csv"
+    expect file.body == "\u{feff}{expected}\n".replace("\n", "\r\n").bytes
   })
 }
