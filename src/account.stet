@@ -44,6 +44,8 @@ export mutation join(
 
   if not anyone_may_join { fail calls.forbidden("You need an invitation to join.") }
   account_mail.check_can_send()
+
+  // allow(slow-guard): a name has at most 100 characters.
   tidy_name: UserName = names.checked(name)
   backend.sign_up_with_code(edit session, email, password, code, database, (draft, user) => {
     draft.state.names.insert(user.id, Private(user.id, tidy_name))
