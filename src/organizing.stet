@@ -127,12 +127,15 @@ fn checked(typed: Details) -> Details {
   check_places(details)
   check_region_rows(typed.regions)
   details.title = names.checked(typed.title)
-  details.regions = with_checked_names(typed.regions)
+  for edit region in details.regions { region.name = names.checked(region.name) }
+  check_none_listed_twice(details.regions)
   details
 }
 
 // These are sorted, so that ticking the same groups in another order isn't a change.
 fn checked_byes(typed: Details) -> List<Group> {
+  claim if succeeds { Details { ..typed, byes: result }.has_valid_byes() }
+
   // A group that has been removed takes its bye with it.
   byes = typed.byes.filter(group => group < typed.group_count).sorted()
   for group in byes {
@@ -173,14 +176,10 @@ fn check_region_rows(regions: [Region]) {
   }
 }
 
-fn with_checked_names(typed: [Region]) -> List<Region> {
-  regions = typed.map(region => Region { ..region, name: names.checked(region.name) })
-
-  // The refusal names the first row that repeats one above it.
+// The refusal names the first row that repeats one above it.
+fn check_none_listed_twice(regions: [Region]) {
   repeats = names.repeats(regions.map(region => Text(region.name)))
   if repeats.map(repeat => repeat.second_at).min() is some(at) {
     fail calls.invalid("The region {regions[at].name} is listed twice.")
   }
-
-  regions
 }
