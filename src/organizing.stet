@@ -127,6 +127,8 @@ fn checked(typed: Details) -> Details {
   check_places(details)
   check_region_rows(typed.regions)
   details.title = names.checked(typed.title)
+
+  // allow(slow-guard): a name has at most 40 characters.
   for edit region in details.regions { region.name = names.checked(region.name) }
   check_none_listed_twice(details.regions)
   details
